@@ -1,0 +1,44 @@
+import ./songs { is_same_song, shares_artist }
+
+fn parse_rows(rows: Str) -> List<Song> { Library.parse("id,title,artists,length\n{rows}").songs }
+
+test "a row may have quotes, spaces and several artists" {
+  found = parse_rows(" s1 ,\"Rain, Again\", Ada & The Owls ; Bo,3:05\r\n")
+  expect "{found[0]}" == `s1 "Rain, Again" by Ada & The Owls; Bo`
+  expect found.size == 1 and found[0].artists.size == 2 and found[0].seconds == 185
+}
+
+test "columns are found by name, and others are ignored" {
+  library = Library.parse("length,year,artists,title,id\n0:01,1999,Ada,Rain,s1\n")
+  expect library.find("s1")?.seconds == 1
+  expect library.find("s2") is none
+}
+
+test "a mistake is reported with its line" {
+  (row, mistake) = each(
+    ("s 2,Sun,Bo,3:00", Mistake.bad_id),
+    (",Sun,Bo,3:00", Mistake.bad_id),
+    ("s1,Sun,Bo,3:00", Mistake.repeated_id),
+    ("s2, ,Bo,3:00", Mistake.no_title),
+    ("s2,Sun,,3:00", Mistake.no_artist),
+    ("s2,Sun,Bo;,3:00", Mistake.no_artist),
+  )
+  expect parse_rows("s1,Rain,Ada,3:00\n{row}\n") fails e and e.reason == "line 3: {mistake.message}"
+}
+
+test "a length has to be minutes and seconds, and more than nothing" {
+  expect parse_length(each("", "180", "0:00", "3:5", "3:60", "-3:00", "1:03:00", "99999999999:00"))
+    is none
+}
+
+test "names match whatever their case, and however an accent was typed" {
+  found = parse_rows("a,Halo,Zo\u{eb},3:00\nb,HALO,Bo;ZOE\u{308},4:00\nc,Halo,Cy,3:00\n")
+  expect shares_artist(found[0], found[1]) and is_same_song(found[0], found[1])
+  expect not shares_artist(found[0], found[2]) and not is_same_song(found[0], found[2])
+}
+
+test "a damaged library is read or refused, and never crashes" (position: u16, new_byte: u8) {
+  var bytes = copy "id,title,artists,length\ns1,\"Rain, Again\",Ada;Bo,3:05\n".bytes
+  bytes[Int(position) % bytes.size] = new_byte
+  _ = Library.parse(bytes.utf8_lossy()) catch _ { return }
+}
