@@ -1,0 +1,51 @@
+// One station's tracks for one hour.
+import ./hours { Hour, Second }
+import ./plays { Play }
+import ./songs { Song }
+
+pub type Lineup {
+  pub readonly station: Text,
+  pub readonly hour: Hour,
+  pub readonly plays: List<Play> = [],
+}
+  // Tracks run back to back from the top of the hour, and only its end cuts one short.
+  claim every i, play in @plays {
+    play.start == (if i == 0 { @hour.start() } else { @plays[i - 1].end })
+      and play.end == min(play.start + play.song.seconds, @hour.end())
+      and play.start >= @hour.start()
+  }
+
+// Lays the songs out in order. Those that would start after the hour has ended are left out.
+pub fn Lineup.new(station: Str, hour: Hour, songs: [Song] = []) -> Lineup {
+  claim result.station == station and result.hour == hour
+  claim result.plays.size == songs.size or (result.plays.size < songs.size and result.is_full())
+  claim every i, play in result.plays { play.song == songs[i] }
+
+  var lineup = Lineup { station, hour }
+  for song in songs {
+    if lineup.is_full() { break }
+    lineup.push(song)
+  }
+
+  lineup
+}
+
+// When the music runs out.
+pub fn Lineup.end(self) -> Second { @plays.last()?.end else @hour.start() }
+
+pub fn Lineup.seconds_left(self) -> Int { @hour.end() - @end() }
+pub fn Lineup.is_full(self) -> Bool { @end() >= @hour.end() }
+pub fn Lineup.songs(self) -> List<Song> { @plays.map(play => play.song) }
+
+// How this song would be played if it came next.
+pub fn Lineup.next_play(self, song: Song) -> Play {
+  require not @is_full()
+
+  Play { song, start: @end(), end: min(@end() + song.seconds, @hour.end()) }
+}
+
+pub fn Lineup.push(edit self, song: Song) {
+  require not @is_full()
+
+  @plays.push(@next_play(song))
+}
