@@ -1,5 +1,8 @@
 // Values that several modules' tests share.
+import ./board { Board, Holds }
 import ./hours { Hour }
+import ./lineup { Lineup }
+import ./plays { Gaps }
 import ./songs { Name, Song }
 
 // An hour of 1 March 2027.
@@ -10,4 +13,9 @@ pub fn at(hour: Int) -> Hour {
 // A song whose title is its id. Semicolons separate its artists.
 pub fn song(id: Str, artists: Str, minutes: Int) -> Song {
   Song { id, title: Name(id), artists: artists.split(';').map(Name.new), seconds: minutes * 60 }
+}
+
+// What session 5 sees, when the song gap is two hours and the artist gap is ten minutes.
+pub fn board_with(committed: [Lineup] = [], others: [Holds] = []) -> Board {
+  Board { session: 5, gaps: Gaps { song: 7200, artist: 600 }, committed, others }
 }

@@ -1,0 +1,102 @@
+// What a session sees of the rest of the group, and whose choice wins a clash.
+import ./lineup { Lineup }
+import ./plays { Gaps, Play, breaks_song_gap, clash }
+
+// Sessions are numbered in the order that they open, so a lower number is an older session.
+pub type SessionNumber = Size
+
+// A live session's provisional choices. Each of its plays is a hold.
+pub data Holds { session: SessionNumber, lineup: Lineup }
+
+pub data Board {
+  session: SessionNumber,  // the one that's looking
+  gaps: Gaps,
+  committed: List<Lineup>,
+  others: List<Holds>,
+}
+
+pub type Standing = committed | older_hold(SessionNumber) | own_hour | younger_hold(SessionNumber)
+
+pub type Rule = song_gap | artist_gap
+
+// Why a play was ruled out: `station` had chosen `rival`.
+pub data Block { wanted: Play, rival: Play, station: Text, standing: Standing, rule: Rule }
+
+pub spec fn is_clear_of(play: Play, lineup: Lineup, gaps: Gaps) -> Bool {
+  every other in lineup.plays { not clash(play, other, gaps) }
+}
+
+// Whether the play may go in an hour that has the plays `own`, which may include this one.
+pub spec fn Board.allows(self, play: Play, own: [Play]) -> Bool {
+  (every lineup in @committed { is_clear_of(play, lineup, @gaps) })
+    and (every holds in @others {
+      if holds.session < @session { is_clear_of(play, holds.lineup, @gaps) }
+    })
+    and (every other in own { other.start == play.start or not clash(play, other, @gaps) })
+}
+
+// Whether the block names a real choice of that station's, which really clashes.
+pub spec fn Board.bears_out(self, block: Block, station: Str, own: [Play]) -> Bool {
+  clash(block.wanted, block.rival, @gaps)
+    and (block.rule is :song_gap) == breaks_song_gap(block.wanted, block.rival, @gaps)
+    and match block.standing {
+      :committed => any lineup in @committed {
+        lineup.station == block.station and lineup.plays.has(block.rival)
+      }
+      :older_hold(session) | :younger_hold(session) => any holds in @others {
+        holds.session == session
+          and (session < @session) == (block.standing is :older_hold(_))
+          and holds.lineup.station == block.station
+          and holds.lineup.plays.has(block.rival)
+      }
+      :own_hour => block.station == station and own.has(block.rival)
+    }
+}
+
+// Returns a choice that rules this play out, if there's one. `own` are the plays of the same hour.
+pub fn Board.find_block(self, play: Play, station: Str, own: [Play]) -> Block? {
+  claim (result is none) == @allows(play, own)
+  claim if result is some(block) { block.wanted == play and @bears_out(block, station, own) }
+
+  for lineup in @committed {
+    if @find_clash(play, lineup, :committed) is some(block) { return block }
+  }
+
+  for holds in @others {
+    if holds.session >= @session { continue }
+    if @find_clash(play, holds.lineup, :older_hold(holds.session)) is some(block) { return block }
+  }
+
+  rival = try own.first_where(other => other.start != play.start and clash(play, other, @gaps))
+  @block(play, rival, station, :own_hour)
+}
+
+// Returns a younger session's hold that this play would override, if there's one.
+pub fn Board.find_younger_hold(self, play: Play) -> Block? {
+  claim if result is some(block) { block.wanted == play and @bears_out(block, "", []) }
+
+  for holds in @others {
+    if holds.session <= @session { continue }
+    if @find_clash(play, holds.lineup, :younger_hold(holds.session)) is some(block) { return block }
+  }
+
+  none
+}
+
+// Returns a block for each of the hour's tracks that has to change before it can be committed.
+pub fn Board.objections(self, lineup: Lineup) -> List<Block> {
+  claim result.is_empty() == every play in lineup.plays { @allows(play, lineup.plays) }
+  claim every block in result { @bears_out(block, lineup.station, lineup.plays) }
+
+  lineup.plays.filter_map(play => @find_block(play, lineup.station, lineup.plays))
+}
+
+fn Board.find_clash(self, play: Play, lineup: Lineup, standing: Standing) -> Block? {
+  rival = try lineup.plays.first_where(other => clash(play, other, @gaps))
+  @block(play, rival, lineup.station, standing)
+}
+
+fn Board.block(self, wanted: Play, rival: Play, station: Str, standing: Standing) -> Block {
+  rule: Rule = if breaks_song_gap(wanted, rival, @gaps) { :song_gap } else { :artist_gap }
+  Block { wanted, rival, station, standing, rule }
+}
