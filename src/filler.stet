@@ -1,0 +1,184 @@
+// Chooses songs for the rest of an hour. It only proposes: a commit checks every track again.
+import fnv
+import random
+import ./board { Block, Board }
+import ./hours { Second }
+import ./lineup { Lineup }
+import ./plays { Gaps, Play, clash }
+import ./songs { Song }
+
+// The first choices can leave nothing for later in the hour, so the library is tried in this many
+// orders.
+const attempts = 30
+
+// A good ending fades no more than this from its last track, and doesn't leave that track less
+// than the shortest slot.
+const longest_fade_seconds = 20
+const shortest_slot_seconds = 180
+
+const examples_when_stuck = 10
+
+pub data Filled { lineup: Lineup, passed_over: List<Block> }
+
+// No song can start at `at`, in the attempt that got furthest.
+pub data Stuck { at: Second, examples: List<Block> }
+
+// What the filler asks of the next song, from the most that it hopes for to the least it accepts.
+table Standard | ends_well: Bool | spares_younger: Bool {
+  ideal        | true            | true
+  friendly     | false           | true
+  allowed      | false           | false
+}
+
+// Keeps the tracks of `draft` that are still allowed, and adds songs until the hour is full.
+pub fn fill(draft: Lineup, songs: [Song], board: Board) -> Filled {
+  claim if succeeds {
+    result.lineup.is_full()
+      and result.lineup.station == draft.station
+      and result.lineup.hour == draft.hour
+  }
+
+  var kept = keep_allowed(draft, board)
+  rivals = Rivals(board)
+
+  // The seed gives each hour of each station its own order, which a second run repeats.
+  var rng = random.new(fnv.hash_64("{draft.station} {draft.hour}"))
+  var order: List<Size> = List.filled_by(songs.size, i => i)
+  var furthest = copy kept.lineup
+  for _ in 0..attempts {
+    rng.shuffle(edit order)
+    var lineup = copy kept.lineup
+    skips = top_up(edit lineup, songs, order, rivals)
+    if lineup.is_full() {
+      for skip in skips {
+        kept.passed_over.push(explain(songs[skip.song], skip.position, lineup, board))
+      }
+
+      return Filled { lineup, passed_over: kept.passed_over }
+    }
+
+    if lineup.end() > furthest.end() { furthest = lineup }
+  }
+
+  examples = order.first_items(examples_when_stuck).filter_map(song => {
+    board.find_block(furthest.next_play(songs[song]), draft.station, furthest.plays)
+  })
+
+  fail Stuck { at: furthest.end(), examples }
+}
+
+fn keep_allowed(draft: Lineup, board: Board) -> Filled {
+  var lineup = Lineup(draft.station, draft.hour), passed_over = List<Block>()
+  for play in draft.plays {
+    if lineup.is_full() { break }
+    if board.find_block(lineup.next_play(play.song), lineup.station, lineup.plays) is some(block) {
+      passed_over.push(block)
+    } else {
+      lineup.push(play.song)
+    }
+  }
+
+  Filled { lineup, passed_over }
+}
+
+// A song of the library that was ruled out for a position in the hour.
+data Skip { song: Size, position: Size }
+
+// Adds songs until the hour is full or none fits, going round `order`. Returns the first time that
+// each song was ruled out.
+fn top_up(edit lineup: Lineup, songs: [Song], order: [Size], rivals: Rivals) -> List<Skip> {
+  claim lineup.station == old lineup.station and lineup.hour == old lineup.hour
+
+  var skips = List<Skip>(), skipped = Set<Size>(), from = 0
+  while not lineup.is_full() {
+    (chosen, ruled_out) = choose(lineup, songs, order, from, rivals) else break
+    for song in ruled_out {
+      if skipped.add(song) { skips.push(Skip { song, position: lineup.plays.size }) }
+    }
+
+    lineup.push(songs[order[chosen]])
+    from = chosen + 1
+  }
+
+  skips
+}
+
+// Returns where the next song is in `order`, and the songs that were ruled out on the way to it.
+fn choose(
+  lineup: Lineup,
+  songs: [Song],
+  order: [Size],
+  from: Size,
+  rivals: Rivals,
+) -> (Size, List<Size>)? {
+  for standard in Standard.all {
+    var ruled_out = List<Size>()
+    for step in 0..order.size {
+      at = (from + step) % order.size
+      song = songs[order[at]]
+      if standard.ends_well and not ends_well(lineup.seconds_left() - song.seconds) { continue }
+      if rivals.leave_free(lineup.next_play(song), lineup, standard) { return (at, ruled_out) }
+      ruled_out.push(order[at])
+    }
+  }
+
+  none
+}
+
+fn ends_well(seconds_left: Int) -> Bool {
+  seconds_left >= shortest_slot_seconds or -longest_fade_seconds <= seconds_left <= 0
+}
+
+fn explain(song: Song, position: Size, lineup: Lineup, board: Board) -> Block {
+  start = lineup.plays[position].start
+  play = Play { song, start, end: min(start + song.seconds, lineup.hour.end()) }
+  board.find_block(play, lineup.station, lineup.plays[..position])
+    else board.find_younger_hold(play)
+    else panic("the index holds only the board's plays")
+}
+
+// The rest of the group's plays: those that block this session, and those that it may override.
+type Rivals { gaps: Gaps, blocking: PlayIndex = PlayIndex {}, younger: PlayIndex = PlayIndex {} }
+
+fn Rivals.new(board: Board) -> Rivals {
+  var rivals = Rivals { gaps: board.gaps }
+  for lineup in board.committed { rivals.blocking.add(lineup) }
+  for holds in board.others {
+    if holds.session < board.session { rivals.blocking.add(holds.lineup) }
+    if holds.session > board.session { rivals.younger.add(holds.lineup) }
+  }
+
+  rivals
+}
+
+fn Rivals.leave_free(self, play: Play, own: Lineup, standard: Standard) -> Bool {
+  not own.plays.any(other => clash(play, other, @gaps))
+    and not @blocking.has_clash(play, @gaps)
+    and not (standard.spares_younger and @younger.has_clash(play, @gaps))
+}
+
+// Plays that clash share an id or an artist, so those are all that a song is compared with.
+type PlayIndex {
+  plays: List<Play> = [],
+  by_id: Map<Text, List<Size>> = Map(),
+  by_artist: Map<Text, List<Size>> = Map(),
+}
+
+fn PlayIndex.add(edit self, lineup: Lineup) {
+  for play in lineup.plays {
+    @by_id.get_or_insert(play.song.id, []).push(@plays.size)
+    for artist in play.song.artists { @by_artist.get_or_insert(artist.key, []).push(@plays.size) }
+    @plays.push(play)
+  }
+}
+
+fn PlayIndex.has_clash(self, play: Play, gaps: Gaps) -> Bool {
+  if @by_id.get(play.song.id) is some(found) and @clashes_with(found, play, gaps) { return true }
+  play.song.artists.any(artist => {
+    @by_artist.get(artist.key) is some(found) and @clashes_with(found, play, gaps)
+  })
+}
+
+fn PlayIndex.clashes_with(self, positions: [Size], play: Play, gaps: Gaps) -> Bool {
+  positions.any(at => clash(play, @plays[at], gaps))
+}

@@ -1,0 +1,89 @@
+import ./board { Holds }
+import ./samples { at, board_with, song }
+
+// Songs that each have an artist of their own.
+fn solos(count: Int, minutes: Int) -> List<Song> {
+  List.filled_by(count, i => song("s{i}", "Artist {i}", minutes))
+}
+
+fn ids(lineup: Lineup) -> List<Text> { lineup.plays.map(play => play.song.id) }
+fn empty_hour() -> Lineup { Lineup("rock", at(9)) }
+
+test "an hour is filled around another station's songs, which are explained" {
+  songs = solos(8, 15)
+  board = board_with(committed: [Lineup("pop", at(9), songs[..4])])
+  filled = fill(empty_hour(), songs, board)
+  expect ids(filled.lineup).sorted() == ["s4", "s5", "s6", "s7"]
+  expect not filled.passed_over.is_empty()
+  expect filled.passed_over.all(block => block.station == "pop" and block.standing == :committed)
+}
+
+test "a younger session's songs are taken only when nothing else is left" {
+  songs = solos(7, 15)
+  board = board_with(others: [Holds { session: 9, lineup: Lineup("pop", at(9), songs[..4]) }])
+  expect ids(fill(empty_hour(), songs, board).lineup)[..3].sorted() == ["s4", "s5", "s6"]
+}
+
+test "a second fill replaces only what an older session has taken" {
+  songs = solos(6, 15)
+  board =
+    board_with(others: [Holds { session: 1, lineup: Lineup("pop", at(9), [songs[1], songs[5]]) }])
+  filled = fill(Lineup("rock", at(9), songs[..4]), songs, board)
+  expect ids(filled.lineup) == ["s0", "s2", "s3", "s4"]
+  expect filled.passed_over[0].wanted.song.id == "s1"
+}
+
+test "a dead end leads to another try" {
+  // Only Ada, Bo, Ada keeps her two songs apart.
+  songs = [song("a1", "Ada", 20), song("b", "Bo", 20), song("a2", "Ada", 20)]
+  expect ids(fill(Lineup("rock", at(each(0..24))), songs, board_with()).lineup)[1] == "b"
+}
+
+test "a library that's too small says where it ran out, and why" {
+  expect fill(empty_hour(), solos(3, 15), board_with()) fails Stuck { at: stuck_at, examples }
+    and stuck_at == at(9).start() + 45 * 60
+    and examples.size == 3
+  expect fill(empty_hour(), [], board_with()) fails Stuck { examples: [], .. }
+}
+
+test "with no gaps, every song gets a turn before one is repeated" {
+  board = Board { ..board_with(), gaps: Gaps { song: 0, artist: 0 } }
+  expect ids(fill(empty_hour(), solos(6, 5), board).lineup)[..6].sorted()
+    == solos(6, 5).map(s => s.id)
+}
+
+test "with songs to choose from, the last is hardly faded" {
+  songs = List.filled_by(400, i => Song { ..song("s{i}", "Artist {i}", 3), seconds: 170 + i % 200 })
+  last = fill(Lineup("rock", at(each(0..24))), songs, board_with()).lineup.plays.last()
+    else panic("it's full")
+  expect last.song.seconds - (last.end - last.start) <= 20
+}
+
+type Few = Int where 0 <= it < 12
+type Minutes = Int where 3 <= it <= 25
+data Sample { id: Few, artist: Few, guest: Few?, minutes: Minutes }
+
+fn from_samples(samples: [Sample]) -> List<Song> {
+  samples.map(sample => {
+    guest = if sample.guest is some(number) { ";A{number}" } else { "" }
+    song("s{sample.id}", "A{sample.artist}{guest}", sample.minutes)
+  })
+}
+
+test "the board has no objection to a filled hour" (
+  extra: List<Sample>,
+  draft: List<Sample>,
+  before: List<Sample>,
+  older: List<Sample>,
+  younger: List<Sample>,
+) {
+  board = board_with(committed: [Lineup("pop", at(8), from_samples(before))], others: [
+    Holds { session: 1, lineup: Lineup("jazz", at(9), from_samples(older)) },
+    Holds { session: 9, lineup: Lineup("folk", at(10), from_samples(younger)) },
+  ])
+
+  // Nobody else has the last four songs, so the hour can always be filled.
+  songs = from_samples(extra) + List.filled_by(4, i => song("spare{i}", "Spare {i}", 15))
+  filled = fill(Lineup("rock", at(9), from_samples(draft)), songs, board)
+  expect filled.lineup.is_full() and board.objections(filled.lineup).is_empty()
+}
