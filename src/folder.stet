@@ -1,8 +1,26 @@
-// The group's shared folder.
+// The group's shared folder:
+//
+//     group.json                    the stations and the gaps
+//     library.csv                   the songs
+//     playlists/HOUR/STATION.json   a committed hour
 import io
+import json { Json }
+import ./board { Block }
+import ./group { Group }
+import ./hours { Hour }
 import ./library { BadLibrary, Library }
+import ./lineup { Lineup }
+import ./plays { Gaps, is_in_reach }
+
+// A turn takes a fraction of a second, so a wait this long means that a process is suspended.
+const longest_wait = 60s
 
 pub type Folder { top: Path }
+
+// A committed hour, and why it doesn't have the other songs that were tried.
+pub data Playlist { lineup: Lineup, blocked: List<Block> }
+
+pub Playlist is Json { is_saved = true }
 
 // A file that can be read, but doesn't hold what it should.
 pub data BadFile { path: Text, reason: Text }
@@ -11,11 +29,69 @@ pub BadFile is Shown {
   fn text(self) -> Text { "{@path}: {@reason}" }
 }
 
+fn bad_file(path: Path, reason: Str) -> BadFile { BadFile { path: "{path.display()}", reason } }
+
 pub fn Folder.new(top: Path) -> Folder { Folder { top } }
+
+pub fn Folder.read_group(self) -> Group {
+  path: Path = "{@top}/group.json"
+  Group.parse(io.read_text(path)) catch json.Error(e) { fail bad_file(path, "{e}") }
+}
 
 pub fn Folder.read_library(self) -> Library {
   path: Path = "{@top}/library.csv"
-  Library.parse(io.read_text(path)) catch BadLibrary { reason } {
-    fail BadFile { path: "{path.display()}", reason }
+  Library.parse(io.read_text(path)) catch BadLibrary { reason } { fail bad_file(path, reason) }
+}
+
+fn Folder.playlist_path(self, station: Str, hour: Hour) -> Path {
+  hour_name = "{hour}"
+  "{@top}/playlists/{hour_name}/{station}.json"
+}
+
+pub fn Folder.read_playlist(self, station: Str, hour: Hour) -> Playlist? {
+  path = @playlist_path(station, hour)
+  saved = io.read(path) catch io.Error { reason: :missing, .. } { return none }
+  playlist = json.decode_saved<Playlist>(saved) catch e { fail bad_file(path, "{e}") }
+  if playlist.lineup.station != station or playlist.lineup.hour != hour {
+    fail bad_file(path, "it's the playlist of another station or hour")
   }
+
+  playlist
+}
+
+// While a process has a turn, no other has one. Everything that a decision depends on is read and
+// written through a turn. Don't print or read input during one, since that can wait for a person.
+pub type Turn { folder: Folder, lock: io.Lock }
+
+pub fn Folder.take_turn(self) -> Turn {
+  Turn { folder: self, lock: io.lock("{@top}/", longest_wait) }
+}
+
+// Returns every station's committed hours that could clash with this one, including those of a
+// station that has since left the group.
+pub fn Turn.read_committed(self, near: Hour, gaps: Gaps) -> List<Lineup> {
+  var lineups = List<Lineup>()
+  for hour_name in names_in("{@folder.top}/playlists") {
+    hour = Hour.read(hour_name) else continue
+    if not is_in_reach(near, hour, gaps) { continue }
+    for file_name in names_in("{@folder.top}/playlists/{hour_name}") {
+      station = file_name.strip_suffix(".json") else continue
+      if @folder.read_playlist(station, hour) is some(playlist) { lineups.push(playlist.lineup) }
+    }
+  }
+
+  lineups
+}
+
+pub fn Turn.save_playlist(self, playlist: Playlist) {
+  hour_name = "{playlist.lineup.hour}"
+  io.make_folders("{@folder.top}/playlists/{hour_name}")
+  path = @folder.playlist_path(playlist.lineup.station, playlist.lineup.hour)
+  io.save_new(path, json.encode(playlist))
+}
+
+// Leaves out hidden names, such as those of saves that a crash cut short.
+fn names_in(folder: Path) -> List<Text> {
+  names = io.list_names(folder) catch io.Error { reason: :missing, .. } { [] }
+  names.filter(name => not name.starts_with("."))
 }

@@ -1,4 +1,5 @@
 // One station's tracks for one hour.
+import json { Json }
 import ./hours { Hour, Second }
 import ./plays { Play }
 import ./songs { Song }
@@ -14,6 +15,8 @@ pub type Lineup {
       and play.end == min(play.start + play.song.seconds, @hour.end())
       and play.start >= @hour.start()
   }
+
+pub Lineup is Json
 
 // Lays the songs out in order. Those that would start after the hour has ended are left out.
 pub fn Lineup.new(station: Str, hour: Hour, songs: [Song] = []) -> Lineup {

@@ -1,4 +1,5 @@
 // Songs, and what makes two songs or two artists the same to a listener.
+import json { Json }
 import unicode
 
 // A title or an artist's name. It's shown as it was typed and compared by its key, so that case,
@@ -15,6 +16,8 @@ pub Name is Shown, FromText {
 pub type Length = Int where 1 <= it <= 0xffff_ffff
 
 pub data Song { id: Text, title: Name, artists: List<Name>, seconds: Length }
+
+pub Song is Json
 
 pub Song is Shown {
   fn text(self) -> Text { "{@id} \"{@title}\" by {@credit()}" }
