@@ -3,9 +3,10 @@
 //     group.json                    the stations and the gaps
 //     library.csv                   the songs
 //     playlists/HOUR/STATION.json   a committed hour
+//     sessions/NUMBER/holds.json    a session's provisional hour
 import io
 import json { Json }
-import ./board { Block }
+import ./board { Block, Holds, SessionNumber }
 import ./group { Group }
 import ./hours { Hour }
 import ./library { BadLibrary, Library }
@@ -89,6 +90,83 @@ pub fn Turn.save_playlist(self, playlist: Playlist) {
   path = @folder.playlist_path(playlist.lineup.station, playlist.lineup.hour)
   io.save_new(path, json.encode(playlist))
 }
+
+// A session's place in the folder. The session is alive for as long as it has this lock, which the
+// kernel releases however the process ends. So liveness needs no heartbeat, clock or process id.
+pub type Seat { pub readonly session: SessionNumber, lock: io.Lock }
+
+// Starts a session that's younger than all the others, and clears away the dead ones.
+pub fn Turn.take_seat(self, lineup: Lineup) -> Seat {
+  earlier = @list_sessions()
+  session = SessionNumber((earlier.last() else 0) + 1)
+  io.make_folders(@session_folder(session), durable: false)
+  @save_holds(session, lineup)
+
+  // This comes after the save, so that a live session always has a file of holds.
+  seat = Seat { session, lock: io.lock("{@session_folder(session)}/", 0s) }
+
+  for other in earlier {
+    if @is_alive(other) { continue }
+
+    // Nobody reads what a dead session left, so it does no harm if it can't be removed.
+    io.remove_tree(@session_folder(other), durable: false) catch _ {}
+  }
+
+  seat
+}
+
+pub fn Turn.post_holds(self, seat: Seat, lineup: Lineup) { @save_holds(seat.session, lineup) }
+
+// Returns the holds of the live sessions, oldest first.
+pub fn Turn.read_holds(self) -> List<Holds> {
+  // A dead session's file is never even read.
+  claim before Turn.read_session(_, session) { last Turn.is_alive(_, session) returned true }
+
+  var found = List<Holds>()
+  for session in @list_sessions() {
+    if @is_alive(session) { found.push(@read_session(session)) }
+  }
+
+  found
+}
+
+fn Turn.is_alive(self, session: SessionNumber) -> Bool {
+  _probe = io.lock(
+    "{@session_folder(session)}/",
+    0s,
+    shared: true,
+  ) catch io.Error { reason: :busy, .. } {
+    return true
+  }
+
+  false
+}
+
+fn Turn.read_session(self, session: SessionNumber) -> Holds {
+  path = @holds_path(session)
+  lineup = json.decode_saved<Lineup>(io.read(path)) catch json.Error(e) {
+    fail bad_file(path, "{e}")
+  }
+
+  Holds { session, lineup }
+}
+
+// A power cut ends every session, so holds needn't be synced.
+fn Turn.save_holds(self, session: SessionNumber, lineup: Lineup) {
+  io.save(@holds_path(session), json.encode(lineup), durable: false)
+}
+
+fn Turn.list_sessions(self) -> List<SessionNumber> {
+  names_in("{@folder.top}/sessions").filter_map(parse_session_number).sorted()
+}
+
+fn parse_session_number(name: Text) -> SessionNumber? {
+  number = try SessionNumber.of(try name.to_int())
+  if name == "{number}" { number } else { none }
+}
+
+fn Turn.session_folder(self, session: SessionNumber) -> Path { "{@folder.top}/sessions/{session}" }
+fn Turn.holds_path(self, session: SessionNumber) -> Path { "{@session_folder(session)}/holds.json" }
 
 // Leaves out hidden names, such as those of saves that a crash cut short.
 fn names_in(folder: Path) -> List<Text> {

@@ -52,3 +52,36 @@ test "only one process has a turn at a time" {
   _ = take turn
   _ = folder.take_turn()
 }
+
+test "a session's holds last as long as its seat does" {
+  turn = new_folder().take_turn()
+  rock = turn.take_seat(Lineup("rock", at(9)))
+  pop = turn.take_seat(Lineup("pop", at(9)))
+  turn.post_holds(rock, playlist("rock", 9).lineup)
+  expect turn.read_holds() == [
+    Holds { session: rock.session, lineup: playlist("rock", 9).lineup },
+    Holds { session: pop.session, lineup: Lineup("pop", at(9)) },
+  ]
+
+  _ = take rock
+  expect turn.read_holds().map(holds => holds.session) == [pop.session]
+}
+
+test "a new session is younger than any before it, and clears away the dead" {
+  turn = new_folder().take_turn()
+  oldest = turn.take_seat(Lineup("rock", at(9)))
+  for number in 2..=11 {
+    expect turn.take_seat(Lineup("pop", at(9))).session == number
+  }
+
+  expect oldest.session == 1 and io.list_names("g/sessions") == ["1", "11"]
+}
+
+test "what a dead session left can be damaged, or impossible to remove" {
+  turn = new_folder().take_turn()
+  _ = turn.take_seat(Lineup("rock", at(9)))
+  io.save("g/sessions/1/holds.json", "rubbish")
+  Fs.denied = ["g/sessions/1/holds.json"]
+  pop = turn.take_seat(Lineup("pop", at(9)))
+  expect turn.read_holds().map(holds => holds.session) == [pop.session]
+}
