@@ -1,0 +1,96 @@
+// One scheduler's work on one hour of one station. Each step takes a turn, looks at the rest of the
+// group afresh, decides, and posts its holds or its playlist before the turn ends.
+import ./board { Block, Board, Holds, SessionNumber }
+import ./filler
+import ./folder { Folder, Playlist, Seat, Turn }
+import ./hours { Hour }
+import ./library { Library }
+import ./lineup { Lineup }
+
+pub type Session {
+  folder: Folder,
+  seat: Seat,
+  pub readonly lineup: Lineup,
+  blocked: Map<Text, Block> = Map(),  // the latest reason for each song, by its id
+}
+
+pub type Problem =
+  | unknown_station
+  | already_committed
+  | already_open(SessionNumber)
+  | holds_are_gone
+  | not_full(seconds_left: Int)
+  | tracks_lost(List<Block>)
+
+pub fn Session.open(folder: Folder, station: Str, hour: Hour) -> Session {
+  if not folder.read_group().stations.any(name => name == station) { fail Problem.unknown_station }
+
+  lineup = Lineup(station, hour)
+  turn = folder.take_turn()
+  if folder.read_playlist(station, hour) is not none { fail Problem.already_committed }
+  for holds in turn.read_holds() {
+    if is_same_slot(holds.lineup, lineup) { fail Problem.already_open(holds.session) }
+  }
+
+  Session { folder, seat: turn.take_seat(lineup), lineup }
+}
+
+pub fn Session.number(self) -> SessionNumber { @seat.session }
+
+// Fills the hour, in place of any tracks that were lost. Returns the board that it went by.
+pub fn Session.fill(edit self, library: Library) -> Board {
+  claim if fails { @lineup == old @lineup }
+
+  turn = @folder.take_turn()
+  board = @read_board(turn)
+  filled = filler.fill(@lineup, library.songs, board)
+  turn.post_holds(@seat, filled.lineup)
+  @lineup = filled.lineup
+  @remember(filled.passed_over)
+  board
+}
+
+// What has to be true of an hour when it's saved.
+pub spec fn may_commit(lineup: Lineup, board: Board) -> Bool {
+  lineup.is_full() and every play in lineup.plays { board.allows(play, lineup.plays) }
+}
+
+pub fn Session.commit(self) -> Playlist {
+  // The check and the save share one turn, so nothing can come between them.
+  claim Folder.take_turn.calls.size <= 1
+  claim if succeeds {
+    result.lineup == @lineup and Turn.save_playlist(_, result) returned _
+  }
+
+  turn = @folder.take_turn()
+  board = @read_board(turn)
+  objections = board.objections(@lineup)
+  if not objections.is_empty() { fail Problem.tracks_lost(objections) }
+  if not @lineup.is_full() { fail Problem.not_full(@lineup.seconds_left()) }
+
+  blocked = @blocked.values()
+    .filter(block => not @lineup.plays.any(play => play.song.id == block.wanted.song.id))
+    .sorted_by(block => block.wanted.start)
+  playlist = Playlist { lineup: @lineup, blocked }
+  turn.save_playlist(playlist)
+  playlist
+}
+
+// The gaps are read each time, so that a session that was left open can't commit by old ones.
+pub fn Session.read_board(self, turn: Turn) -> Board {
+  gaps = @folder.read_group().gaps()
+  committed = turn.read_committed(@lineup.hour, gaps)
+  if committed.any(lineup => is_same_slot(lineup, @lineup)) { fail Problem.already_committed }
+
+  // If someone has emptied sessions/, this session's number may now be another's.
+  var others = turn.read_holds()
+  own = others.find(Holds { session: @number(), lineup: @lineup }) else fail Problem.holds_are_gone
+  _ = others.remove(own)
+  Board { session: @number(), gaps, committed, others }
+}
+
+fn Session.remember(edit self, blocks: [Block]) {
+  for block in blocks { @blocked[block.wanted.song.id] = block }
+}
+
+fn is_same_slot(a: Lineup, b: Lineup) -> Bool { a.station == b.station and a.hour == b.hour }
