@@ -49,7 +49,7 @@ fn Folder.playlist_path(self, station: Str, hour: Hour) -> Path {
   "{@top}/playlists/{hour_name}/{station}.json"
 }
 
-pub fn Folder.read_playlist(self, station: Str, hour: Hour) -> Playlist? {
+fn Folder.read_playlist(self, station: Str, hour: Hour) -> Playlist? {
   path = @playlist_path(station, hour)
   saved = io.read(path) catch io.Error { reason: :missing, .. } { return none }
   playlist = json.decode_saved<Playlist>(saved) catch e { fail bad_file(path, "{e}") }
@@ -84,11 +84,23 @@ pub fn Turn.read_committed(self, near: Hour, gaps: Gaps) -> List<Lineup> {
   lineups
 }
 
+// Returns a playlist that's safe to call committed. It's synced first, in case its own session was
+// killed just before it did that.
+pub fn Turn.find_playlist(self, station: Str, hour: Hour) -> Playlist? {
+  playlist = try @folder.read_playlist(station, hour)
+  io.sync_parent(@folder.playlist_path(station, hour))
+  playlist
+}
+
 pub fn Turn.save_playlist(self, playlist: Playlist) {
   hour_name = "{playlist.lineup.hour}"
   io.make_folders("{@folder.top}/playlists/{hour_name}")
   path = @folder.playlist_path(playlist.lineup.station, playlist.lineup.hour)
-  io.save_new(path, json.encode(playlist))
+  io.save_new(path, json.encode(playlist)) catch e {
+    // After a failed sync the file may be there, and yet be lost in a power cut.
+    if e.reason is :other { io.remove(path) }
+    fail e
+  }
 }
 
 // A session's place in the folder. The session is alive for as long as it has this lock, which the

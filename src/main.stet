@@ -3,8 +3,12 @@
 // Schedules music for a group of radio stations that share the folder GROUP.
 import cli
 import io
-import system
-import ./folder { Folder }
+import ./filler { Stuck }
+import ./folder { Folder, Playlist }
+import ./hours { Hour }
+import ./library { Library }
+import ./report
+import ./session { Problem, Session }
 
 // Fills sister stations' playlists, and keeps songs and artists apart across the group.
 data Options {
@@ -12,22 +16,96 @@ data Options {
   command: Command,
 }
 
-Options is cli.Cli { group as "GROUP", command as "COMMAND" }
-
 type Command =
+  | fill(station: Text, hour: Hour, Fill)  // fill and commit an hour, such as 2027-03-01T09 (UTC)
+  | playlist(station: Text, hour: Hour, Show)  // print a committed hour
+  | holds  // list the live sessions, and what they hold
   | library  // list the songs
 
-fn list_library(group: Folder) {
-  for song in group.read_library().songs { Console.print("{song}") }
+data Fill {
+  hours: HourCount = 1,  // how many hours in a row
+}
+
+data Show {
+  csv: Bool,  // print CSV, for a playout system
+}
+
+type HourCount = Int where it >= 1
+
+Options is cli.Cli { group as "GROUP", command as "COMMAND" }
+Fill is cli.Cli
+Show is cli.Cli
+
+// The schedule doesn't allow what was asked. The reason is whole lines.
+data Refused { station: Text, hour: Hour, reason: Text }
+
+// Hours that are already committed are left alone, so a run that was cut short can be repeated.
+fn fill_hours(group: Folder, station: Str, first: Hour, count: HourCount) {
+  songs = group.read_library()
+  var hour = first
+  for done in 0..count {
+    if done > 0 {
+      hour = hour.next() else fail Refused { station, hour, reason: "no hour follows it\n" }
+    }
+
+    playlist = fill_hour(group, station, hour, songs) catch Problem(problem) {
+      if problem is not :already_committed {
+        fail Refused { station, hour, reason: report.problem(problem, hour) }
+      }
+
+      io.write_stdout(report.line("{station} {hour} is already committed"))
+      continue
+    }
+
+    io.write_stdout(report.playlist(playlist))
+  }
+}
+
+fn fill_hour(group: Folder, station: Str, hour: Hour, songs: Library) -> Playlist {
+  var work = Session.open(group, station, hour)
+  loop {
+    _ = work.fill(songs) catch Stuck(dead_end) {
+      fail Refused { station, hour, reason: report.stuck(dead_end, hour) }
+    }
+
+    // An older session may have taken some of the songs in between.
+    return work.commit() catch Problem.tracks_lost(_) { continue }
+  }
+}
+
+fn print_playlist(group: Folder, station: Str, hour: Hour, options: Show) {
+  found = group.take_turn().find_playlist(station, hour)
+  playlist = found
+    else fail Refused { station, hour, reason: report.line("the hour isn't committed") }
+  io.write_stdout(
+    if options.csv { report.playlist_csv(playlist.lineup) } else { report.playlist(playlist) }
+  )
+}
+
+fn print_holds(group: Folder) {
+  live = group.take_turn().read_holds()
+  io.write_stdout(report.sessions(live))
+}
+
+fn run(group: Folder, command: Command) {
+  match command {
+    :fill(station, hour, options) => fill_hours(group, station, hour, options.hours)
+    :playlist(station, hour, options) => print_playlist(group, station, hour, options)
+    :holds => print_holds(group)
+    :library => io.write_stdout(report.library(group.read_library().songs))
+  }
 }
 
 fn main() -> u8 {
   options = cli.read<Options>("sisters") catch e { return cli.report(e) }
-  group = Folder(options.group.path())
-  match options.command {
-    :library => list_library(group) catch e {
-      return io.report(2, "sisters: {system.unquoted_line("{e}")}")
+  run(Folder(options.group.path()), options.command) catch e {
+    if e is Refused { station, hour, reason } {
+      io.print_error("sisters: {station} {hour}: {reason.trim_end()}")
+      return 1
     }
+
+    io.print_error("sisters: {e}")
+    return 2
   }
 
   0

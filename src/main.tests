@@ -1,15 +1,150 @@
 // These tests run the real main on a simulated machine.
-import server/scenarios { CommandResult, run_command, write_file }
+import tasks
+import server/scenarios { CommandResult, check_all_or_nothing, run_command, write_file }
+
+const settings = `{"stations":["rock","pop","jazz"],"song_gap_minutes":60,"artist_gap_minutes":10}`
+
+const header = "id,title,artists,length\n"
+
+// Enough for two stations' hours, and no more.
+const four_songs = "a,Rain,Ada,30:00\nb,Sun,Bo,30:00\nc,Wind,Cy,30:00\nd,Snow,Di,30:00\n"
+
+fn with_group(songs: Str, scene: fn()) {
+  scenarios.run(main, autostart: false, () => {
+    write_file("g/group.json", settings)
+    write_file("g/library.csv", header + songs)
+    scene()
+  })
+}
+
+fn output(arguments: Str) -> Text {
+  result = run_command(arguments)
+  expect result.exit_code == 0 and result.stderr == ""
+  result.stdout
+}
 
 test "the library is listed, or its mistake is" with scenarios {
-  scenarios.run(main, autostart: false, () => {
-    write_file("g/library.csv", "id,title,artists,length\ns1,Rain,Ada;Bo,3:05\n")
-    expect run_command("g library") == CommandResult { stdout: "s1 \"Rain\" by Ada; Bo\n" }
+  with_group("s1,Rain,Ada;Bo,3:05\n", () => {
+    expect output("g library") == "s1  3:05  Rain  Ada; Bo\n"
 
-    write_file("g/library.csv", "id,title,artists,length\ns1,,Ada,3:05\n")
+    write_file("g/library.csv", header + "s1,,Ada,3:05\n")
     expect run_command("g library") == CommandResult {
       exit_code: 2,
       stderr: "sisters: g/library.csv: line 2: the title is blank\n",
     }
+  })
+}
+
+test "a playlist says which station blocked a song" with scenarios {
+  with_group("a,Rain,Ada;Bo,70:00\n", () => {
+    expect output("g fill rock 2027-03-01T09") == """
+      rock 2027-03-01T09, committed
+      1  09:00:00  60:00  a  Rain  Ada; Bo  (faded from 70:00)
+
+      """
+
+    write_file("g/library.csv", header + "a,Rain,Ada;Bo,70:00\nb,Sun,Bo,60:00\nc,Wind,Cy,75:00\n")
+    filled = output("g fill pop 2027-03-01T10")
+    expect filled == """
+      pop 2027-03-01T10, committed
+      1  10:00:00  60:00  c  Wind  Cy  (faded from 75:00)
+      Passed over:
+        b "Sun" by Bo at 10:00:00: rock plays Bo in a "Rain" at 09:00:00-10:00:00 (committed)
+        a "Rain" by Ada; Bo at 10:00:00: rock plays it at 09:00:00-10:00:00 (committed)
+
+      """
+    expect output("g playlist pop 2027-03-01T10") == filled
+    expect output("g playlist rock 2027-03-01T09 --csv") == """
+      station,start,end,id,title,artists
+      rock,2027-03-01T09:00:00Z,2027-03-01T10:00:00Z,a,Rain,Ada; Bo
+
+      """
+  })
+}
+
+test "an hour that can't be filled is explained, and leaves nothing behind" with scenarios {
+  with_group("a,Rain,Ada,60:00\n", () => {
+    _ = output("g fill rock 2027-03-01T23")
+    expect run_command("g fill pop 2027-03-02T00") == CommandResult {
+      exit_code: 1,
+      stderr: """
+        sisters: pop 2027-03-02T00: no song in the library was free at 00:00:00
+        For example:
+          a "Rain" by Ada at 00:00:00: rock plays it at 2027-03-01 23:00:00-00:00:00 (committed)
+
+        """,
+    }
+
+    expect run_command("g playlist pop 2027-03-02T00").exit_code == 1
+    expect output("g holds") == "No session is open.\n"
+  })
+}
+
+test "several hours are filled around one that's already committed" with scenarios {
+  with_group(four_songs + "e,Hail,Ed,30:00\nf,Fog,Flo,30:00\n", () => {
+    committed = output("g fill rock 2027-03-01T10")
+    report = output("g fill rock 2027-03-01T09 --hours 3")
+    expect report.contains("rock 2027-03-01T10 is already committed\nrock 2027-03-01T11, committed")
+    expect output("g playlist rock 2027-03-01T10") == committed
+  })
+}
+
+test "a mistake on the command line is refused" with scenarios {
+  with_group(four_songs, () => {
+    expect run_command("g fill folk 2027-03-01T09").stderr
+      == "sisters: folk 2027-03-01T09: group.json has no such station\n"
+    expect run_command("g fill rock 9am").stderr.contains("such as 2027-03-01T09")
+    expect run_command("g fill rock 2027-03-01T09 --hours 0").exit_code == 2
+    expect run_command("g fill rock 9999-12-31T23 --hours 2").stderr.contains("no hour follows it")
+    expect run_command("elsewhere holds").exit_code == 2
+  })
+}
+
+fn committed_ids(station: Str, hour: Str) -> List<Text> {
+  result = run_command("g playlist {station} 2027-03-01T{hour} --csv")
+  result.stdout.lines()
+    .filter_map(row => row.split(',').get(3))
+    .filter(id => id != "id")
+    .map(id => "{id}")
+}
+
+test "stations that fill at the same time never share a song" with scenarios {
+  with_group(four_songs + "e,Hail,Ed,30:00\nf,Fog,Flo,30:00\n", () => {
+    stations: [Str] = ["rock", "pop", "jazz"]
+    results = simulate(only: [], () => {
+      tasks.map_index(3, i => run_command("g fill {stations[i]} 2027-03-01T09"))
+    })
+
+    expect results.all(result => result.exit_code == 0)
+    expect stations.flat_map(station => committed_ids(station, "09")).sorted()
+      == ["a", "b", "c", "d", "e", "f"]
+  })
+}
+
+test "two runs for the same hour commit it once" with scenarios {
+  with_group(four_songs, () => {
+    results =
+      simulate(only: [], () => tasks.map_index(2, _ => run_command("g fill rock 2027-03-01T09")))
+    expect results.count(result => result.stdout.contains("T09, committed")) == 1
+  })
+}
+
+test "whatever fails, an hour is committed whole or not at all" with scenarios {
+  with_group(four_songs, () => {
+    _ = output("g fill pop 2027-03-01T09")
+    reads: List<Text> = ["g playlist rock 2027-03-01T09", "g playlist pop 2027-03-01T09", "g holds"]
+
+    // What dead sessions leave isn't synced, and is never read.
+    leftovers = List.filled_by(4, i => "g/sessions/{i + 1}/holds.json")
+    check_all_or_nothing("g fill rock 2027-03-01T09", reads: reads, ignored_files: leftovers)
+  })
+}
+
+test "a run that dies at any point blocks nobody, unless it had committed" with scenarios {
+  with_group("a,Rain,Ada,30:00\nb,Sun,Bo,30:00\n", () => {
+    _ = simulate(() => run_command("g fill rock 2027-03-01T09"))
+    rock_has_committed = not committed_ids("rock", "09").is_empty()
+    expect run_command("g fill pop 2027-03-01T09").exit_code
+      == if rock_has_committed { 1 } else { 0 }
   })
 }

@@ -27,7 +27,7 @@ pub fn Session.open(folder: Folder, station: Str, hour: Hour) -> Session {
 
   lineup = Lineup(station, hour)
   turn = folder.take_turn()
-  if folder.read_playlist(station, hour) is not none { fail Problem.already_committed }
+  if turn.find_playlist(station, hour) is not none { fail Problem.already_committed }
   for holds in turn.read_holds() {
     if is_same_slot(holds.lineup, lineup) { fail Problem.already_open(holds.session) }
   }

@@ -29,7 +29,8 @@ test "an hour has one session, and is committed once" {
 
   rock = filled(folder, "rock", 9)
   expect Session.open(folder, "rock", at(9)) fails :already_open(1)
-  expect rock.commit() == folder.read_playlist("rock", at(9))
+  playlist = rock.commit()
+  expect folder.take_turn().find_playlist("rock", at(9)) == playlist
   expect rock.commit() fails :already_committed
   expect Session.open(folder, "rock", at(9)) fails :already_committed
 }

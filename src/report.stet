@@ -1,0 +1,140 @@
+// What the schedulers read. Each function returns whole lines.
+import csv
+import printf
+import time
+import unicode
+import ./board { Block, Holds, Standing }
+import ./filler { Stuck }
+import ./folder { Playlist }
+import ./hours { Hour, Second, show_length }
+import ./lineup { Lineup }
+import ./plays { Play }
+import ./session { Problem }
+import ./songs { Song }
+
+// Titles and names come from other people's files, and mustn't be able to control the terminal.
+pub fn line(text: Str) -> Text { printf.replace_control_chars(text) + "\n" }
+
+pub fn slot(lineup: Lineup) -> Text { "{lineup.station} {lineup.hour}" }
+
+pub fn library(songs: [Song]) -> Text {
+  rows: List<List<Text>> = songs.map(song => {
+    [song.id, show_length(song.seconds), "{song.title}", song.credit()]
+  })
+
+  unicode.format_table(rows, [:left, :right])
+}
+
+pub fn tracks(lineup: Lineup) -> Text {
+  var rows = List<List<Text>>()
+  for index, play in lineup.plays {
+    start = lineup.hour.show_time(play.start)
+    length = show_length(play.end - play.start)
+    var row: List<Text> = [
+      "{index + 1}",
+      start,
+      length,
+      play.song.id,
+      "{play.song.title}",
+      play.song.credit(),
+    ]
+    if play.end - play.start < play.song.seconds {
+      row.push("(faded from {show_length(play.song.seconds)})")
+    }
+
+    rows.push(row)
+  }
+
+  unicode.format_table(rows, [:right, :left, :right])
+}
+
+pub fn playlist(committed: Playlist) -> Text {
+  line("{slot(committed.lineup)}, committed")
+    + tracks(committed.lineup)
+    + blocks("Passed over:", committed.blocked, committed.lineup.hour)
+}
+
+// For a playout system.
+pub fn playlist_csv(lineup: Lineup) -> Text {
+  var out = csv.Writer.for_programs(',', line_ending: :lf)
+  out.write_row(["station", "start", "end", "id", "title", "artists"])
+  for play in lineup.plays {
+    out.write_row([
+      lineup.station,
+      timestamp(play.start),
+      timestamp(play.end),
+      play.song.id,
+      "{play.song.title}",
+      play.song.credit(),
+    ])
+  }
+
+  out.take_text()
+}
+
+fn timestamp(at: Second) -> Text { "{time.Timestamp.of(Moment.from_seconds(at))}" }
+
+pub fn sessions(live: [Holds]) -> Text {
+  if live.is_empty() { return line("No session is open.") }
+  live
+    .map(holds => line("{slot(holds.lineup)}, session {holds.session}") + tracks(holds.lineup))
+    .join("")
+}
+
+// Returns nothing, not even the heading, if there are no blocks.
+pub fn blocks(heading: Str, found: [Block], hour: Hour) -> Text {
+  if found.is_empty() { return "" }
+
+  var text = line(heading)
+  for block in found {
+    start = hour.show_time(block.wanted.start)
+    text += line("  {block.wanted.song} at {start}: {cause(block, hour)}")
+  }
+
+  text
+}
+
+// Says which station's choice it was, as in "pop plays it at 09:00:00-09:04:00 (committed)".
+pub fn cause(block: Block, hour: Hour) -> Text {
+  rival = block.rival.song
+  choice = match block.rule {
+    :song_gap => if rival.id == block.wanted.song.id { "it" } else { "it as {rival.id}" }
+    :artist_gap => "{shared_artists(rival, block.wanted.song)} in {rival.id} \"{rival.title}\""
+  }
+
+  "{block.station} plays {choice} at {span(block.rival, hour)} ({standing(block.standing)})"
+}
+
+fn shared_artists(a: Song, b: Song) -> Text {
+  shared_names = a.artists.filter(ours => b.artists.any(theirs => ours.key == theirs.key))
+  shared_names.map(name => "{name}").join(" and ")
+}
+
+fn span(play: Play, hour: Hour) -> Text {
+  "{hour.show_time(play.start)}-{hour.show_time(play.end)}"
+}
+
+fn standing(of: Standing) -> Text {
+  match of {
+    :committed => "committed"
+    :older_hold(session) => "held by older session {session}"
+    :own_hour => "in this hour"
+    :younger_hold(session) => "held by younger session {session}"
+  }
+}
+
+pub fn stuck(dead_end: Stuck, hour: Hour) -> Text {
+  line("no song in the library was free at {hour.show_time(dead_end.at)}")
+    + blocks("For example:", dead_end.examples, hour)
+}
+
+pub fn problem(what: Problem, hour: Hour) -> Text {
+  match what {
+    :unknown_station => line("group.json has no such station")
+    :already_committed => line("the hour is already committed")
+    :already_open(session) => line("session {session} is working on the hour")
+    :holds_are_gone => line("this session's holds were removed from the folder, so start another")
+    :not_full(seconds_left) => line("{show_length(seconds_left)} of the hour is still empty")
+    :tracks_lost(lost) => blocks("these tracks have to change first:", lost, hour)
+  }
+}
