@@ -91,6 +91,29 @@ pub fn Board.objections(self, lineup: Lineup) -> List<Block> {
   lineup.plays.filter_map(play => @find_block(play, lineup.station, lineup.plays))
 }
 
+// Returns every choice of the rest of the group's that clashes with this play.
+pub fn Board.all_clashes(self, play: Play) -> List<Block> {
+  var found = List<Block>()
+  for lineup in @committed { found += @clashes_in(play, lineup, :committed) }
+  for holds in @others {
+    is_older = holds.session < @session
+    standing: Standing = if is_older {
+      :older_hold(holds.session)
+    } else {
+      :younger_hold(holds.session)
+    }
+
+    found += @clashes_in(play, holds.lineup, standing)
+  }
+
+  found
+}
+
+fn Board.clashes_in(self, play: Play, lineup: Lineup, standing: Standing) -> List<Block> {
+  rivals = lineup.plays.filter(other => clash(play, other, @gaps))
+  rivals.map(rival => @block(play, rival, lineup.station, standing))
+}
+
 fn Board.find_clash(self, play: Play, lineup: Lineup, standing: Standing) -> Block? {
   rival = try lineup.plays.first_where(other => clash(play, other, @gaps))
   @block(play, rival, lineup.station, standing)

@@ -3,6 +3,7 @@
 // Schedules music for a group of radio stations that share the folder GROUP.
 import cli
 import io
+import ./console
 import ./filler { Stuck }
 import ./folder { Folder, Playlist }
 import ./hours { Hour }
@@ -18,6 +19,7 @@ data Options {
 
 type Command =
   | fill(station: Text, hour: Hour, Fill)  // fill and commit an hour, such as 2027-03-01T09 (UTC)
+  | schedule(station: Text, hour: Hour)  // work on an hour by hand, with commands on standard input
   | playlist(station: Text, hour: Hour, Show)  // print a committed hour
   | holds  // list the live sessions, and what they hold
   | library  // list the songs
@@ -73,6 +75,17 @@ fn fill_hour(group: Folder, station: Str, hour: Hour, songs: Library) -> Playlis
   }
 }
 
+fn schedule(group: Folder, station: Str, hour: Hour) {
+  songs = group.read_library()
+  var work = Session.open(group, station, hour) catch Problem(problem) {
+    fail Refused { station, hour, reason: report.problem(problem, hour) }
+  }
+
+  if console.run(edit work, songs) is :input_ended {
+    fail Refused { station, hour, reason: "the input ended, and the hour wasn't committed\n" }
+  }
+}
+
 fn print_playlist(group: Folder, station: Str, hour: Hour, options: Show) {
   found = group.take_turn().find_playlist(station, hour)
   playlist = found
@@ -90,6 +103,7 @@ fn print_holds(group: Folder) {
 fn run(group: Folder, command: Command) {
   match command {
     :fill(station, hour, options) => fill_hours(group, station, hour, options.hours)
+    :schedule(station, hour) => schedule(group, station, hour)
     :playlist(station, hour, options) => print_playlist(group, station, hour, options)
     :holds => print_holds(group)
     :library => io.write_stdout(report.library(group.read_library().songs))

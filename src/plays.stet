@@ -8,6 +8,11 @@ pub data Play { song: Song, start: Second, end: Second } where start < end
 // The least time, in seconds, from the end of one play to the start of the next.
 pub data Gaps { song: Size, artist: Size }
 
+// The gap that two songs need, if they're the same or share an artist.
+pub fn Gaps.between(self, a: Song, b: Song) -> Size {
+  max(if is_same_song(a, b) { @song } else { 0 }, if shares_artist(a, b) { @artist } else { 0 })
+}
+
 pub fn is_within(a: Play, b: Play, gap: Size) -> Bool {
   b.start - a.end < gap and a.start - b.end < gap
 }

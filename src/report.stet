@@ -3,7 +3,8 @@ import csv
 import printf
 import time
 import unicode
-import ./board { Block, Holds, Standing }
+import ./board { Block, Board, Holds, Standing }
+import ./edits { Refusal }
 import ./filler { Stuck }
 import ./folder { Playlist }
 import ./hours { Hour, Second, show_length }
@@ -46,6 +47,35 @@ pub fn tracks(lineup: Lineup) -> Text {
   }
 
   unicode.format_table(rows, [:right, :left, :right])
+}
+
+// An hour that's being worked on, and how it stands with the rest of the group.
+pub fn draft(lineup: Lineup, board: Board) -> Text {
+  overridden = lineup.plays.filter_map(play => board.find_younger_hold(play))
+  var text = tracks(lineup)
+    + blocks("These can't stay:", board.objections(lineup), lineup.hour)
+    + blocks("These override younger sessions' holds:", overridden, lineup.hour)
+  if not lineup.is_full() {
+    text += line("{show_length(lineup.seconds_left())} is still empty.")
+  }
+
+  text
+}
+
+// Lists the other hours' choices that keep a song out of any part of this one.
+pub fn rivals(song: Song, hour: Hour, board: Board) -> Text {
+  found = board.all_clashes(Play { song, start: hour.start(), end: hour.end() })
+  if found.is_empty() { return line("No other hour's choice blocks {song}.") }
+
+  var text = line("{song}:")
+  for block in found {
+    gap = board.gaps.between(song, block.rival.song)
+    from = hour.show_time(max(block.rival.start - gap, hour.start()))
+    until = hour.show_time(min(block.rival.end + gap, hour.end()))
+    text += line("  ruled out {from}-{until}: {cause(block, hour)}")
+  }
+
+  text
 }
 
 pub fn playlist(committed: Playlist) -> Text {
@@ -136,5 +166,13 @@ pub fn problem(what: Problem, hour: Hour) -> Text {
     :holds_are_gone => line("this session's holds were removed from the folder, so start another")
     :not_full(seconds_left) => line("{show_length(seconds_left)} of the hour is still empty")
     :tracks_lost(lost) => blocks("these tracks have to change first:", lost, hour)
+  }
+}
+
+pub fn refusal(why: Refusal, hour: Hour) -> Text {
+  match why {
+    :hour_is_full => line("the hour is full")
+    :no_such_track => line("the hour has no such track")
+    :blocked(found) => blocks("these tracks would clash:", found, hour)
   }
 }

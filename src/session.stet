@@ -1,6 +1,7 @@
 // One scheduler's work on one hour of one station. Each step takes a turn, looks at the rest of the
 // group afresh, decides, and posts its holds or its playlist before the turn ends.
 import ./board { Block, Board, Holds, SessionNumber }
+import ./edits { Edit }
 import ./filler
 import ./folder { Folder, Playlist, Seat, Turn }
 import ./hours { Hour }
@@ -50,6 +51,26 @@ pub fn Session.fill(edit self, library: Library) -> Board {
   board
 }
 
+// Makes the edit if every track that it moves is still allowed. Returns the board that it went by.
+pub fn Session.change(edit self, change: Edit) -> Board {
+  claim if fails { @lineup == old @lineup }
+  claim before Turn.post_holds(_, _, posted) { edits.apply returned posted }
+  claim if succeeds { Turn.post_holds(_, _, @lineup) returned _ }
+
+  turn = @folder.take_turn()
+  board = @read_board(turn)
+  edited = edits.apply(change, @lineup, board) catch refusal {
+    if refusal is :blocked(blocks) { @remember(blocks) }
+    fail refusal
+  }
+
+  turn.post_holds(@seat, edited)
+  @lineup = edited
+  board
+}
+
+pub fn Session.look(self) -> Board { @read_board(@folder.take_turn()) }
+
 // What has to be true of an hour when it's saved.
 pub spec fn may_commit(lineup: Lineup, board: Board) -> Bool {
   lineup.is_full() and every play in lineup.plays { board.allows(play, lineup.plays) }
@@ -77,7 +98,7 @@ pub fn Session.commit(self) -> Playlist {
 }
 
 // The gaps are read each time, so that a session that was left open can't commit by old ones.
-pub fn Session.read_board(self, turn: Turn) -> Board {
+fn Session.read_board(self, turn: Turn) -> Board {
   gaps = @folder.read_group().gaps()
   committed = turn.read_committed(@lineup.hour, gaps)
   if committed.any(lineup => is_same_slot(lineup, @lineup)) { fail Problem.already_committed }
