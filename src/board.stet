@@ -93,6 +93,8 @@ pub fn Board.objections(self, lineup: Lineup) -> List<Block> {
 
 // Returns every choice of the rest of the group's that clashes with this play.
 pub fn Board.all_clashes(self, play: Play) -> List<Block> {
+  claim every block in result { block.wanted == play and @bears_out(block, "", []) }
+
   var found = List<Block>()
   for lineup in @committed { found += @clashes_in(play, lineup, :committed) }
   for holds in @others {

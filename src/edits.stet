@@ -1,6 +1,7 @@
 // The changes that a person makes to an hour by hand.
 import ./board { Block, Board }
 import ./lineup { Lineup }
+import ./plays { clash }
 import ./songs { Song }
 
 // A position counts from 0.
@@ -15,6 +16,11 @@ pub fn apply(change: Edit, lineup: Lineup, board: Board) -> Lineup {
     result.station == lineup.station
       and result.hour == lineup.hour
       and every play in result.plays { lineup.plays.has(play) or board.allows(play, result.plays) }
+  }
+
+  // An edit is only called blocked if something clashes.
+  claim if fails Refusal.blocked(blocks) {
+    not blocks.is_empty() and every block in blocks { clash(block.wanted, block.rival, board.gaps) }
   }
 
   var songs = lineup.songs()

@@ -52,3 +52,10 @@ pub fn Lineup.push(edit self, song: Song) {
 
   @plays.push(@next_play(song))
 }
+
+pub proof fn tracks_are_in_order(lineup: Lineup, earlier: Int, later: Int) {
+  require 0 <= earlier < later < lineup.plays.size
+  claim lineup.plays[earlier].end <= lineup.plays[later].start
+
+  if earlier + 1 < later { tracks_are_in_order(lineup, earlier, later - 1) }
+}

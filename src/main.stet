@@ -11,6 +11,22 @@ import ./library { Library }
 import ./report
 import ./session { Problem, Session }
 
+// Every playlist that's saved is full, and is clear of the board that its own commit has just read.
+claim before folder.Turn.save_playlist(_, playlist) inside Session.commit {
+  last Session.read_board returned board and session.may_commit(playlist.lineup, board)
+}
+
+// Nothing else is written but holds and the sessions' own folders.
+claim never uses files except [
+  files.read,
+  Folder.take_turn,
+  folder.Turn.find_playlist,
+  folder.Turn.read_holds,
+  folder.Turn.take_seat,
+  folder.Turn.post_holds,
+  folder.Turn.save_playlist,
+]
+
 // Fills sister stations' playlists, and keeps songs and artists apart across the group.
 data Options {
   group: cli.File,  // the group's shared folder

@@ -6,7 +6,8 @@ import ./filler
 import ./folder { Folder, Playlist, Seat, Turn }
 import ./hours { Hour }
 import ./library { Library }
-import ./lineup { Lineup }
+import ./lineup { Lineup, tracks_are_in_order }
+import ./plays { clash }
 
 pub type Session {
   folder: Folder,
@@ -74,6 +75,33 @@ pub fn Session.look(self) -> Board { @read_board(@folder.take_turn()) }
 // What has to be true of an hour when it's saved.
 pub spec fn may_commit(lineup: Lineup, board: Board) -> Bool {
   lineup.is_full() and every play in lineup.plays { board.allows(play, lineup.plays) }
+}
+
+// The rule from the other side: what a commit can never do to the group.
+pub proof fn a_commit_harms_nobody(lineup: Lineup, board: Board) {
+  require may_commit(lineup, board)
+  claim every ours in lineup.plays {
+    every other in board.committed {
+      every theirs in other.plays { not clash(theirs, ours, board.gaps) }
+    }
+  }
+
+  claim every ours in lineup.plays {
+    every holds in board.others {
+      holds.session >= board.session
+        or every theirs in holds.lineup.plays { not clash(theirs, ours, board.gaps) }
+    }
+  }
+
+  claim every i, ours in lineup.plays {
+    every j, another in lineup.plays { i == j or not clash(ours, another, board.gaps) }
+  }
+
+  prove every j in 0..lineup.plays.size {
+    every i in 0..j { lineup.plays[i].end <= lineup.plays[j].start }
+  } by {
+    tracks_are_in_order(lineup, i, j)
+  }
 }
 
 pub fn Session.commit(self) -> Playlist {
