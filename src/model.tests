@@ -1,0 +1,183 @@
+// Several sessions take random steps in one folder, beside a plain model that's written from the
+// rules in NOTES.md. The model counts whole minutes, and calls none of the program's rules.
+import io
+import system { FakeDisk }
+import ./edits { Edit, Refusal }
+import ./filler { Stuck }
+import ./folder { Folder }
+import ./library { Library }
+import ./samples { at }
+import ./session { Problem, Session }
+import ./songs { Song }
+
+with Fs, Disk, FileInfo, FileControl = FakeDisk.new()
+
+const song_gap = 50
+const artist_gap = 10
+
+table Tune   | title: Str | artists: Str | minutes: Int {
+  rain       | "Rain"     | "Ada"        | 20
+  rain_live  | "Rain"     | "Ada"        | 30
+  rain_cover | "Rain"     | "Bo"         | 10
+  sun        | "Sun"      | "Ada"        | 10
+  duet       | "Duet"     | "Bo;Cy"      | 25
+  wind       | "Wind"     | "Cy"         | 40
+  snow       | "Snow"     | "Di"         | 35
+  hail       | "Hail"     | "Ed"         | 9
+  fog        | "Fog"      | "Flo;Di"     | 31
+  mist       | "Mist"     | "Gus"        | 61
+}
+
+table Slot | station: Str | hour: Int {
+  rock_9   | "rock"       | 9
+  pop_9    | "pop"        | 9
+  pop_10   | "pop"        | 10
+  rock_11  | "rock"       | 11
+}
+
+type Track = Int where 0 <= it <= 2
+type Action = add(Tune) | swap(Track, Tune) | drop(Track) | fill | commit | die
+
+// A song, and each minute of the day that it's on the air.
+data Airing { tune: Tune, minutes: List<Int> }
+
+data Draft { slot: Slot, tunes: List<Tune> }
+
+// `live` is in order of age, oldest first.
+data Model { live: List<Draft> = [], committed: List<Draft> = [] }
+
+fn airings(draft: Draft) -> List<Airing> {
+  var found = List<Airing>(), minute = 0
+  for tune in draft.tunes {
+    if minute >= 60 { break }
+    on_air = List.filled_by(tune.minutes, i => minute + i).filter(one => one < 60)
+    found.push(Airing { tune, minutes: on_air.map(one => draft.slot.hour * 60 + one) })
+    minute += tune.minutes
+  }
+
+  found
+}
+
+fn is_repeat(a: Airing, b: Airing) -> Bool {
+  same_artist = a.tune.artists.split(';').any(name => b.tune.artists.split(';').has(name))
+  if not same_artist { return false }
+  gap = if a.tune.title == b.tune.title { song_gap } else { artist_gap }
+  a.minutes.any(first => b.minutes.any(second => (first - second).abs() <= gap))
+}
+
+// Whether a track of `draft` is free to play, when the first `older` live sessions outrank it.
+fn Model.is_free(self, airing: Airing, draft: Draft, older: Int) -> Bool {
+  rivals = (@committed + @live[..older]).flat_map(other => airings(other))
+  own = airings(draft).filter(other => other != airing)
+  not (rivals + own).any(other => is_repeat(airing, other))
+}
+
+fn Model.may_commit(self, index: Int) -> Bool {
+  draft = @live[index]
+  draft.tunes.sum(tune => tune.minutes) >= 60
+    and airings(draft).all(airing => @is_free(airing, draft, index))
+}
+
+// Returns whether the change is made.
+fn Model.change(edit self, index: Int, action: Action) -> Bool {
+  before = airings(@live[index])
+  var draft = copy @live[index]
+  match action {
+    :add(tune) if draft.tunes.sum(one => one.minutes) < 60 => draft.tunes.push(tune)
+    :swap(track, tune) if track < draft.tunes.size => draft.tunes[track] = tune
+    :drop(track) if track < draft.tunes.size => _ = draft.tunes.remove(track)
+    else => return false
+  }
+
+  after = airings(draft)
+  if not after.all(airing => before.has(airing) or @is_free(airing, draft, index)) { return false }
+  @live[index].tunes = after.map(airing => airing.tune)
+  true
+}
+
+fn new_folder() -> Folder {
+  io.make_folders("g")
+  gaps = "\"song_gap_minutes\":{song_gap},\"artist_gap_minutes\":{artist_gap}"
+  io.save("g/group.json", `{"stations":["rock","pop"],` + gaps + "}")
+  rows = Tune.all.map(tune => "{tune.name},{tune.title},{tune.artists},{tune.minutes}:00\n")
+  io.save("g/library.csv", "id,title,artists,length\n" + rows.join(""))
+  Folder("g")
+}
+
+fn tunes_of(songs: [Song]) -> List<Tune> {
+  songs.map(song => Tune.from_name(song.id) else panic("every song is a tune"))
+}
+
+fn try_change(edit work: Session, action: Action, library: Library) -> Bool {
+  change: Edit = match action {
+    :add(tune) => :add(library.songs[Int(tune)])
+    :swap(track, tune) => :swap(track, library.songs[Int(tune)])
+    :drop(track) => :drop(track)
+    else => panic("that isn't a change")
+  }
+
+  _ = work.change(change) catch Refusal(_) { return false }
+  true
+}
+
+fn try_commit(work: Session) -> Bool {
+  _ = work.commit() catch Problem(_) { return false }
+  true
+}
+
+fn try_fill(edit work: Session, library: Library) -> Bool {
+  _ = work.fill(library) catch Stuck(_) { return false }
+  true
+}
+
+test "sessions agree with the model" (steps: List<(Slot, Action)>) {
+  folder = new_folder()
+  library = folder.read_library()
+  var model = Model {}, sessions = List<Session>()
+  for (slot, action) in steps {
+    if model.committed.any(draft => draft.slot == slot) {
+      expect Session.open(folder, slot.station, at(slot.hour)) fails :already_committed
+      continue
+    }
+
+    if not model.live.any(draft => draft.slot == slot) {
+      sessions.push(Session.open(folder, slot.station, at(slot.hour)))
+      model.live.push(Draft { slot, tunes: [] })
+    }
+
+    index = model.live.find_where(draft => draft.slot == slot) else panic("it's open")
+    var has_ended = action is :die
+    match action {
+      :die => {}
+      :fill => if try_fill(edit sessions[index], library) {
+        // The model doesn't say which songs are chosen, only that they have to be fit to commit.
+        model.live[index].tunes = tunes_of(sessions[index].lineup.songs())
+        expect model.may_commit(index)
+      }
+      :commit => {
+        has_ended = try_commit(sessions[index])
+        expect has_ended == model.may_commit(index)
+        if has_ended { model.committed.push(model.live[index]) }
+      }
+      else =>
+        expect try_change(edit sessions[index], action, library) == model.change(index, action)
+    }
+
+    if has_ended {
+      _ = sessions.remove(index)
+      _ = model.live.remove(index)
+    }
+
+    posted = folder.take_turn().read_holds()
+    expect posted.map(holds => tunes_of(holds.lineup.songs()))
+      == model.live.map(draft => draft.tunes)
+  }
+
+  for draft in model.committed {
+    playlist = folder.take_turn().find_playlist(draft.slot.station, at(draft.slot.hour))
+    expect playlist is some(saved) and tunes_of(saved.lineup.songs()) == draft.tunes
+  }
+
+  aired = model.committed.flat_map(draft => airings(draft))
+  for i, airing in aired { expect not aired[..i].any(other => is_repeat(airing, other)) }
+}
