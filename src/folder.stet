@@ -13,9 +13,6 @@ import ./library { BadLibrary, Library }
 import ./lineup { Lineup }
 import ./plays { Gaps, is_in_reach }
 
-// A turn takes a fraction of a second, so a wait this long means that a process is suspended.
-const longest_wait = 60s
-
 pub type Folder { top: Path }
 
 // A committed hour, and why it doesn't have the other songs that were tried.
@@ -64,9 +61,8 @@ fn Folder.read_playlist(self, station: Str, hour: Hour) -> Playlist? {
 // written through a turn. Don't print or read input during one, since that can wait for a person.
 pub type Turn { folder: Folder, lock: io.Lock }
 
-pub fn Folder.take_turn(self) -> Turn {
-  Turn { folder: self, lock: io.lock("{@top}/", longest_wait) }
-}
+// The wait has no limit, since waiters aren't served in order and long runs can keep one out.
+pub fn Folder.take_turn(self) -> Turn { Turn { folder: self, lock: io.lock("{@top}/") } }
 
 // Returns every station's committed hours that could clash with this one, including those of a
 // station that has since left the group.
