@@ -40,15 +40,23 @@ fn parse_song(row: Row, used_ids: Set<Text>) -> Song {
   if id.words().count() != 1 { fail Mistake.bad_id }
   if used_ids.has(id) { fail Mistake.repeated_id }
 
-  // Only a semicolon separates artists, since "&" and "," are part of many bands' names.
   var artists = List<Name>()
-  for artist in row.artists.split(';') {
+  for artist in split_credit(row.artists) {
     artists.push(parse_name(artist) else fail Mistake.no_artist)
   }
 
   title = parse_name(row.title) else fail Mistake.no_title
   seconds = parse_length(row.length.trim()) else fail Mistake.bad_length
   Song { id, title, artists, seconds }
+}
+
+// "&" and "," don't separate artists, since they're part of many bands' names.
+fn split_credit(credit: Str) -> List<Text> {
+  words: List<Str> = credit.words().map(word => {
+    if word.lower_ascii() is "feat." | "ft." | "featuring" { ";" } else { word }
+  })
+
+  words.join(" ").split(';').map(name => "{name}")
 }
 
 fn parse_name(text: Str) -> Name? {

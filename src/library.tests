@@ -8,6 +8,11 @@ test "a row may have quotes, spaces and several artists" {
   expect found.size == 1 and found[0].artists.size == 2 and found[0].seconds == 185
 }
 
+test "a featured guest is an artist too" {
+  found = parse_rows("s1,Rain,Little  Feat {each("feat.", "Ft.", "featuring", ";")} Bo,3:05\n")
+  expect found[0].credit() == "Little Feat; Bo"
+}
+
 test "columns are found by name, and others are ignored" {
   library = Library.parse("length,year,artists,title,id\n0:01,1999,Ada,Rain,s1\n")
   expect library.find("s1")?.seconds == 1
