@@ -134,6 +134,9 @@ fn main() -> u8 {
       return 1
     }
 
+    // The reader has had enough, as with `| head`.
+    if e is io.Error { reason: :closed, .. } { return 141 }
+
     io.print_error("sisters: {e}")
     return 2
   }

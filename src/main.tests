@@ -276,3 +276,11 @@ test "a mistyped command is explained" with scenarios {
     }
   })
 }
+
+test "a reader that goes away ends the program quietly" with scenarios {
+  with_group(solos, () => {
+    process = start_command("g library")
+    process.close_output()
+    expect process.wait_for_exit(1m) == 141 and process.stderr() == ""
+  })
+}
