@@ -19,3 +19,22 @@
 4. A dead session's holds block nobody, however it died.
 5. A committed hour is saved whole or not at all, has no silence, and is never changed.
 6. When I'm told that a station's choice blocked a song, that choice really clashes with it.
+
+## Other rules
+- Two library rows are the same song if they have the same id, or the same title and an artist in
+  common. A cover by someone else is a different song.
+- Names match whatever their case and spacing, but accents count. "&" and "," don't separate artists.
+- A session's age is the order in which it opened. Each hour of `fill --hours` is a new session.
+- A station's hour has one session at a time, and a second is refused.
+- A younger session learns that it has lost a track at its next command. It keeps the hold until it
+  changes it, and gets the track back if the older session lets go.
+- A suspended session is alive, and keeps its holds. One that's suspended in the middle of a command
+  can make everyone wait until it's resumed or killed.
+- `fill` takes a younger session's choice only when no other song fits at that point. It tries to end
+  the hour with a fade of 20 seconds at most. The same folder and hour give the same choices.
+- An edit that pushes tracks past the end of the hour drops them. One that shortens the hour leaves
+  it to be filled again before a commit.
+- A session reads the library when it opens, and the gaps at every command. Changing the gaps doesn't
+  change hours that are already committed.
+- A playlist explains the songs that were tried for it and blocked, and not the whole library.
+- A damaged playlist stops work on the hours that it could clash with, until it's mended or removed.
