@@ -23,7 +23,7 @@
 ## Other rules
 - Two library rows are the same song if they have the same id, or the same title and an artist in
   common. A cover by someone else is a different song.
-- Names match whatever their case and spacing, but accents count. "&" and "," don't separate artists.
+- Names match whatever their case, but accents count. "&" and "," don't separate artists.
 - A session's age is the order in which it opened. Each hour of `fill --hours` is a new session.
 - A station's hour has one session at a time, and a second is refused.
 - A younger session learns that it has lost a track at its next command. It keeps the hold until it
