@@ -284,3 +284,94 @@ test "a reader that goes away ends the program quietly" with scenarios {
     expect process.wait_for_exit(1m) == 141 and process.stderr() == ""
   })
 }
+
+test "a duet isn't on the air with one of its artists, however it's credited" with scenarios {
+  solo = "a,One,{each("Ada Marsh", "Bo Linden")},60:00\n"
+  duet = each(
+    "Two,Ada Marsh (feat. Bo Linden)",
+    `Two,"Ada Marsh, feat. Bo Linden"`,
+    "Two,Ada Marsh feat.Bo Linden",
+    "Two (feat. Bo Linden),Ada Marsh",
+  )
+  with_group(solo, () => {
+    _ = output("g fill rock 2027-03-01T09")
+    write_file("g/library.csv", header + solo + "b,{duet},60:00\n")
+    refused = run_command("g fill pop 2027-03-01T09")
+    expect refused.exit_code == 1 and refused.stdout == "" and refused.stderr.contains("rock")
+  })
+}
+
+test "guests are listed as artists, and what only looks like a credit isn't" with scenarios {
+  songs = """
+    a,One,Ada (feat. Bo),3:00
+    b,Two,Ada [FT. Bo; Cy],3:00
+    c,Six,"Ada, featuring Bo",3:00
+    d,Ten,Ada feat.Bo,3:00
+    e,Sun (feat. Bo),Ada,3:00
+    f,Sky [Featuring BO],Ada; Bo,3:00
+    g,Sea (ft. Elm & Ember),Ada,3:00
+
+    """
+  with_group(songs, () => {
+    expect output("g library") == """
+      a  3:00  One  Ada; Bo
+      b  3:00  Two  Ada; Bo; Cy
+      c  3:00  Six  Ada; Bo
+      d  3:00  Ten  Ada; Bo
+      e  3:00  Sun  Ada; Bo
+      f  3:00  Sky  Ada; Bo
+      g  3:00  Sea  Ada; Elm & Ember
+
+      """
+
+    look_alikes = "a,Six Ft. Under,The Loft. Band,3:00\nb,Up (Feathers),Ada (UK),3:00\n"
+    write_file("g/library.csv", header + look_alikes)
+    expect output("g library") == """
+      a  3:00  Six Ft. Under  The Loft. Band
+      b  3:00  Up (Feathers)  Ada (UK)
+
+      """
+  })
+}
+
+test "a credit in a title counts for the song gap and the artist gap" with scenarios {
+  songs = "a,Two,Ada,20:00\nb,Two (feat. Bo),Ada,3:00\nc,Sun,Bo,20:00\nd,Sky (feat. Bo),Cy,3:00\n"
+  with_group(songs, () => {
+    rock = open_session("rock")
+    add_all(rock, "a c")
+    expect say(rock, "add b") == """
+      Not done: these tracks would clash:
+        b "Two" by Ada; Bo at 09:40:00: rock plays it as a at 09:00:00-09:20:00 (in this hour)
+
+      """
+    expect say(rock, "add d") == """
+      Not done: these tracks would clash:
+        d "Sky" by Cy; Bo at 09:40:00: rock plays Bo in c "Sun" at 09:20:00-09:40:00 (in this hour)
+
+      """
+  })
+}
+
+test "a credit that's never closed is refused with its line" with scenarios {
+  with_group("a,One,Ada,3:00\nb,Two,Ada (feat. Bo,3:00\n", () => {
+    expect run_command("g library") == CommandResult {
+      exit_code: 2,
+      stderr: "sisters: g/library.csv: line 3: a guest credit's bracket is never closed\n",
+    }
+  })
+}
+
+test "an hour that was committed with a credit in a name still opens, and blocks" with scenarios {
+  path = "g/playlists/2027-03-01T09/rock.json"
+  saved = `{"lineup":{"station":"rock","hour":"2027-03-01T09","plays":[{"song":{"id":"b",`
+    + `"title":"Two","artists":["Ada Marsh (feat. Bo Linden)"],"seconds":3600},`
+    + `"start":1803891600,"end":1803895200}]},"blocked":[]}`
+  with_group("c,Sun,Bo Linden,60:00\n", () => {
+    write_file(path, saved)
+    refused = run_command("g fill pop 2027-03-01T09")
+    expect refused.exit_code == 1 and refused.stdout == ""
+    expect refused.stderr.contains(`rock plays Bo Linden in b "Two"`)
+    expect output("g playlist rock 2027-03-01T09").ends_with("Two  Ada Marsh (feat. Bo Linden)\n")
+    expect scenarios.read_file(path) == saved
+  })
+}
