@@ -1,3 +1,4 @@
+import ./duets { Duet }
 import ./songs { is_same_song, shares_artist }
 
 fn parse_rows(rows: Str) -> List<Song> { Library.parse("id,title,artists,length\n{rows}").songs }
@@ -46,4 +47,9 @@ test "a damaged library is read or refused, and never crashes" (position: u16, n
   var bytes = copy "id,title,artists,length\ns1,\"Rain, Again\",Ada;Bo,3:05\n".bytes
   bytes[Int(position) % bytes.size] = new_byte
   _ = Library.parse(bytes.utf8_lossy()) catch _ { return }
+}
+
+test "a song has just its own title and artists, however they're credited" (duet: Duet) {
+  expect parse_rows("duet,\"{duet.title_column()}\",\"{duet.artists_column()}\",60:00\n")
+    == [duet.song()]
 }

@@ -1,6 +1,8 @@
 import io
 import system { FakeDisk }
-import ./samples { at }
+import ./duets { Duet }
+import ./samples { at, song }
+import ./songs { Name, Song }
 
 with Fs, Disk, FileInfo, FileControl = FakeDisk.new()
 
@@ -81,4 +83,41 @@ test "a session whose folder was removed doesn't write over its successor's hold
   second = filled(folder, "pop", 15)
   expect first.fill(folder.read_library()) fails :holds_are_gone
   _ = second.commit()
+}
+
+// The first release saved the title whole, and only split the artists at a marker between spaces.
+fn as_first_saved(duet: Duet) -> Song {
+  column = duet.artists_column()
+  words: List<Str> = column.words().map(word => {
+    if word.lower_ascii() is "feat." | "ft." | "featuring" { ";" } else { word }
+  })
+
+  artists = words.join(" ").split(';').map(name => Name(name.trim()))
+  Song { ..duet.song(), title: Name(duet.title_column()), artists }
+}
+
+test "a saved duet blocks its song and each of its artists, and nobody else" (
+  duet: Duet,
+  is_from_first_release: Bool,
+  is_committed: Bool,
+) {
+  folder = new_folder()
+  saved = if is_from_first_release { as_first_saved(duet) } else { duet.song() }
+  lineup = Lineup("rock", at(9), [saved])
+  seat = folder.take_turn().take_seat(Lineup("rock", at(9)))
+  if is_committed {
+    folder.take_turn().save_playlist(Playlist { lineup, blocked: [] })
+  } else {
+    folder.take_turn().post_holds(seat, lineup)
+  }
+
+  var pop = Session.open(folder, "pop", at(10))
+  for artist in duet.song().artists {
+    expect pop.change(:add(song("solo", "{artist}", 3))) fails :blocked([block])
+      and block.rule == :artist_gap
+  }
+
+  expect pop.change(:add(Song { ..duet.song(), id: "edit" })) fails :blocked([block])
+    and block.rule == :song_gap
+  expect pop.change(:add(song("solo", "Ada;Bo;Elm;Salt;Band;Little;Nobody", 3))) succeeds
 }
