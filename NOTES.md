@@ -12,18 +12,27 @@
 
 ## Rules that must always hold
 1. A listener who flips between committed playlists never hears a song again within the song gap, or
-   an artist within the artist gap. That counts each artist of a duet, and the hours on either side.
+   an artist within the artist gap. That counts each artist of a duet, in whichever of README.md's
+   ways the credit is written, and the hours on either side.
 2. When holds clash, the older session keeps its choice: a younger one can neither block it nor
    commit over it.
 3. A swap that fails leaves my hour, and its holds, exactly as they were.
 4. A dead session's holds block nobody, however it died.
 5. A committed hour is saved whole or not at all, has no silence, and is never changed.
 6. When I'm told that a station's choice blocked a song, that choice really clashes with it.
+7. A name or a title that has no guest credit is never split or shortened.
 
 ## Other rules
 - Two library rows are the same song if they have the same id, or the same title and an artist in
   common. A cover by someone else is a different song.
-- Names match whatever their case, but accents count. "&" and "," don't separate artists.
+- Names match whatever their case, but accents count.
+- A marker is never part of a longer word, as in `Loft.`. Nor does it count straight after `;`, or,
+  unless it opens a bracket, straight before `)`, `]`, `,` or `;`, as in `Ada (6 ft.)`.
+- Spaces may come between a credit's bracket and its marker, and a credit may hold brackets or another
+  credit. What follows it goes on with the name before it: `Ada (feat. Bo) (UK)` is "Ada (UK)" and "Bo".
+- A marker further into an artist's brackets separates as it does anywhere, and the brackets stay:
+  `Ada (UK feat. Bo)` is "Ada (UK" and "Bo)".
+- A title or an artist that's nothing but a credit is refused as blank.
 - A session's age is the order in which it opened. Each hour of `fill --hours` is a new session.
 - A station's hour has one session at a time, and a second is refused.
 - A younger session learns that it has lost a track at its next command. It keeps the hold until it

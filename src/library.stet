@@ -1,7 +1,8 @@
 // The music library, which is a CSV file with the columns id, title, artists and length.
 import csv
 import unicode
-import ./songs { Length, Name, Song }
+import ./credits { Credits }
+import ./songs { Length, Song }
 
 pub type Library { pub readonly songs: List<Song> }
 
@@ -14,6 +15,7 @@ table Mistake | message: Str {
   repeated_id | "an earlier line has the same id"
   no_title    | "the title is blank"
   no_artist   | "an artist's name is blank"
+  unclosed    | "a guest credit's bracket is never closed"
   bad_length  | "the length has to be minutes and seconds, such as 3:45"
 }
 
@@ -40,28 +42,13 @@ fn parse_song(row: Row, used_ids: Set<Text>) -> Song {
   if id.words().count() != 1 { fail Mistake.bad_id }
   if used_ids.has(id) { fail Mistake.repeated_id }
 
-  var artists = List<Name>()
-  for artist in split_credit(row.artists) {
-    artists.push(parse_name(artist) else fail Mistake.no_artist)
-  }
+  Credits { title, artists, has_unclosed_credit } = Credits.parse(row.title, row.artists)
+  if has_unclosed_credit { fail Mistake.unclosed }
+  if artists.any(artist => artist.is_blank()) { fail Mistake.no_artist }
+  if title.is_blank() { fail Mistake.no_title }
 
-  title = parse_name(row.title) else fail Mistake.no_title
   seconds = parse_length(row.length.trim()) else fail Mistake.bad_length
   Song { id, title, artists, seconds }
-}
-
-// "&" and "," don't separate artists, since they're part of many bands' names.
-fn split_credit(credit: Str) -> List<Text> {
-  words: List<Str> = credit.words().map(word => {
-    if word.lower_ascii() is "feat." | "ft." | "featuring" { ";" } else { word }
-  })
-
-  words.join(" ").split(';').map(name => "{name}")
-}
-
-fn parse_name(text: Str) -> Name? {
-  trimmed = unicode.trim(text)
-  if trimmed.is_empty() { none } else { Name(trimmed) }
 }
 
 fn parse_length(text: Str) -> Length? {

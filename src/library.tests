@@ -28,6 +28,9 @@ test "a mistake is reported with its line" {
     ("s2, ,Bo,3:00", Mistake.no_title),
     ("s2,Sun,,3:00", Mistake.no_artist),
     ("s2,Sun,Bo;,3:00", Mistake.no_artist),
+    ("s2,(feat. Cy),Bo,3:00", Mistake.no_title),
+    ("s2,Sun,(feat. Cy),3:00", Mistake.no_artist),
+    ("s2,Sun (feat. Cy),,3:00", Mistake.no_artist),
   )
   expect parse_rows("s1,Rain,Ada,3:00\n{row}\n") fails e and e.reason == "line 3: {mistake.message}"
 }
@@ -52,4 +55,20 @@ test "a damaged library is read or refused, and never crashes" (position: u16, n
 test "a song has just its own title and artists, however they're credited" (duet: Duet) {
   expect parse_rows("duet,\"{duet.title_column()}\",\"{duet.artists_column()}\",60:00\n")
     == [duet.song()]
+}
+
+test "a credit has to be closed and to name somebody, in either column" {
+  (credit, mistake) = each(
+    ("(feat. Bo", Mistake.unclosed),
+    ("[ft. Bo)", Mistake.unclosed),
+    ("(feat. Bo (UK)", Mistake.unclosed),
+    ("(feat. Bo [ft. Cy)", Mistake.unclosed),
+    ("(featuring", Mistake.unclosed),
+    ("(feat.)", Mistake.no_artist),
+    ("[featuring]", Mistake.no_artist),
+    ("(ft. \u{a0})", Mistake.no_artist),
+    ("(ft. Bo;)", Mistake.no_artist),
+  )
+  columns = each("Two {credit},Ada", "Two,Ada {credit}")
+  expect parse_rows("s1,{columns},3:00\n") fails e and e.reason == "line 2: {mistake.message}"
 }

@@ -8,6 +8,8 @@ pub type Name { typed: Text, pub readonly key: Text }
 
 pub fn Name.new(typed: Str) -> Name { Name { typed, key: unicode.name_key(typed) } }
 
+pub fn Name.is_blank(self) -> Bool { unicode.trim(@typed).is_empty() }
+
 pub Name is Shown, FromText {
   fn text(self) -> Text { @typed }
   fn read(text: Str) -> Name? { Name(text) }

@@ -1,0 +1,48 @@
+// The title and the artists, with bars between them.
+fn parts_of(title: Str, artists: Str) -> Text {
+  found = Credits.parse(title, artists)
+  ([found.title] + found.artists).map(name => "{name}").join("|")
+}
+
+test parts_of {
+  "Two", "Ada (feat. Bo) (UK); Cy"                => "Two|Ada (UK)|Bo|Cy"
+  "Two", "Ada , (feat. Bo), ft. Cy"               => "Two|Ada|Bo|Cy"
+  "Two", "Ada (UK feat. Bo)"                      => "Two|Ada (UK|Bo)"
+  "Two", "Ada [feat. Sunn O)))]"                  => "Two|Ada|Sunn O)))"
+  "Two", "Ada\u{a0}featuring\u{a0}Bo ft.!!!"      => "Two|Ada|Bo|!!!"
+  "Two", "Ada (feat. Bo (ft. Cy))"                => "Two|Ada|Bo|Cy"
+  "(feat. Bo) Two", "Ada"                         => "Two|Ada|Bo"
+  "Two (feat. Bo)[Live]", "Ada"                   => "Two [Live]|Ada|Bo"
+  "One; Two (ft. bo; Cy  Day) [ft. CY DAY]", "Bo" => "One; Two|Bo|Cy Day"
+}
+
+test "a name or a title with no credit is left whole" {
+  text = each(
+    "Loft.",
+    "Defeat. Featuring's",
+    "Left-ft. Swing",
+    "6ft. Tall",
+    "Ada (6 ft.)",
+    "Ada [also featuring]",
+    "Six Ft., Two",
+    "Ada (feat Bo)",
+    "Ada (UK",
+    "Ada ()]",
+    "Ada,",
+  )
+  expect parts_of(text, "{text};{text}") == "{text}|{text}|{text}"
+  expect not Credits.parse(text, text).has_unclosed_credit
+}
+
+test "a marker that touches a semicolon is part of a name" {
+  expect parts_of("Two", "Little Feat.;Ft. Worth") == "Two|Little Feat.|Ft. Worth"
+}
+
+const pieces: [Str] = ["(", ")", "[", "]", ",", ";", " ", "\u{a0}", "ft.", "Featuring", "\u{eb}"]
+type Piece = Int where 0 <= it < pieces.size
+
+test "no jumble of brackets and markers loses a letter of a name" (drawn: List<Piece>) {
+  text = drawn.map(piece => pieces[piece]).join("")
+  expect parts_of(text, "Ada").contains("\u{eb}") == text.contains("\u{eb}")
+  expect parts_of("Two", text).count("\u{eb}") == text.count("\u{eb}")
+}
