@@ -33,6 +33,9 @@
 - A marker further into an artist's brackets separates as it does anywhere, and the brackets stay:
   `Ada (UK feat. Bo)` is "Ada (UK" and "Bo)".
 - A title or an artist that's nothing but a credit is refused as blank.
+- An hour or a hold that was saved with a credit in a title or a name is listed as it was saved, and
+  blocks each artist in that credit, even if it was never closed. Where a saved name could be read two
+  ways, such as "Ada," before "Bo", it blocks both "Ada," and "Ada".
 - A session's age is the order in which it opened. Each hour of `fill --hours` is a new session.
 - A station's hour has one session at a time, and a second is refused.
 - A younger session learns that it has lost a track at its next command. It keeps the hold until it

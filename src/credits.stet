@@ -1,6 +1,6 @@
 // Finds the artists that a song's title and its column of artists name.
 import unicode
-import ./songs { Name }
+import ./songs { Name, Song }
 
 // The title and any of the artists may be blank.
 pub data Credits { title: Name, artists: List<Name>, has_unclosed_credit: Bool }
@@ -17,6 +17,49 @@ pub fn Credits.parse(title: Str, artists: Str) -> Credits {
     artists: names,
     has_unclosed_credit: not in_title.open.is_empty() or not in_artists.open.is_empty(),
   }
+}
+
+// A saved song may have credits left in its title or its names. This adds their guests to its
+// artists. The saved names stay too, since one such as "Ada," may be an artist's whole name.
+pub fn find_guests(edit saved: Song) {
+  claim saved.id == old saved.id and saved.seconds == old saved.seconds
+  claim every artist in old saved.artists { saved.artists.has(artist) }
+
+  // Each command reads every nearby song while the others wait, and few of those have a credit.
+  if not may_hold_credit(saved.title) and not saved.artists.any(may_hold_credit) { return }
+
+  found = Credits.parse(saved.title.as_typed(), artists_column(saved.artists))
+  saved.title = found.title
+  for artist in found.artists {
+    if not artist.is_blank() { add_unlisted(edit saved.artists, artist) }
+  }
+}
+
+fn may_hold_credit(saved: Name) -> Bool {
+  for (at, _) in unicode.char_indices(saved.as_typed()) {
+    if strip_marker(saved.as_typed()[at..]) is not none { return true }
+  }
+
+  may_have_lost_marker(saved)
+}
+
+// For instance, "Ada," and "Bo" were saved for "Ada, feat. Bo".
+fn may_have_lost_marker(saved: Name) -> Bool {
+  last_char(saved.as_typed()) is some(',' | '(' | '[')
+}
+
+// The names are read together, since one credit may be spread over several of them.
+fn artists_column(saved: [Name]) -> Text {
+  var column = ""
+  for index, name in saved {
+    if index > 0 {
+      column += if may_have_lost_marker(saved[index - 1]) { " feat. " } else { "; " }
+    }
+
+    column += name.as_typed()
+  }
+
+  column
 }
 
 fn artist_name(part: Str) -> Name { Name(unicode.trim(part).words().list().join(" ")) }
@@ -60,6 +103,7 @@ fn split(text: Str, column: Column) -> Splitter {
 }
 
 fn strip_marker(text: Str) -> Str? {
+  if text.get(0) is not some('f' | 'F') { return none }
   for marker in ["feat.", "ft.", "featuring"] {
     if not text.first_bytes(marker.size).equals_no_case_ascii(marker) { continue }
     rest = text[marker.size..]
@@ -72,8 +116,8 @@ fn strip_marker(text: Str) -> Str? {
   none
 }
 
-// Is called at a marker, and returns false if it's only part of a name or a title, as it is in
-// "Loft." and "Ada (6 ft.)".
+// Starts the credit that a marker introduces. Returns false if it's part of a name or a title, as
+// in "Loft." and "Ada (6 ft.)".
 fn Splitter.begin_credit(edit self, guests: Str) -> Bool {
   (before, spaces) = unicode.split_suffix_where(@parts[@current], char => char.is_space())
   previous = last_char(before)

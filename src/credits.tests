@@ -1,3 +1,5 @@
+import ./samples { song }
+
 // The title and the artists, with bars between them.
 fn parts_of(title: Str, artists: Str) -> Text {
   found = Credits.parse(title, artists)
@@ -45,4 +47,31 @@ test "no jumble of brackets and markers loses a letter of a name" (drawn: List<P
   text = drawn.map(piece => pieces[piece]).join("")
   expect parts_of(text, "Ada").contains("\u{eb}") == text.contains("\u{eb}")
   expect parts_of("Two", text).count("\u{eb}") == text.count("\u{eb}")
+}
+
+fn with_guests(take saved: Song) -> Song {
+  find_guests(edit saved)
+  saved
+}
+
+test "a saved credit that the library would refuse still gives its artists" {
+  (title, artists) = each(
+    ("Two", "Ada (feat. Bo"),
+    ("Two", "Ada (feat.);Bo"),
+    ("Two", "Ada;[ft. Bo]"),
+    ("Two (feat. Bo", "Ada"),
+    ("Two [featuring]", "Ada;Bo"),
+  )
+  found = with_guests(song(title, artists, 3))
+  expect found.title == Name("Two")
+  expect found.artists.has(Name("Ada")) and found.artists.has(Name("Bo"))
+}
+
+test "a saved name that ends with a comma counts both with it and without" {
+  expect with_guests(song("Two", "Ada,;Bo", 3)).credit() == "Ada,; Bo; Ada"
+}
+
+test "a saved song with no credit is left as it is" {
+  saved = song(each("\u{c9}t\u{e9}", "Six Ft. Under"), each("Zo\u{eb} Day;Bo", "The Loft. Band"), 3)
+  expect with_guests(saved) == saved
 }

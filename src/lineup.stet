@@ -1,5 +1,6 @@
 // One station's tracks for one hour.
 import json { Json }
+import ./credits
 import ./hours { Hour, Second }
 import ./plays { Play }
 import ./songs { Song }
@@ -39,6 +40,19 @@ pub fn Lineup.end(self) -> Second { @plays.last()?.end else @hour.start() }
 pub fn Lineup.seconds_left(self) -> Int { @hour.end() - @end() }
 pub fn Lineup.is_full(self) -> Bool { @end() >= @hour.end() }
 pub fn Lineup.songs(self) -> List<Song> { @plays.map(play => play.song) }
+
+// Counts any guests that were saved in a title or a name among their songs' artists.
+pub fn Lineup.find_guests(edit self) {
+  claim @station == old @station and @hour == old @hour and @plays.size == old @plays.size
+  claim every i, saved in old @plays {
+    @plays[i].start == saved.start
+      and @plays[i].end == saved.end
+      and @plays[i].song.id == saved.song.id
+      and every artist in saved.song.artists { @plays[i].song.artists.has(artist) }
+  }
+
+  for edit play in @plays { credits.find_guests(edit play.song) }
+}
 
 // How this song would be played if it came next.
 pub fn Lineup.next_play(self, song: Song) -> Play {

@@ -129,13 +129,16 @@ pub fn Session.commit(self) -> Playlist {
 // The gaps are read each time, so that a session that was left open can't commit by old ones.
 fn Session.read_board(self, turn: Turn) -> Board {
   gaps = @folder.read_group().gaps()
-  committed = turn.read_committed(@lineup.hour, gaps)
+  var committed = turn.read_committed(@lineup.hour, gaps)
   if committed.any(lineup => is_same_slot(lineup, @lineup)) { fail Problem.already_committed }
 
   // If someone has emptied sessions/, this session's number may now be another's.
   var others = turn.read_holds()
   own = others.find(Holds { session: @number(), lineup: @lineup }) else fail Problem.holds_are_gone
   _ = others.remove(own)
+
+  for edit lineup in committed { lineup.find_guests() }
+  for edit holds in others { holds.lineup.find_guests() }
   Board { session: @number(), gaps, committed, others }
 }
 

@@ -8,6 +8,7 @@ pub type Name { typed: Text, pub readonly key: Text }
 
 pub fn Name.new(typed: Str) -> Name { Name { typed, key: unicode.name_key(typed) } }
 
+pub fn Name.as_typed(self) -> Str { @typed }
 pub fn Name.is_blank(self) -> Bool { unicode.trim(@typed).is_empty() }
 
 pub Name is Shown, FromText {
