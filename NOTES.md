@@ -1,15 +1,5 @@
 # Notes
 
-## Open questions about the spec
-- **How is a gap measured?** From the end of one play to the start of the next, on any station,
-  including the same one. A distance of exactly the gap is allowed.
-- **How does an hour end?** Tracks run back to back from the top of the hour, and the last is faded
-  out when the hour ends. There are no breaks for news or ads, and an hour with silence at its end
-  can't be committed.
-- **Can an older session take a song from a committed hour?** No. Age only decides between holds,
-  and a committed hour is final.
-- **Which time zone?** UTC, so that no hour is skipped or repeated when the clocks change.
-
 ## Rules that must always hold
 1. A listener who flips between committed playlists never hears a song again within the song gap, or
    an artist within the artist gap. That counts each artist of a duet, in whichever of README.md's
@@ -23,6 +13,12 @@
 7. A name or a title that has no guest credit is never split or shortened.
 
 ## Other rules
+- A gap runs from the end of one play to the start of the next, on any station, including the same
+  one. A distance of exactly the gap is allowed.
+- Tracks run back to back from the top of the hour, and the last is faded out when the hour ends.
+  There are no breaks for news or ads, and an hour with silence at its end can't be committed.
+- Age only decides between holds. A committed hour is final, so an older session can't take its songs.
+- Hours are in UTC, so that none is skipped or repeated when the clocks change.
 - Two library rows are the same song if they have the same id, or the same title and an artist in
   common. A cover by someone else is a different song.
 - Names match whatever their case, but accents count.
