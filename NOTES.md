@@ -45,4 +45,7 @@
 - A session reads the library when it opens, and the gaps at every command. Changing the gaps doesn't
   change hours that are already committed.
 - A playlist explains the songs that were tried for it and blocked, and not the whole library.
+- A commit checks each of those reasons again, for the time that the song was last tried at. If the
+  choice that it named has changed or gone, the playlist names what rules the song out now, or leaves
+  the song out if nothing does.
 - A damaged playlist stops work on the hours that it could clash with, until it's mended or removed.

@@ -98,17 +98,43 @@ pub fn Board.all_clashes(self, play: Play) -> List<Block> {
   var found = List<Block>()
   for lineup in @committed { found += @clashes_in(play, lineup, :committed) }
   for holds in @others {
-    is_older = holds.session < @session
-    standing: Standing = if is_older {
-      :older_hold(holds.session)
-    } else {
-      :younger_hold(holds.session)
-    }
-
-    found += @clashes_in(play, holds.lineup, standing)
+    found += @clashes_in(play, holds.lineup, @standing_of(holds))
   }
 
   found
+}
+
+// Brings an earlier reason up to date. If the choice that it names has changed or gone, this
+// returns whatever rules the play out now.
+pub fn Board.recheck(self, earlier: Block, own: Lineup) -> Block? {
+  claim if result is some(block) {
+    block.wanted == earlier.wanted and @bears_out(block, own.station, own.plays)
+  }
+
+  claim if @bears_out(earlier, own.station, own.plays) { result == earlier }
+  claim if result is none { @allows(earlier.wanted, own.plays) }
+
+  still_stands = clash(earlier.wanted, earlier.rival, @gaps)
+    and earlier.rule == @broken_rule(earlier.wanted, earlier.rival)
+    and @has_rival(earlier, own)
+  if still_stands { earlier } else { @find_block(earlier.wanted, own.station, own.plays) }
+}
+
+fn Board.has_rival(self, block: Block, own: Lineup) -> Bool {
+  match block.standing {
+    :committed => @committed.any(lineup => block.blames(lineup))
+    :older_hold(_) | :younger_hold(_) =>
+      @others.any(holds => @standing_of(holds) == block.standing and block.blames(holds.lineup))
+    :own_hour => block.blames(own)
+  }
+}
+
+fn Block.blames(self, lineup: Lineup) -> Bool {
+  lineup.station == @station and lineup.plays.has(@rival)
+}
+
+fn Board.standing_of(self, holds: Holds) -> Standing {
+  if holds.session < @session { :older_hold(holds.session) } else { :younger_hold(holds.session) }
 }
 
 fn Board.clashes_in(self, play: Play, lineup: Lineup, standing: Standing) -> List<Block> {
@@ -122,6 +148,9 @@ fn Board.find_clash(self, play: Play, lineup: Lineup, standing: Standing) -> Blo
 }
 
 fn Board.block(self, wanted: Play, rival: Play, station: Str, standing: Standing) -> Block {
-  rule: Rule = if breaks_song_gap(wanted, rival, @gaps) { :song_gap } else { :artist_gap }
-  Block { wanted, rival, station, standing, rule }
+  Block { wanted, rival, station, standing, rule: @broken_rule(wanted, rival) }
+}
+
+fn Board.broken_rule(self, wanted: Play, rival: Play) -> Rule {
+  if breaks_song_gap(wanted, rival, @gaps) { :song_gap } else { :artist_gap }
 }

@@ -16,6 +16,13 @@ claim before folder.Turn.save_playlist(_, playlist) inside Session.commit {
   last Session.read_board returned board and session.may_commit(playlist.lineup, board)
 }
 
+// Each reason that's saved names a choice that's on that board or in that hour, and really clashes.
+claim before folder.Turn.save_playlist(_, playlist) inside Session.commit {
+  last Session.read_board returned board and every block in playlist.blocked {
+    board.bears_out(block, playlist.lineup.station, playlist.lineup.plays)
+  }
+}
+
 // Nothing else is written but holds and the sessions' own folders.
 claim never uses files except [
   files.read,

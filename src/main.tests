@@ -237,6 +237,61 @@ test "the older session takes a song, and the younger is told and fills its plac
   })
 }
 
+const long_songs = "a,Rain,Ada,60:00\nb,Sun,Bo,60:00\nc,Wind,Cy,60:00\n"
+const pop_playlist = "pop 2027-03-01T09, committed\n1  09:00:00  60:00  b  Sun  Bo\n"
+const rain_passed_over = "Passed over:\n  a \"Rain\" by Ada at 09:00:00:"
+
+// Rock holds a, so pop is refused it, and holds b.
+fn rock_and_pop_want_rain() -> (HostProcess, HostProcess) {
+  (rock, pop) = (open_session("rock"), open_session("pop"))
+  add_all(rock, "a")
+  expect say(pop, "add a").contains("held by older session 1")
+  add_all(pop, "b")
+  (rock, pop)
+}
+
+test "a playlist doesn't blame a hold that was given up" with scenarios {
+  with_group(long_songs, () => {
+    (rock, pop) = rock_and_pop_want_rain()
+    if each("swap", "kill") == "swap" {
+      _ = say(rock, "swap 1 c")
+      expect say(rock, "commit").contains("committed")
+    } else {
+      rock.signal(:kill)
+      _ = rock.wait_for_exit(1s)
+    }
+
+    expect say(pop, "commit") == pop_playlist
+    expect output("g playlist pop 2027-03-01T09") == pop_playlist
+  })
+}
+
+test "a playlist names the station that has committed the song since" with scenarios {
+  with_group(long_songs, () => {
+    (rock, pop) = rock_and_pop_want_rain()
+    station = each("rock", "jazz")
+    if station == "rock" {
+      _ = say(rock, "commit")
+    } else {
+      _ = say(rock, "swap 1 c")
+      _ = output("g fill jazz 2027-03-01T09")
+    }
+
+    expect say(pop, "commit")
+      == "{pop_playlist}{rain_passed_over} {station} plays it at 09:00:00-10:00:00 (committed)\n"
+  })
+}
+
+test "a playlist doesn't blame a track of its own that was swapped out" with scenarios {
+  with_group("a,Rain,Ada,10:00\nb,Sun,Bo,60:00\nc,Wind,Ada,10:00\n", () => {
+    pop = open_session("pop")
+    add_all(pop, "c")
+    expect say(pop, "add a").contains("in this hour")
+    _ = say(pop, "swap 1 b")
+    expect say(pop, "commit") == pop_playlist
+  })
+}
+
 test "a session's holds end with it, however it ends" with scenarios {
   with_group(solos, () => {
     (rock, pop) = (open_session("rock"), open_session("pop"))

@@ -2,10 +2,12 @@
 // rules in NOTES.md. The model counts whole minutes, and calls none of the program's rules.
 import io
 import system { FakeDisk }
+import ./board { Block }
 import ./edits { Edit, Refusal }
 import ./filler { Stuck }
-import ./folder { Folder }
+import ./folder { Folder, Playlist }
 import ./library { Library }
+import ./plays { Play }
 import ./samples { at }
 import ./session { Problem, Session }
 import ./songs { Song }
@@ -78,6 +80,20 @@ fn Model.may_commit(self, index: Int) -> Bool {
     and airings(draft).all(airing => @is_free(airing, draft, index))
 }
 
+// Whether the reason names a choice that the station has now, in the way that it says.
+fn Model.is_true_reason(self, block: Block, index: Int) -> Bool {
+  drafts = match block.standing {
+    :committed => @committed[..]
+    :older_hold(_) => @live[..index]
+    :own_hour => @live[index..index + 1]
+    :younger_hold(_) => @live[index + 1..]
+  }
+
+  rival = airing_of(block.rival)
+  is_repeat(airing_of(block.wanted), rival)
+    and drafts.any(draft => draft.slot.station == block.station and airings(draft).has(rival))
+}
+
 // Returns whether the change is made.
 fn Model.change(edit self, index: Int, action: Action) -> Bool {
   before = airings(@live[index])
@@ -108,6 +124,12 @@ fn tunes_of(songs: [Song]) -> List<Tune> {
   songs.map(song => Tune.from_name(song.id) else panic("every song is a tune"))
 }
 
+fn airing_of(play: Play) -> Airing {
+  first = (play.start - at(0).start()) / 60
+  minutes = List.filled_by((play.end - play.start) / 60, i => first + i)
+  Airing { tune: tunes_of([play.song])[0], minutes }
+}
+
 fn try_change(edit work: Session, action: Action, library: Library) -> Bool {
   change: Edit = match action {
     :add(tune) => :add(library.songs[Int(tune)])
@@ -120,9 +142,8 @@ fn try_change(edit work: Session, action: Action, library: Library) -> Bool {
   true
 }
 
-fn try_commit(work: Session) -> Bool {
-  _ = work.commit() catch Problem(_) { return false }
-  true
+fn try_commit(work: Session) -> Playlist? {
+  work.commit() catch Problem(_) { return none }
 }
 
 fn try_fill(edit work: Session, library: Library) -> Bool {
@@ -155,9 +176,13 @@ test "sessions agree with the model" (steps: List<(Slot, Action)>) {
         expect model.may_commit(index)
       }
       :commit => {
-        has_ended = try_commit(sessions[index])
+        playlist = try_commit(sessions[index])
+        has_ended = playlist is not none
         expect has_ended == model.may_commit(index)
-        if has_ended { model.committed.push(model.live[index]) }
+        if playlist is some(saved) {
+          expect saved.blocked.all(block => model.is_true_reason(block, index))
+          model.committed.push(model.live[index])
+        }
       }
       else =>
         expect try_change(edit sessions[index], action, library) == model.change(index, action)

@@ -118,8 +118,10 @@ pub fn Session.commit(self) -> Playlist {
   if not objections.is_empty() { fail Problem.tracks_lost(objections) }
   if not @lineup.is_full() { fail Problem.not_full(@lineup.seconds_left()) }
 
+  // The choices that blocked a song may have changed since it was tried.
   blocked = @blocked.values()
     .filter(block => not @lineup.plays.any(play => play.song.id == block.wanted.song.id))
+    .filter_map(block => board.recheck(block, @lineup))
     .sorted_by(block => block.wanted.start)
   playlist = Playlist { lineup: @lineup, blocked }
   turn.save_playlist(playlist)
