@@ -48,4 +48,6 @@
 - A commit checks each of those reasons again, for the time that the song was last tried at. If the
   choice that it named has changed or gone, the playlist names what rules the song out now, or leaves
   the song out if nothing does.
+- A playlist's reasons don't change after its commit. So one that names a hold ends with a line that
+  says the station may have chosen another song since.
 - A damaged playlist stops work on the hours that it could clash with, until it's mended or removed.

@@ -282,6 +282,20 @@ test "a playlist names the station that has committed the song since" with scena
   })
 }
 
+test "a playlist that names a hold says that it may not have lasted" with scenarios {
+  with_group(long_songs, () => {
+    (rock, pop) = rock_and_pop_want_rain()
+    expected = pop_playlist
+      + "{rain_passed_over} rock plays it at 09:00:00-10:00:00 (held by older session 1)\n"
+      + "A hold is provisional, so its station may have chosen another song since.\n"
+    expect say(pop, "commit") == expected
+
+    _ = say(rock, "swap 1 c")
+    expect say(rock, "commit").contains("committed")
+    expect output("g playlist pop 2027-03-01T09") == expected
+  })
+}
+
 test "a playlist doesn't blame a track of its own that was swapped out" with scenarios {
   with_group("a,Rain,Ada,10:00\nb,Sun,Bo,60:00\nc,Wind,Ada,10:00\n", () => {
     pop = open_session("pop")

@@ -79,9 +79,16 @@ pub fn rivals(song: Song, hour: Hour, board: Board) -> Text {
 }
 
 pub fn playlist(committed: Playlist) -> Text {
-  line("{slot(committed.lineup)}, committed")
+  var text = line("{slot(committed.lineup)}, committed")
     + tracks(committed.lineup)
     + blocks("Passed over:", committed.blocked, committed.lineup.hour)
+
+  // A playlist never changes, so it outlives any hold that it names.
+  if committed.blocked.any(block => block.standing is :older_hold(_) | :younger_hold(_)) {
+    text += line("A hold is provisional, so its station may have chosen another song since.")
+  }
+
+  text
 }
 
 // For a playout system.
