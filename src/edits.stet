@@ -9,6 +9,17 @@ pub type Edit = add(Song) | swap(position: Size, song: Song) | drop(position: Si
 
 pub type Refusal = hour_is_full | no_such_track | blocked(List<Block>)
 
+// The songs that the person asked for, in order, if the edit makes sense for this hour.
+pub spec fn asked_for(change: Edit, lineup: Lineup) -> [Song]? {
+  songs = lineup.plays.map(play => play.song)
+  match change {
+    :add(song) if not lineup.is_full() => songs + [song]
+    :swap(at, song) if at < songs.size => songs[..at] + [song] + songs[at + 1..]
+    :drop(at) if at < songs.size => songs[..at] + songs[at + 1..]
+    else => none
+  }
+}
+
 // Returns the hour as it would be after the edit. The tracks after an edit usually start at new
 // times, so each of those is checked again.
 pub fn apply(change: Edit, lineup: Lineup, board: Board) -> Lineup {
@@ -21,6 +32,26 @@ pub fn apply(change: Edit, lineup: Lineup, board: Board) -> Lineup {
   // An edit is only called blocked if something clashes.
   claim if fails Refusal.blocked(blocks) {
     not blocks.is_empty() and every block in blocks { clash(block.wanted, block.rival, board.gaps) }
+  }
+
+  // The right song goes in the right place, and only the end of the hour drops any other.
+  claim if succeeds {
+    asked_for(change, lineup) is some(asked) and result.lays_out(asked)
+  }
+
+  // An edit that makes sense is only refused for a track that it adds or moves, and that can't
+  // stay.
+  claim (fails Refusal.hour_is_full or fails Refusal.no_such_track)
+    == (asked_for(change, lineup) is none)
+  claim if fails Refusal.blocked(blocks) {
+    asked_for(change, lineup) is some(asked) and any tried: Lineup {
+      tried.hour == lineup.hour and tried.lays_out(asked) and every block in blocks {
+        tried.plays.has(block.wanted)
+          and not lineup.plays.has(block.wanted)
+          and not board.allows(block.wanted, tried.plays)
+          and board.bears_out(block, lineup.station, tried.plays)
+      }
+    }
   }
 
   var songs = lineup.songs()

@@ -22,8 +22,7 @@ pub Lineup is Json
 // Lays the songs out in order. Those that would start after the hour has ended are left out.
 pub fn Lineup.new(station: Str, hour: Hour, songs: [Song] = []) -> Lineup {
   claim result.station == station and result.hour == hour
-  claim result.plays.size == songs.size or (result.plays.size < songs.size and result.is_full())
-  claim every i, play in result.plays { play.song == songs[i] }
+  claim result.lays_out(songs)
 
   var lineup = Lineup { station, hour }
   for song in songs {
@@ -32,6 +31,12 @@ pub fn Lineup.new(station: Str, hour: Hour, songs: [Song] = []) -> Lineup {
   }
 
   lineup
+}
+
+// Whether the hour has just these songs, in order, or else as many of them as fill it.
+pub spec fn Lineup.lays_out(self, songs: [Song]) -> Bool {
+  (@plays.size == songs.size or (@plays.size < songs.size and @is_full()))
+    and every i, play in @plays { play.song == songs[i] }
 }
 
 // When the music runs out.

@@ -57,6 +57,15 @@ pub fn Session.change(edit self, change: Edit) -> Board {
   claim if fails { @lineup == old @lineup }
   claim before Turn.post_holds(_, _, posted) { edits.apply returned posted }
   claim if succeeds { Turn.post_holds(_, _, @lineup) returned _ }
+  claim if succeeds {
+    edits.asked_for(change, old @lineup) is some(asked) and @lineup.lays_out(asked)
+  }
+
+  claim if succeeds {
+    every play in @lineup.plays {
+      (old @lineup).plays.has(play) or result.allows(play, @lineup.plays)
+    }
+  }
 
   turn = @folder.take_turn()
   board = @read_board(turn)
