@@ -35,6 +35,10 @@ pub spec fn Board.allows(self, play: Play, own: [Play]) -> Bool {
     and (every other in own { other.start == play.start or not clash(play, other, @gaps) })
 }
 
+pub spec fn Board.allows_all(self, lineup: Lineup) -> Bool {
+  every play in lineup.plays { @allows(play, lineup.plays) }
+}
+
 // Whether the block names a real choice of that station's, which really clashes.
 pub spec fn Board.bears_out(self, block: Block, station: Str, own: [Play]) -> Bool {
   clash(block.wanted, block.rival, @gaps)
@@ -85,7 +89,7 @@ pub fn Board.find_younger_hold(self, play: Play) -> Block? {
 
 // Returns a block for each of the hour's tracks that has to change before it can be committed.
 pub fn Board.objections(self, lineup: Lineup) -> List<Block> {
-  claim result.is_empty() == every play in lineup.plays { @allows(play, lineup.plays) }
+  claim result.is_empty() == @allows_all(lineup)
   claim every block in result { @bears_out(block, lineup.station, lineup.plays) }
 
   lineup.plays.filter_map(play => @find_block(play, lineup.station, lineup.plays))

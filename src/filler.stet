@@ -1,7 +1,7 @@
-// Chooses songs for the rest of an hour. It only proposes: a commit checks every track again.
+// Chooses songs for the rest of an hour. A commit checks every track again, on a newer board.
 import fnv
 import random
-import ./board { Block, Board }
+import ./board { Block, Board, is_clear_of }
 import ./hours { Second }
 import ./lineup { Lineup }
 import ./plays { Gaps, Play, clash }
@@ -36,7 +36,22 @@ pub fn fill(draft: Lineup, songs: [Song], board: Board) -> Filled {
     result.lineup.is_full()
       and result.lineup.station == draft.station
       and result.lineup.hour == draft.hour
+      and board.allows_all(result.lineup)
   }
+
+  // Each reason names a real choice, which really clashes.
+  claim if succeeds {
+    every block in result.passed_over { board.bears_out(block, draft.station, result.lineup.plays) }
+  }
+
+  claim if fails Stuck { examples, .. } {
+    any tried: Lineup {
+      every block in examples { board.bears_out(block, draft.station, tried.plays) }
+    }
+  }
+
+  // A draft that's still allowed keeps all of its tracks, whatever younger sessions hold.
+  claim if succeeds and board.allows_all(draft) { draft.plays.is_prefix_of(result.lineup.plays) }
 
   var kept = keep_allowed(draft, board)
   rivals = Rivals(board)
@@ -68,6 +83,14 @@ pub fn fill(draft: Lineup, songs: [Song], board: Board) -> Filled {
 }
 
 fn keep_allowed(draft: Lineup, board: Board) -> Filled {
+  claim result.lineup.station == draft.station and result.lineup.hour == draft.hour
+  claim board.allows_all(result.lineup)
+  claim every block in result.passed_over {
+    board.bears_out(block, draft.station, result.lineup.plays)
+  }
+
+  claim if board.allows_all(draft) { result.lineup.plays == draft.plays }
+
   var lineup = Lineup(draft.station, draft.hour), passed_over = List<Block>()
   for play in draft.plays {
     if lineup.is_full() { break }
@@ -88,6 +111,10 @@ data Skip { song: Size, position: Size }
 // each song was ruled out.
 fn top_up(edit lineup: Lineup, songs: [Song], order: [Size], rivals: Rivals) -> List<Skip> {
   claim lineup.station == old lineup.station and lineup.hour == old lineup.hour
+  claim (old lineup.plays).is_prefix_of(lineup.plays)
+  claim every board: Board {
+    if rivals.covers(board) and board.allows_all(old lineup) { board.allows_all(lineup) }
+  }
 
   var skips = List<Skip>(), skipped = Set<Size>(), from = 0
   while not lineup.is_full() {
@@ -111,6 +138,13 @@ fn choose(
   from: Size,
   rivals: Rivals,
 ) -> (Size, List<Size>)? {
+  require not lineup.is_full()
+  claim if result is some((at, _)) {
+    at < order.size
+      and order[at] < songs.size
+      and rivals.allow(lineup.next_play(songs[order[at]]), lineup)
+  }
+
   for standard in Standard.all {
     var ruled_out = List<Size>()
     for step in 0..order.size {
@@ -140,7 +174,22 @@ fn explain(song: Song, position: Size, lineup: Lineup, board: Board) -> Block {
 // The rest of the group's plays: those that block this session, and those that it may override.
 type Rivals { gaps: Gaps, blocking: PlayIndex = PlayIndex {}, younger: PlayIndex = PlayIndex {} }
 
+// Whether the index has every play that blocks the board's session.
+spec fn Rivals.covers(self, board: Board) -> Bool {
+  @gaps == board.gaps
+    and (every lineup in board.committed { @blocking.has_all(lineup) })
+    and every holds in board.others {
+      if holds.session < board.session { @blocking.has_all(holds.lineup) }
+    }
+}
+
+spec fn Rivals.allow(self, play: Play, own: Lineup) -> Bool {
+  is_clear_of(play, own, @gaps) and every other in @blocking.plays { not clash(play, other, @gaps) }
+}
+
 fn Rivals.new(board: Board) -> Rivals {
+  claim result.covers(board)
+
   var rivals = Rivals { gaps: board.gaps }
   for lineup in board.committed { rivals.blocking.add(lineup) }
   for holds in board.others {
@@ -163,16 +212,43 @@ type PlayIndex {
   by_id: Map<Text, List<Size>> = Map(),
   by_artist: Map<Text, List<Size>> = Map(),
 }
+  claim every at, play in @plays { is_listed(@by_id, play.song.id, at) }
+  claim every at, play in @plays {
+    every artist in play.song.artists { is_listed(@by_artist, artist.key, at) }
+  }
+
+spec fn is_listed(index: Map<Text, List<Size>>, key: Str, at: Size) -> Bool {
+  index.get(key) is some(positions) and positions.has(at)
+}
+
+spec fn PlayIndex.has_all(self, lineup: Lineup) -> Bool {
+  every play in lineup.plays { @plays.has(play) }
+}
 
 fn PlayIndex.add(edit self, lineup: Lineup) {
+  claim @plays == old @plays + lineup.plays
+
   for play in lineup.plays {
-    @by_id.get_or_insert(play.song.id, []).push(@plays.size)
-    for artist in play.song.artists { @by_artist.get_or_insert(artist.key, []).push(@plays.size) }
+    list_under(edit @by_id, play.song.id, @plays.size)
+    for artist in play.song.artists { list_under(edit @by_artist, artist.key, @plays.size) }
     @plays.push(play)
   }
 }
 
+fn list_under(edit index: Map<Text, List<Size>>, key: Str, at: Size) {
+  claim is_listed(index, key, at)
+  claim every other: Text {
+    every position: Size {
+      if is_listed(old index, other, position) { is_listed(index, other, position) }
+    }
+  }
+
+  index.get_or_insert(key, []).push(at)
+}
+
 fn PlayIndex.has_clash(self, play: Play, gaps: Gaps) -> Bool {
+  claim result == any other in @plays { clash(play, other, gaps) }
+
   if @by_id.get(play.song.id) is some(found) and @clashes_with(found, play, gaps) { return true }
   play.song.artists.any(artist => {
     @by_artist.get(artist.key) is some(found) and @clashes_with(found, play, gaps)

@@ -23,6 +23,19 @@ claim before folder.Turn.save_playlist(_, playlist) inside Session.commit {
   }
 }
 
+// A session posts holds only under its own number and for its own hour. Each one that's new is
+// clear of the board that the same command has just read, in the only turn that it takes.
+claim before folder.Turn.post_holds(_, seat, posted) inside Session.fill, Session.change {
+  Folder.take_turn.calls.size == 1
+    and last Session.read_board(work, _) returned board
+    and seat.session == board.session
+    and posted.station == work.lineup.station
+    and posted.hour == work.lineup.hour
+    and every play in posted.plays {
+      work.lineup.plays.has(play) or board.allows(play, posted.plays)
+    }
+}
+
 // Nothing else is written but holds and the sessions' own folders.
 claim never uses files except [
   files.read,

@@ -41,7 +41,18 @@ pub fn Session.number(self) -> SessionNumber { @seat.session }
 
 // Fills the hour, in place of any tracks that were lost. Returns the board that it went by.
 pub fn Session.fill(edit self, library: Library) -> Board {
-  claim if fails { @lineup == old @lineup }
+  claim if fails { @lineup == old @lineup and Turn.post_holds never returned _ }
+  claim before Turn.post_holds(_, _, posted) {
+    last Session.read_board returned board and may_commit(posted, board)
+  }
+
+  claim if succeeds {
+    Turn.post_holds(_, _, @lineup) returned _ and may_commit(@lineup, result)
+  }
+
+  claim if succeeds and result.allows_all(old @lineup) {
+    (old @lineup).plays.is_prefix_of(@lineup.plays)
+  }
 
   turn = @folder.take_turn()
   board = @read_board(turn)
@@ -54,7 +65,7 @@ pub fn Session.fill(edit self, library: Library) -> Board {
 
 // Makes the edit if every track that it moves is still allowed. Returns the board that it went by.
 pub fn Session.change(edit self, change: Edit) -> Board {
-  claim if fails { @lineup == old @lineup }
+  claim if fails { @lineup == old @lineup and Turn.post_holds never returned _ }
   claim before Turn.post_holds(_, _, posted) { edits.apply returned posted }
   claim if succeeds { Turn.post_holds(_, _, @lineup) returned _ }
   claim if succeeds {
@@ -83,7 +94,7 @@ pub fn Session.look(self) -> Board { @read_board(@folder.take_turn()) }
 
 // What has to be true of an hour when it's saved.
 pub spec fn may_commit(lineup: Lineup, board: Board) -> Bool {
-  lineup.is_full() and every play in lineup.plays { board.allows(play, lineup.plays) }
+  lineup.is_full() and board.allows_all(lineup)
 }
 
 // The rule from the other side: what a commit can never do to the group.
