@@ -105,13 +105,29 @@ pub type Seat { pub readonly session: SessionNumber, lock: io.Lock }
 
 // Starts a session that's younger than all the others, and clears away the dead ones.
 pub fn Turn.take_seat(self, lineup: Lineup) -> Seat {
+  claim if succeeds {
+    last Turn.list_sessions returned earlier and every other in earlier { other < result.session }
+  }
+
+  // The seat has the lock that `is_alive` tries, and has it alone.
+  claim if succeeds {
+    any io.lock(path, _, is_shared) returned lock {
+      path == @seat_lock(result.session) and not is_shared and identical(lock, result.lock)
+    }
+  }
+
+  // Only a dead session's folder is cleared away.
+  claim before io.remove_tree(path, _) {
+    last Turn.is_alive(_, other) returned false and path == @session_folder(other)
+  }
+
   earlier = @list_sessions()
   session = SessionNumber((earlier.last() else 0) + 1)
   io.make_folders(@session_folder(session), durable: false)
   @save_holds(session, lineup)
 
   // This comes after the save, so that a live session always has a file of holds.
-  seat = Seat { session, lock: io.lock("{@session_folder(session)}/", 0s) }
+  seat = Seat { session, lock: io.lock(@seat_lock(session), 0s) }
 
   for other in earlier {
     if @is_alive(other) { continue }
@@ -123,12 +139,34 @@ pub fn Turn.take_seat(self, lineup: Lineup) -> Seat {
   seat
 }
 
-pub fn Turn.post_holds(self, seat: Seat, lineup: Lineup) { @save_holds(seat.session, lineup) }
+pub fn Turn.post_holds(self, seat: Seat, lineup: Lineup) {
+  claim before io.save(path, contents, _) {
+    path == @holds_path(seat.session) and contents == json.encode(lineup).bytes
+  }
+
+  claim if succeeds { io.save returned _ }
+
+  @save_holds(seat.session, lineup)
+}
 
 // Returns the holds of the live sessions, oldest first.
 pub fn Turn.read_holds(self) -> List<Holds> {
   // A dead session's file is never even read.
   claim before Turn.read_session(_, session) { last Turn.is_alive(_, session) returned true }
+
+  // Every session is there, unless it was found dead.
+  claim if succeeds {
+    last Turn.list_sessions returned listed and every session in listed {
+      Turn.is_alive(_, session) returned false or any holds in result { holds.session == session }
+    }
+  }
+
+  claim if succeeds {
+    every holds in result {
+      Turn.is_alive(_, holds.session) returned true
+        and Turn.read_session(_, holds.session) returned holds
+    }
+  }
 
   var found = List<Holds>()
   for session in @list_sessions() {
@@ -139,11 +177,12 @@ pub fn Turn.read_holds(self) -> List<Holds> {
 }
 
 fn Turn.is_alive(self, session: SessionNumber) -> Bool {
-  _probe = io.lock(
-    "{@session_folder(session)}/",
-    0s,
-    shared: true,
-  ) catch io.Error { reason: :busy, .. } {
+  claim before io.lock(path, _, _) { path == @seat_lock(session) }
+  claim if succeeds {
+    if result { io.lock failed io.Error { reason: :busy, .. } } else { io.lock returned _ }
+  }
+
+  _probe = io.lock(@seat_lock(session), 0s, shared: true) catch io.Error { reason: :busy, .. } {
     return true
   }
 
@@ -151,6 +190,12 @@ fn Turn.is_alive(self, session: SessionNumber) -> Bool {
 }
 
 fn Turn.read_session(self, session: SessionNumber) -> Holds {
+  claim if succeeds {
+    result.session == session and any io.read(path, _) returned saved {
+      path == @holds_path(session) and json.decode_saved<Lineup>(saved) == result.lineup
+    }
+  }
+
   path = @holds_path(session)
   lineup = json.decode_saved<Lineup>(io.read(path)) catch json.Error(e) {
     fail bad_file(path, "{e}")
@@ -165,19 +210,35 @@ fn Turn.save_holds(self, session: SessionNumber, lineup: Lineup) {
 }
 
 fn Turn.list_sessions(self) -> List<SessionNumber> {
-  names_in("{@folder.top}/sessions").filter_map(parse_session_number).sorted()
+  claim if succeeds {
+    last names_in(@sessions_folder()) returned names
+      and every session: SessionNumber { result.has(session) == names.has("{session}") }
+  }
+
+  names_in(@sessions_folder()).filter_map(parse_session_number).sorted()
 }
 
 fn parse_session_number(name: Text) -> SessionNumber? {
+  claim every session: SessionNumber { (result == session) == (name == "{session}") }
+
   number = try SessionNumber.of(try name.to_int())
   if name == "{number}" { number } else { none }
 }
 
-fn Turn.session_folder(self, session: SessionNumber) -> Path { "{@folder.top}/sessions/{session}" }
+fn Turn.sessions_folder(self) -> Path { "{@folder.top}/sessions" }
+fn Turn.session_folder(self, session: SessionNumber) -> Path { "{@sessions_folder()}/{session}" }
+fn Turn.seat_lock(self, session: SessionNumber) -> Path { "{@session_folder(session)}/" }
 fn Turn.holds_path(self, session: SessionNumber) -> Path { "{@session_folder(session)}/holds.json" }
 
 // Leaves out hidden names, such as those of saves that a crash cut short.
 fn names_in(folder: Path) -> List<Text> {
+  // Only a missing folder passes for an empty one.
+  claim if succeeds {
+    (io.list_names(folder) failed io.Error { reason: :missing, .. } and result.is_empty())
+      or (last io.list_names(folder) returned names
+        and result == names.filter(name => not name.starts_with(".")))
+  }
+
   names = io.list_names(folder) catch io.Error { reason: :missing, .. } { [] }
   names.filter(name => not name.starts_with("."))
 }

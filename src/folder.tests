@@ -86,3 +86,17 @@ test "what a dead session left can be damaged, or impossible to remove" {
   pop = turn.take_seat(Lineup("pop", at(9)))
   expect turn.read_holds().map(holds => holds.session) == [pop.session]
 }
+
+test "a live session's damaged holds are an error, and not an empty hour" {
+  turn = new_folder().take_turn()
+  _rock = turn.take_seat(Lineup("rock", at(9)))
+  io.save("g/sessions/1/holds.json", "rubbish")
+  expect turn.read_holds() fails BadFile { .. }
+}
+
+test "a stray name among the sessions is neither counted nor removed" {
+  turn = new_folder().take_turn()
+  stray = each("007", "+7", "-1", "notes", "99999999999999999999")
+  io.make_folders("g/sessions/{stray}")
+  expect turn.take_seat(Lineup("rock", at(9))).session == 1 and io.exists("g/sessions/{stray}")
+}
