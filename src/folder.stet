@@ -41,12 +41,32 @@ pub fn Folder.read_library(self) -> Library {
   Library.parse(io.read_text(path)) catch BadLibrary { reason } { fail bad_file(path, reason) }
 }
 
-fn Folder.playlist_path(self, station: Str, hour: Hour) -> Path {
+fn Folder.playlists_folder(self) -> Path { "{@top}/playlists" }
+
+fn Folder.hour_folder(self, hour: Hour) -> Path {
   hour_name = "{hour}"
-  "{@top}/playlists/{hour_name}/{station}.json"
+  "{@playlists_folder()}/{hour_name}"
+}
+
+fn Folder.playlist_path(self, station: Str, hour: Hour) -> Path {
+  "{@hour_folder(hour)}/{station}.json"
 }
 
 fn Folder.read_playlist(self, station: Str, hour: Hour) -> Playlist? {
+  // Only a missing file passes for an hour that isn't committed.
+  claim if succeeds and result is none {
+    io.read(@playlist_path(station, hour), _) failed io.Error { reason: :missing, .. }
+  }
+
+  claim if succeeds and result is some(playlist) {
+    playlist.lineup.station == station
+      and playlist.lineup.hour == hour
+      and any io.read(path, _) returned saved {
+        path == @playlist_path(station, hour)
+          and json.decode_saved<Playlist>(saved) returned playlist
+      }
+  }
+
   path = @playlist_path(station, hour)
   saved = io.read(path) catch io.Error { reason: :missing, .. } { return none }
   playlist = json.decode_saved<Playlist>(saved) catch e { fail bad_file(path, "{e}") }
@@ -67,14 +87,66 @@ pub fn Folder.take_turn(self) -> Turn { Turn { folder: self, lock: io.lock("{@to
 // Returns every station's committed hours that could clash with this one, including those of a
 // station that has since left the group.
 pub fn Turn.read_committed(self, near: Hour, gaps: Gaps) -> List<Lineup> {
-  var lineups = List<Lineup>()
-  for hour_name in names_in("{@folder.top}/playlists") {
-    hour = Hour.read(hour_name) else continue
-    if not is_in_reach(near, hour, gaps) { continue }
-    for file_name in names_in("{@folder.top}/playlists/{hour_name}") {
-      station = file_name.strip_suffix(".json") else continue
-      if @folder.read_playlist(station, hour) is some(playlist) { lineups.push(playlist.lineup) }
+  claim if succeeds {
+    last Turn.list_hours returned hours and every hour in hours {
+      if is_in_reach(near, hour, gaps) { has_all_of(hour, result) }
     }
+  }
+
+  claim if succeeds {
+    every lineup in result {
+      any Turn.read_hour(_, _) returned found { found.has(lineup) }
+    }
+  }
+
+  var lineups = List<Lineup>()
+  for hour in @list_hours() {
+    if is_in_reach(near, hour, gaps) { lineups += @read_hour(hour) }
+  }
+
+  lineups
+}
+
+spec fn has_all_of(hour: Hour, lineups: [Lineup]) -> Bool {
+  any Turn.read_hour(_, asked) returned found {
+    asked == hour and every lineup in found { lineups.has(lineup) }
+  }
+}
+
+fn Turn.list_hours(self) -> List<Hour> {
+  claim if succeeds {
+    last names_in(@folder.playlists_folder()) returned names and every name in names {
+      if Hour.read(name) is some(hour) { result.has(hour) }
+    }
+  }
+
+  names_in(@folder.playlists_folder()).filter_map(name => Hour.read(name))
+}
+
+// Returns what each station has committed for this hour.
+fn Turn.read_hour(self, hour: Hour) -> List<Lineup> {
+  claim if succeeds {
+    last names_in(@folder.hour_folder(hour)) returned names and every name in names {
+      if name.strip_suffix(".json") is some(station) {
+        any Folder.read_playlist(_, whose, asked) returned found {
+          whose == station
+            and asked == hour
+            and if found is some(playlist) { result.has(playlist.lineup) }
+        }
+      }
+    }
+  }
+
+  claim if succeeds {
+    every lineup in result {
+      any Folder.read_playlist(_, _, _) returned some(playlist) { playlist.lineup == lineup }
+    }
+  }
+
+  var lineups = List<Lineup>()
+  for file_name in names_in(@folder.hour_folder(hour)) {
+    station = file_name.strip_suffix(".json") else continue
+    if @folder.read_playlist(station, hour) is some(playlist) { lineups.push(playlist.lineup) }
   }
 
   lineups
@@ -89,8 +161,20 @@ pub fn Turn.find_playlist(self, station: Str, hour: Hour) -> Playlist? {
 }
 
 pub fn Turn.save_playlist(self, playlist: Playlist) {
-  hour_name = "{playlist.lineup.hour}"
-  io.make_folders("{@folder.top}/playlists/{hour_name}")
+  // It goes where `read_hour` looks, by a save that's whole and replaces nothing.
+  claim never uses files except [io.make_folders, io.save_new, io.remove]
+  claim if succeeds {
+    any io.save_new(path, contents, _) returned _ {
+      path == @folder.playlist_path(playlist.lineup.station, playlist.lineup.hour)
+        and contents == json.encode(playlist).bytes
+    }
+  }
+
+  claim before io.remove(path, _) {
+    io.save_new(path, _, _) failed io.Error { reason: :other, .. }
+  }
+
+  io.make_folders(@folder.hour_folder(playlist.lineup.hour))
   path = @folder.playlist_path(playlist.lineup.station, playlist.lineup.hour)
   io.save_new(path, json.encode(playlist)) catch e {
     // After a failed sync the file may be there, and yet be lost in a power cut.
@@ -192,7 +276,9 @@ fn Turn.is_alive(self, session: SessionNumber) -> Bool {
 fn Turn.read_session(self, session: SessionNumber) -> Holds {
   claim if succeeds {
     result.session == session and any io.read(path, _) returned saved {
-      path == @holds_path(session) and json.decode_saved<Lineup>(saved) == result.lineup
+      path == @holds_path(session) and any json.decode_saved<Lineup>(source) returned lineup {
+        source == saved and lineup == result.lineup
+      }
     }
   }
 

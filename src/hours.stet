@@ -27,6 +27,9 @@ pub Hour is Shown, FromText {
   }
 }
 
+// An hour's playlists are found again by the name of their folder.
+pub proof fn an_hour_reads_back(hour: Hour) { claim Hour.read("{hour}") == hour }
+
 fn date_of(at: Second) -> time.Date { time.date(Moment.from_seconds(at)) }
 
 // Shows a time to someone who is looking at this hour, with its date only if that's another one.
