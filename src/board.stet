@@ -8,6 +8,10 @@ pub type SessionNumber = Size
 // A live session's provisional choices. Each of its plays is a hold.
 pub data Holds { session: SessionNumber, lineup: Lineup }
 
+pub spec fn Holds.preserves(self, posted: Holds) -> Bool {
+  @session == posted.session and @lineup.preserves(posted.lineup)
+}
+
 pub data Board {
   session: SessionNumber,  // the one that's looking
   gaps: Gaps,

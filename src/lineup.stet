@@ -46,15 +46,23 @@ pub fn Lineup.seconds_left(self) -> Int { @hour.end() - @end() }
 pub fn Lineup.is_full(self) -> Bool { @end() >= @hour.end() }
 pub fn Lineup.songs(self) -> List<Song> { @plays.map(play => play.song) }
 
+// Whether this is the hour that was saved, with each track in its place and none of its artists
+// lost.
+pub spec fn Lineup.preserves(self, saved: Lineup) -> Bool {
+  @station == saved.station
+    and @hour == saved.hour
+    and @plays.size == saved.plays.size
+    and every i, play in saved.plays {
+      @plays[i].start == play.start
+        and @plays[i].end == play.end
+        and @plays[i].song.id == play.song.id
+        and every artist in play.song.artists { @plays[i].song.artists.has(artist) }
+    }
+}
+
 // Counts any guests that were saved in a title or a name among their songs' artists.
 pub fn Lineup.find_guests(edit self) {
-  claim @station == old @station and @hour == old @hour and @plays.size == old @plays.size
-  claim every i, saved in old @plays {
-    @plays[i].start == saved.start
-      and @plays[i].end == saved.end
-      and @plays[i].song.id == saved.song.id
-      and every artist in saved.song.artists { @plays[i].song.artists.has(artist) }
-  }
+  claim @preserves(old self)
 
   for edit play in @plays { credits.find_guests(edit play.song) }
 }

@@ -16,6 +16,24 @@ claim before folder.Turn.save_playlist(_, playlist) inside Session.commit {
   last Session.read_board returned board and session.may_commit(playlist.lineup, board)
 }
 
+// The same without the board: it keeps today's gaps from every committed hour in reach, and from
+// every older session that's alive.
+claim before folder.Turn.save_playlist(_, playlist) inside Session.commit {
+  last Folder.read_group returned settings
+    and last folder.Turn.read_committed(_, playlist.lineup.hour, settings.gaps()) returned committed
+    and every other in committed { session.keeps_apart(playlist.lineup, other, settings.gaps()) }
+}
+
+claim before folder.Turn.save_playlist(_, playlist) inside Session.commit {
+  last Folder.read_group returned settings
+    and last Session.read_board(work, _) returned _
+    and last folder.Turn.read_holds returned live
+    and every holds in live {
+      holds.session >= work.number()
+        or session.keeps_apart(playlist.lineup, holds.lineup, settings.gaps())
+    }
+}
+
 // Each reason that's saved names a choice that's on that board or in that hour, and really clashes.
 claim before folder.Turn.save_playlist(_, playlist) inside Session.commit {
   last Session.read_board returned board and every block in playlist.blocked {

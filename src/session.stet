@@ -1,13 +1,14 @@
 // One scheduler's work on one hour of one station. Each step takes a turn, looks at the rest of the
 // group afresh, decides, and posts its holds or its playlist before the turn ends.
-import ./board { Block, Board, Holds, SessionNumber }
+import ./board { Block, Board, Holds, SessionNumber, is_clear_of }
 import ./edits { Edit }
 import ./filler
 import ./folder { Folder, Playlist, Seat, Turn }
 import ./hours { Hour }
 import ./library { Library }
 import ./lineup { Lineup, tracks_are_in_order }
-import ./plays { clash }
+import ./plays { Gaps, clash }
+import ./songs { shares_artist }
 
 pub type Session {
   folder: Folder,
@@ -125,6 +126,26 @@ pub proof fn a_commit_harms_nobody(lineup: Lineup, board: Board) {
   }
 }
 
+// The gaps, in terms of just the ids, artists and times that another hour has in its file.
+pub spec fn keeps_apart(lineup: Lineup, saved: Lineup, gaps: Gaps) -> Bool {
+  opaque
+  every ours in lineup.plays {
+    every theirs in saved.plays {
+      distance = max(ours.start - theirs.end, theirs.start - ours.end)
+      (ours.song.id != theirs.song.id or distance >= gaps.song)
+        and (not shares_artist(ours.song, theirs.song) or distance >= gaps.artist)
+    }
+  }
+}
+
+// Guests only add to what an hour blocks.
+proof fn clear_means_apart(lineup: Lineup, seen: Lineup, saved: Lineup, gaps: Gaps) {
+  about keeps_apart(lineup, saved, gaps), seen.preserves(saved)
+  claim if seen.preserves(saved) and every play in lineup.plays { is_clear_of(play, seen, gaps) } {
+    keeps_apart(lineup, saved, gaps)
+  }
+}
+
 pub fn Session.commit(self) -> Playlist {
   // The check and the save share one turn, so nothing can come between them.
   claim Folder.take_turn.calls.size <= 1
@@ -150,6 +171,34 @@ pub fn Session.commit(self) -> Playlist {
 
 // The gaps are read each time, so that a session that was left open can't commit by old ones.
 fn Session.read_board(self, turn: Turn) -> Board {
+  claim if succeeds {
+    result.session == @seat.session
+      and last Folder.read_group returned group
+      and result.gaps == group.gaps()
+  }
+
+  // It has the committed hours that are in reach, and no others. This hour isn't one of them yet.
+  claim if succeeds {
+    last Turn.read_committed(_, @lineup.hour, result.gaps) returned saved
+      and result.committed.size == saved.size
+      and every i, lineup in saved {
+        result.committed[i].preserves(lineup) and not is_same_slot(lineup, @lineup)
+      }
+  }
+
+  // It has the holds of every other live session, and of no dead one.
+  claim if succeeds {
+    last Turn.read_holds returned live and every posted in live {
+      posted.session == @seat.session or any holds in result.others { holds.preserves(posted) }
+    }
+  }
+
+  claim if succeeds {
+    last Turn.read_holds returned live and every holds in result.others {
+      any posted in live { holds.preserves(posted) }
+    }
+  }
+
   gaps = @folder.read_group().gaps()
   var committed = turn.read_committed(@lineup.hour, gaps)
   if committed.any(lineup => is_same_slot(lineup, @lineup)) { fail Problem.already_committed }
