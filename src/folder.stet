@@ -82,7 +82,13 @@ fn Folder.read_playlist(self, station: Str, hour: Hour) -> Playlist? {
 pub type Turn { folder: Folder, lock: io.Lock }
 
 // The wait has no limit, since waiters aren't served in order and long runs can keep one out.
-pub fn Folder.take_turn(self) -> Turn { Turn { folder: self, lock: io.lock("{@top}/") } }
+pub fn Folder.take_turn(self) -> Turn {
+  claim if succeeds {
+    any io.lock(_, _, is_shared) returned lock { not is_shared and identical(lock, result.lock) }
+  }
+
+  Turn { folder: self, lock: io.lock("{@top}/") }
+}
 
 // Returns every station's committed hours that could clash with this one, including those of a
 // station that has since left the group.

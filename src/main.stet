@@ -54,6 +54,17 @@ claim before folder.Turn.post_holds(_, seat, posted) inside Session.fill, Sessio
     }
 }
 
+// A session starts with no holds, in the same turn that found its hour neither committed nor open.
+claim before folder.Turn.take_seat(_, lineup) inside Session.open {
+  Folder.take_turn.calls.size == 1
+    and lineup.plays.is_empty()
+    and last folder.Turn.find_playlist(_, lineup.station, lineup.hour) returned none
+    and last folder.Turn.read_holds returned live
+    and every holds in live {
+      holds.lineup.station != lineup.station or holds.lineup.hour != lineup.hour
+    }
+}
+
 // Nothing else is written but holds and the sessions' own folders.
 claim never uses files except [
   files.read,

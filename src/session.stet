@@ -26,6 +26,13 @@ pub type Problem =
   | tracks_lost(List<Block>)
 
 pub fn Session.open(folder: Folder, station: Str, hour: Hour) -> Session {
+  claim if succeeds {
+    result.lineup.station == station
+      and result.lineup.hour == hour
+      and last Turn.list_sessions returned earlier
+      and every other in earlier { other < result.seat.session }
+  }
+
   if not folder.read_group().stations.any(name => name == station) { fail Problem.unknown_station }
 
   lineup = Lineup(station, hour)
@@ -151,6 +158,20 @@ pub fn Session.commit(self) -> Playlist {
   claim Folder.take_turn.calls.size <= 1
   claim if succeeds {
     result.lineup == @lineup and Turn.save_playlist(_, result) returned _
+  }
+
+  // Only the disk can stop an hour that passes, so a younger session's hold never does.
+  claim after Session.read_board returned board {
+    if may_commit(@lineup, board) { succeeds or Turn.save_playlist failed _ }
+  }
+
+  // A song that's left out keeps its reason, if that's still true.
+  claim if succeeds {
+    last Session.read_board returned board and every block in @blocked.values() {
+      @lineup.plays.any(play => play.song.id == block.wanted.song.id)
+        or not board.bears_out(block, @lineup.station, @lineup.plays)
+        or result.blocked.has(block)
+    }
   }
 
   turn = @folder.take_turn()
