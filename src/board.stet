@@ -26,12 +26,23 @@ pub type Rule = song_gap | artist_gap
 // Why a play was ruled out: `station` had chosen `rival`.
 pub data Block { wanted: Play, rival: Play, station: Text, standing: Standing, rule: Rule }
 
+pub spec fn Block.is_about(self, play: Play) -> Bool {
+  @wanted == play or play.second_reading() == @wanted
+}
+
 pub spec fn is_clear_of(play: Play, lineup: Lineup, gaps: Gaps) -> Bool {
   every other in lineup.plays { not clash(play, other, gaps) }
 }
 
 // Whether the play may go in an hour that has the plays `own`, which may include this one.
+// It has to be clear of other hours as their sessions will read it too, or a commit could take an
+// older session's song.
 pub spec fn Board.allows(self, play: Play, own: [Play]) -> Bool {
+  @allows_reading(play, own)
+    and if play.second_reading() returns some(reread) { @allows_reading(reread, []) }
+}
+
+pub spec fn Board.allows_reading(self, play: Play, own: [Play]) -> Bool {
   (every lineup in @committed { is_clear_of(play, lineup, @gaps) })
     and (every holds in @others {
       if holds.session < @session { is_clear_of(play, holds.lineup, @gaps) }
@@ -64,6 +75,13 @@ pub spec fn Board.bears_out(self, block: Block, station: Str, own: [Play]) -> Bo
 // Returns a choice that rules this play out, if there's one. `own` are the plays of the same hour.
 pub fn Board.find_block(self, play: Play, station: Str, own: [Play]) -> Block? {
   claim (result is none) == @allows(play, own)
+  claim if result is some(block) { block.is_about(play) and @bears_out(block, station, own) }
+
+  @check_reading(play, station, own) else @check_reading(try play.second_reading(), station, [])
+}
+
+fn Board.check_reading(self, play: Play, station: Str, own: [Play]) -> Block? {
+  claim (result is none) == @allows_reading(play, own)
   claim if result is some(block) { block.wanted == play and @bears_out(block, station, own) }
 
   for lineup in @committed {
@@ -81,6 +99,12 @@ pub fn Board.find_block(self, play: Play, station: Str, own: [Play]) -> Block? {
 
 // Returns a younger session's hold that this play would override, if there's one.
 pub fn Board.find_younger_hold(self, play: Play) -> Block? {
+  claim if result is some(block) { block.is_about(play) and @bears_out(block, "", []) }
+
+  @find_younger_clash(play) else @find_younger_clash(try play.second_reading())
+}
+
+fn Board.find_younger_clash(self, play: Play) -> Block? {
   claim if result is some(block) { block.wanted == play and @bears_out(block, "", []) }
 
   for holds in @others {
@@ -116,7 +140,7 @@ pub fn Board.all_clashes(self, play: Play) -> List<Block> {
 // returns whatever rules the play out now.
 pub fn Board.recheck(self, earlier: Block, own: Lineup) -> Block? {
   claim if result is some(block) {
-    block.wanted == earlier.wanted and @bears_out(block, own.station, own.plays)
+    block.is_about(earlier.wanted) and @bears_out(block, own.station, own.plays)
   }
 
   claim if @bears_out(earlier, own.station, own.plays) { result == earlier }

@@ -46,10 +46,11 @@ pub fn apply(change: Edit, lineup: Lineup, board: Board) -> Lineup {
   claim if fails Refusal.blocked(blocks) {
     asked_for(change, lineup) is some(asked) and any tried: Lineup {
       tried.hour == lineup.hour and tried.lays_out(asked) and every block in blocks {
-        tried.plays.has(block.wanted)
-          and not lineup.plays.has(block.wanted)
-          and not board.allows(block.wanted, tried.plays)
-          and board.bears_out(block, lineup.station, tried.plays)
+        (any play in tried.plays {
+          block.is_about(play)
+            and not lineup.plays.has(play)
+            and not board.allows(play, tried.plays)
+        }) and board.bears_out(block, lineup.station, tried.plays)
       }
     }
   }

@@ -184,7 +184,13 @@ spec fn Rivals.covers(self, board: Board) -> Bool {
 }
 
 spec fn Rivals.allow(self, play: Play, own: Lineup) -> Bool {
-  is_clear_of(play, own, @gaps) and every other in @blocking.plays { not clash(play, other, @gaps) }
+  is_clear_of(play, own, @gaps)
+    and not @block(play)
+    and not (play.second_reading() is some(reread) and @block(reread))
+}
+
+spec fn Rivals.block(self, play: Play) -> Bool {
+  any other in @blocking.plays { clash(play, other, @gaps) }
 }
 
 fn Rivals.new(board: Board) -> Rivals {
@@ -202,8 +208,12 @@ fn Rivals.new(board: Board) -> Rivals {
 
 fn Rivals.leave_free(self, play: Play, own: Lineup, standard: Standard) -> Bool {
   not own.plays.any(other => clash(play, other, @gaps))
-    and not @blocking.has_clash(play, @gaps)
-    and not (standard.spares_younger and @younger.has_clash(play, @gaps))
+    and not @rule_out(play, standard)
+    and not (play.second_reading() is some(reread) and @rule_out(reread, standard))
+}
+
+fn Rivals.rule_out(self, play: Play, standard: Standard) -> Bool {
+  @blocking.has_clash(play, @gaps) or (standard.spares_younger and @younger.has_clash(play, @gaps))
 }
 
 // Plays that clash share an id or an artist, so those are all that a song is compared with.

@@ -444,3 +444,22 @@ test "an hour that was committed with a credit in a name still opens, and blocks
     expect scenarios.read_file(path) == saved
   })
 }
+
+test "a credit that reads two ways can't take an older session's song" with scenarios {
+  (artist, credit) = each(("Bo", "Ada;feat. Bo"), ("Ada", `"Ada,;Bo"`))
+  with_group("a,One,{artist},60:00\nb,Two,{credit},60:00\n", () => {
+    (rock, pop) = (open_session("rock"), open_session("pop"))
+    add_all(pop, "b")
+    add_all(rock, "a")
+    reason = "rock plays {artist} in a \"One\" at 09:00:00-10:00:00 (held by older session 1)\n"
+    for command in ["commit", "fill"] {
+      reply = say(pop, command)
+      expect reply.starts_with("Not done") and reply.contains(reason)
+    }
+
+    expect say(pop, "why b").ends_with(reason)
+    _ = say(pop, "drop 1")
+    expect say(pop, "add b").starts_with("Not done")
+    expect say(rock, "commit").starts_with("rock 2027-03-01T09, committed")
+  })
+}

@@ -64,12 +64,13 @@ pub fn draft(lineup: Lineup, board: Board) -> Text {
 
 // Lists the other hours' choices that keep a song out of any part of this one.
 pub fn rivals(song: Song, hour: Hour, board: Board) -> Text {
-  found = board.all_clashes(Play { song, start: hour.start(), end: hour.end() })
+  all_hour = Play { song, start: hour.start(), end: hour.end() }
+  found = board.all_clashes(all_hour.second_reading() else all_hour)
   if found.is_empty() { return line("No other hour's choice blocks {song}.") }
 
   var text = line("{song}:")
   for block in found {
-    gap = board.gaps.between(song, block.rival.song)
+    gap = board.gaps.between(block.wanted.song, block.rival.song)
     from = hour.show_time(max(block.rival.start - gap, hour.start()))
     until = hour.show_time(min(block.rival.end + gap, hour.end()))
     text += line("  ruled out {from}-{until}: {cause(block, hour)}")

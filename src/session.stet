@@ -180,6 +180,12 @@ pub fn Session.commit(self) -> Playlist {
   if not objections.is_empty() { fail Problem.tracks_lost(objections) }
   if not @lineup.is_full() { fail Problem.not_full(@lineup.seconds_left()) }
 
+  prove every holds in board.others {
+    if holds.session < board.session {
+      every play in @lineup.plays { is_clear_of(play, holds.lineup, board.gaps) }
+    }
+  }
+
   // The choices that blocked a song may have changed since it was tried.
   blocked = @blocked.values()
     .filter(block => not @lineup.plays.any(play => play.song.id == block.wanted.song.id))
