@@ -38,6 +38,7 @@
 - A station's hour has one session at a time, and a second is refused.
 - A younger session learns that it has lost a track at its next command. It keeps the hold until it
   changes it, and gets the track back if the older session lets go.
+- `why` lists younger sessions' holds too, as "yours to take" and not "ruled out".
 - A suspended session is alive, and keeps its holds. One that's suspended in the middle of a command
   can make everyone wait until it's resumed or killed.
 - `fill` takes a younger session's choice only when no other song fits at that point. It tries to end

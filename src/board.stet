@@ -127,6 +127,10 @@ pub fn Board.objections(self, lineup: Lineup) -> List<Block> {
 pub fn Board.all_clashes(self, play: Play) -> List<Block> {
   claim every block in result { block.wanted == play and @bears_out(block, "", []) }
 
+  claim result.is_empty()
+    == ((every lineup in @committed { is_clear_of(play, lineup, @gaps) })
+      and every holds in @others { is_clear_of(play, holds.lineup, @gaps) })
+
   var found = List<Block>()
   for lineup in @committed { found += @clashes_in(play, lineup, :committed) }
   for holds in @others {

@@ -463,3 +463,17 @@ test "a credit that reads two ways can't take an older session's song" with scen
     expect say(rock, "commit").starts_with("rock 2027-03-01T09, committed")
   })
 }
+
+test "why gives the times that a song is ruled out, and never for a younger hold" with scenarios {
+  with_group("a,Rain,Ada,10:00\nb,Sun,Bo,60:00\nc,Wind,Ada,5:00\n", () => {
+    _ = run_command("g schedule jazz 2027-03-01T08", input: "add a\nadd b\ncommit\n")
+    (rock, pop) = (open_session("rock"), open_session("pop", "10"))
+    add_all(pop, "c")
+    expect say(rock, "why a") == """
+      a "Rain" by Ada:
+        ruled out 09:00:00-09:10:00: jazz plays it at 08:00:00-08:10:00 (committed)
+        yours to take 09:50:00-10:00:00: pop plays Ada in c "Wind" at 10:00:00-10:05:00 (held by younger session 3)
+
+      """
+  })
+}

@@ -62,7 +62,8 @@ pub fn draft(lineup: Lineup, board: Board) -> Text {
   text
 }
 
-// Lists the other hours' choices that keep a song out of any part of this one.
+// Lists the other hours' choices that keep a song out of any part of this one, or would give way to
+// it.
 pub fn rivals(song: Song, hour: Hour, board: Board) -> Text {
   all_hour = Play { song, start: hour.start(), end: hour.end() }
   found = board.all_clashes(all_hour.second_reading() else all_hour)
@@ -73,7 +74,8 @@ pub fn rivals(song: Song, hour: Hour, board: Board) -> Text {
     gap = board.gaps.between(block.wanted.song, block.rival.song)
     from = hour.show_time(max(block.rival.start - gap, hour.start()))
     until = hour.show_time(min(block.rival.end + gap, hour.end()))
-    text += line("  ruled out {from}-{until}: {cause(block, hour)}")
+    effect = if block.standing is :younger_hold(_) { "yours to take" } else { "ruled out" }
+    text += line("  {effect} {from}-{until}: {cause(block, hour)}")
   }
 
   text
