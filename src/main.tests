@@ -1,4 +1,5 @@
 // These tests run the real main on a simulated machine.
+import sim
 import tasks
 import server/scenarios {
   CommandResult, HostProcess, becomes_true, check_all_or_nothing, run_command, set_disk_fault,
@@ -475,5 +476,34 @@ test "why gives the times that a song is ruled out, and never for a younger hold
         yours to take 09:50:00-10:00:00: pop plays Ada in c "Wind" at 10:00:00-10:05:00 (held by younger session 3)
 
       """
+  })
+}
+
+// If rock asks between fill's holds and its commit, fill has to choose again.
+test "an older session may ask for fill's song at any moment" with scenarios {
+  with_group(long_songs, () => {
+    rock = open_session("rock")
+    (filled, _) = simulate(only: [], () => {
+      sim.set_max_delay(4s)
+      tasks.all(
+        () => run_command("g fill pop 2027-03-01T09"),
+        () => {
+          _ = tasks.sleep(Duration.from_ms(Sim.below(2000)))
+          rock.type_text("add a\n")
+        },
+      )
+    })
+
+    expect filled.exit_code == 0
+    rock.type_text("commit\nquit\n")
+    expect rock.wait_for_exit(1m) == 0
+
+    // Left alone, pop chooses a. Rock only goes without if that was already committed.
+    if rock.stdout().contains("pop plays it at 09:00:00-10:00:00 (committed)") {
+      expect committed_ids("pop", "09") == ["a"] and committed_ids("rock", "09") == []
+    } else {
+      expect committed_ids("rock", "09") == ["a"]
+      expect committed_ids("pop", "09") is [other] and other != "a"
+    }
   })
 }
