@@ -86,3 +86,13 @@ pub proof fn tracks_are_in_order(lineup: Lineup, earlier: Int, later: Int) {
 
   if earlier + 1 < later { tracks_are_in_order(lineup, earlier, later - 1) }
 }
+
+// What "full" means to a listener: something is on the air at every second of the hour.
+pub proof fn a_full_hour_has_no_silence(lineup: Lineup, second: Second) {
+  require lineup.is_full() and lineup.hour.start() <= second < lineup.hour.start() + 3600
+  claim any play in lineup.plays { play.start <= second < play.end }
+
+  // It's the first track that hasn't ended yet.
+  prove lineup.plays.find_where(play => second < play.end) is some(at)
+    and lineup.plays[at].start <= second
+}
