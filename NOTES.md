@@ -9,7 +9,8 @@
 3. A swap that fails leaves my hour, and its holds, exactly as they were.
 4. A dead session's holds block nobody, however it died.
 5. A committed hour is saved whole or not at all, has no silence, and is never changed.
-6. When I'm told that a station's choice blocked a song, that choice really clashes with it.
+6. When I'm told that a station's choice blocked a song, that choice really clashes with it. A
+   playlist only names choices that still stood when it was committed.
 7. A name or a title that has no guest credit is never split or shortened.
 
 ## Other rules

@@ -129,6 +129,7 @@ pub proof fn a_commit_harms_nobody(lineup: Lineup, board: Board) {
   prove every j in 0..lineup.plays.size {
     every i in 0..j { lineup.plays[i].end <= lineup.plays[j].start }
   } by {
+    // Each track starts where the one before it ends.
     tracks_are_in_order(lineup, i, j)
   }
 }
@@ -180,6 +181,7 @@ pub fn Session.commit(self) -> Playlist {
   if not objections.is_empty() { fail Problem.tracks_lost(objections) }
   if not @lineup.is_full() { fail Problem.not_full(@lineup.seconds_left()) }
 
+  // main's rule about older sessions follows from this, by `clear_means_apart`.
   prove every holds in board.others {
     if holds.session < board.session {
       every play in @lineup.plays { is_clear_of(play, holds.lineup, board.gaps) }
