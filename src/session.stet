@@ -75,6 +75,15 @@ pub fn Session.fill(edit self, library: Library) -> Board {
 pub fn Session.change(edit self, change: Edit) -> Board {
   claim if fails { @lineup == old @lineup and Turn.post_holds never returned _ }
   claim before Turn.post_holds(_, _, posted) { edits.apply returned posted }
+  claim before edits.apply(asked, lineup, board) {
+    asked == change and lineup == old @lineup and last Session.read_board returned board
+  }
+
+  claim if fails edits.Refusal(refusal) {
+    any edits.apply failed reason { reason == refusal }
+  }
+
+  claim after edits.apply returned _ { succeeds or Turn.post_holds failed _ }
   claim if succeeds { Turn.post_holds(_, _, @lineup) returned _ }
   claim if succeeds {
     edits.asked_for(change, old @lineup) is some(asked) and @lineup.lays_out(asked)
@@ -164,6 +173,11 @@ pub fn Session.commit(self) -> Playlist {
   // Only the disk can stop an hour that passes, so a younger session's hold never does.
   claim after Session.read_board returned board {
     if may_commit(@lineup, board) { succeeds or Turn.save_playlist failed _ }
+  }
+
+  claim if fails Problem.tracks_lost(lost) {
+    last Session.read_board returned board
+      and every block in lost { board.bears_out(block, @lineup.station, @lineup.plays) }
   }
 
   // A song that's left out keeps its reason, if that's still true.
