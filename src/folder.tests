@@ -100,3 +100,11 @@ test "a stray name among the sessions is neither counted nor removed" {
   io.make_folders("g/sessions/{stray}")
   expect turn.take_seat(Lineup("rock", at(9))).session == 1 and io.exists("g/sessions/{stray}")
 }
+
+test "a playlist outlasts a power cut, though a killed run made its folders" {
+  folder = new_folder()
+  io.make_folders("g/playlists/2027-03-01T09", durable: false)
+  folder.take_turn().save_playlist(playlist("rock", 9))
+  Disk.restart(each(0..10))
+  expect folder.read_playlist("rock", at(9)) == playlist("rock", 9)
+}
