@@ -121,3 +121,33 @@ test "a saved duet blocks its song and each of its artists, and nobody else" (
     and block.rule == :song_gap
   expect pop.change(:add(song("solo", "Ada;Bo;Elm;Salt;Band;Little;Nobody", 3))) succeeds
 }
+
+fn expect_commit_to_last(folder: Folder, hour: Int) {
+  var pop = Session.open(folder, "pop", at(hour))
+  _ = pop.change(:add(song("c", "Cy", 60)))
+  playlist = pop.commit()
+  _ = take pop
+  Disk.restart(each(0..3))
+  expect folder.take_turn().find_playlist("pop", at(hour)) == playlist
+}
+
+test "a commit outlasts a power cut, wherever an earlier run was killed" {
+  folder = new_folder()
+  Fs.snapshot_at = each(0..30)
+  _ = filled(folder, "rock", 9).commit()
+  with Fs, Disk, FileInfo, FileControl = Fs.at_snapshot() {
+    expect_commit_to_last(folder, each(9, 10))
+  }
+}
+
+test "a commit that fails at any call saves nothing, and the next outlasts a power cut" {
+  folder = new_folder()
+  rock = filled(folder, "rock", 9)
+  Fs.failing_calls = [each(0..60)]
+  playlist: Playlist? = rock.commit() catch io.Error(_) { none }
+  Fs.failing_calls = []
+  expect folder.take_turn().find_playlist("rock", at(9)) == playlist
+
+  _ = take rock
+  expect_commit_to_last(folder, each(9, 10))
+}
