@@ -180,7 +180,10 @@ pub fn Turn.save_playlist(self, playlist: Playlist) {
     io.save_new(path, _, _) failed io.Error { reason: :other, .. }
   }
 
+  // Each call only syncs the deepest of any folders that a killed run has already made.
+  io.make_folders(@folder.playlists_folder())
   io.make_folders(@folder.hour_folder(playlist.lineup.hour))
+
   path = @folder.playlist_path(playlist.lineup.station, playlist.lineup.hour)
   io.save_new(path, json.encode(playlist)) catch e {
     // After a failed sync the file may be there, and yet be lost in a power cut.
