@@ -39,6 +39,19 @@ test "a dead end leads to another try" {
   expect ids(fill(Lineup("rock", at(each(0..24))), songs, board_with()).lineup)[1] == "b"
 }
 
+// Only the second can fill an hour, since nothing can follow the first.
+fn short_and_long(minutes: Int) -> List<Song> { [song("a", "Ada", 30), song("b", "Ada", minutes)] }
+
+test "a younger session's song is taken if sparing it leads to a dead end" {
+  songs = short_and_long(60)
+  board = board_with(others: [Holds { session: 9, lineup: Lineup("pop", at(11), songs[1..]) }])
+  expect ids(fill(empty_hour(), songs, board).lineup) == ["b"]
+}
+
+test "a long fade is better than no hour" {
+  expect ids(fill(empty_hour(), short_and_long(70), board_with()).lineup) == ["b"]
+}
+
 test "a library that's too small says where it ran out, and why" {
   expect fill(empty_hour(), solos(3, 15), board_with()) fails Stuck { at: stuck_at, examples }
     and stuck_at == at(9).start() + 45 * 60
