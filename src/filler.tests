@@ -101,3 +101,34 @@ test "the board has no objection to a filled hour" (
   filled = fill(Lineup("rock", at(9), from_samples(draft)), songs, board)
   expect filled.lineup.is_full() and board.objections(filled.lineup).is_empty()
 }
+
+type Tens = Int where 2 <= it <= 7
+type Singer = ada | bo
+data Scarce { singer: Singer, tens_of_minutes: Tens, is_held: Bool }
+
+// Tries every song in every place.
+fn can_be_filled(lineup: Lineup, songs: [Song], board: Board) -> Bool {
+  if not board.objections(lineup).is_empty() { return false }
+  lineup.is_full() or songs.any(next => {
+    can_be_filled(Lineup(lineup.station, lineup.hour, lineup.songs() + [next]), songs, board)
+  })
+}
+
+// Three songs are few enough for fill to try each of their orders.
+test "an hour is found if there's one, whatever its ending and whatever younger sessions hold" (
+  drawn: [Scarce; 3],
+) {
+  var songs = List<Song>(), younger = List<Holds>()
+  for i, one in drawn {
+    songs.push(song("s{i}", one.singer.name, one.tens_of_minutes * 10))
+    if one.is_held {
+      younger.push(Holds { session: 6 + i, lineup: Lineup("pop{i}", at(11), [songs[i]]) })
+    }
+  }
+
+  if can_be_filled(empty_hour(), songs, board_with()) {
+    expect fill(empty_hour(), songs, board_with(others: younger)) succeeds
+  } else {
+    expect fill(empty_hour(), songs, board_with(others: younger)) fails Stuck { .. }
+  }
+}
