@@ -42,8 +42,9 @@
 - `why` lists younger sessions' holds too, as "yours to take" and not "ruled out".
 - A suspended session is alive, and keeps its holds. One that's suspended in the middle of a command
   can make everyone wait until it's resumed or killed.
-- `fill` takes a younger session's choice only when no other song fits at that point. It tries to end
-  the hour with a fade of 20 seconds at most. The same folder and hour give the same choices.
+- `fill` adds a younger session's choice only when no other song fits at that point, or it found no
+  hour by sparing them. It tries to end the hour with a fade of 20 seconds at most, but takes a longer
+  one over no hour. The same folder and hour give the same choices.
 - An edit that pushes tracks past the end of the hour drops them. One that shortens the hour leaves
   it to be filled again before a commit.
 - A session reads the library when it opens, and the gaps at every command. Changing the gaps doesn't

@@ -8,7 +8,7 @@ import ./plays { Gaps, Play, clash }
 import ./songs { Song }
 
 // The first choices can leave nothing for later in the hour, so the library is tried in this many
-// orders.
+// orders for each standard.
 const attempts = 30
 
 // A good ending fades no more than this from its last track, and doesn't leave that track less
@@ -27,7 +27,12 @@ pub data Stuck { at: Second, examples: List<Block> }
 table Standard | ends_well: Bool | spares_younger: Bool {
   ideal        | true            | true
   friendly     | false           | true
+  tidy         | true            | false
   allowed      | false           | false
+}
+
+fn Standard.asks_more_than(self, other: Standard) -> Bool {
+  (@ends_well and not other.ends_well) or (@spares_younger and not other.spares_younger)
 }
 
 // Keeps the tracks of `draft` that are still allowed, and adds songs until the hour is full.
@@ -56,23 +61,29 @@ pub fn fill(draft: Lineup, songs: [Song], board: Board) -> Filled {
   var kept = keep_allowed(draft, board)
   rivals = Rivals(board)
 
-  // The seed gives each hour of each station its own order, which a second run repeats.
-  var rng = random.new(fnv.hash_64("{draft.station} {draft.hour}"))
-  var order: List<Size> = List.filled_by(songs.size, i => i)
-  var furthest = copy kept.lineup
-  for _ in 0..attempts {
-    rng.shuffle(edit order)
-    var lineup = copy kept.lineup
-    skips = top_up(edit lineup, songs, order, rivals)
-    if lineup.is_full() {
-      for skip in skips {
-        kept.passed_over.push(explain(songs[skip.song], skip.position, lineup, board))
+  // An aim can lead every order to the same dead end, so each lower one gets the same orders too.
+  // The last two ignore younger sessions, whose holds therefore never cost this one its hour.
+  var order = List<Size>(), furthest = copy kept.lineup
+  for aim in Standard.all {
+    if aim.spares_younger and rivals.younger.plays.is_empty() { continue }
+
+    // The seed gives each hour of each station its own order, which a second run repeats.
+    var rng = random.new(fnv.hash_64("{draft.station} {draft.hour}"))
+    order = List.filled_by(songs.size, i => i)
+    for _ in 0..attempts {
+      rng.shuffle(edit order)
+      var lineup = copy kept.lineup
+      skips = top_up(edit lineup, songs, order, rivals, aim)
+      if lineup.is_full() {
+        for skip in skips {
+          kept.passed_over.push(explain(songs[skip.song], skip.position, lineup, board))
+        }
+
+        return Filled { lineup, passed_over: kept.passed_over }
       }
 
-      return Filled { lineup, passed_over: kept.passed_over }
+      if lineup.end() > furthest.end() { furthest = lineup }
     }
-
-    if lineup.end() > furthest.end() { furthest = lineup }
   }
 
   examples = order.first_items(examples_when_stuck).filter_map(song => {
@@ -109,7 +120,13 @@ data Skip { song: Size, position: Size }
 
 // Adds songs until the hour is full or none fits, going round `order`. Returns the first time that
 // each song was ruled out.
-fn top_up(edit lineup: Lineup, songs: [Song], order: [Size], rivals: Rivals) -> List<Skip> {
+fn top_up(
+  edit lineup: Lineup,
+  songs: [Song],
+  order: [Size],
+  rivals: Rivals,
+  aim: Standard,
+) -> List<Skip> {
   claim lineup.station == old lineup.station and lineup.hour == old lineup.hour
   claim (old lineup.plays).is_prefix_of(lineup.plays)
   claim every board: Board {
@@ -118,7 +135,7 @@ fn top_up(edit lineup: Lineup, songs: [Song], order: [Size], rivals: Rivals) -> 
 
   var skips = List<Skip>(), skipped = Set<Size>(), from = 0
   while not lineup.is_full() {
-    (chosen, ruled_out) = choose(lineup, songs, order, from, rivals) else break
+    (chosen, ruled_out) = choose(aim, lineup, songs, order, from, rivals) else break
     for song in ruled_out {
       if skipped.add(song) { skips.push(Skip { song, position: lineup.plays.size }) }
     }
@@ -132,6 +149,7 @@ fn top_up(edit lineup: Lineup, songs: [Song], order: [Size], rivals: Rivals) -> 
 
 // Returns where the next song is in `order`, and the songs that were ruled out on the way to it.
 fn choose(
+  aim: Standard,
   lineup: Lineup,
   songs: [Song],
   order: [Size],
@@ -145,15 +163,33 @@ fn choose(
       and rivals.allow(lineup.next_play(songs[order[at]]), lineup)
   }
 
+  // At a dead end, this saves going through the library once for each standard.
+  last_resort = try first_to_meet(:allowed, lineup, songs, order, from, rivals)
   for standard in Standard.all {
-    var ruled_out = List<Size>()
-    for step in 0..order.size {
-      at = (from + step) % order.size
-      song = songs[order[at]]
-      if standard.ends_well and not ends_well(lineup.seconds_left() - song.seconds) { continue }
-      if rivals.leave_free(lineup.next_play(song), lineup, standard) { return (at, ruled_out) }
-      ruled_out.push(order[at])
-    }
+    if standard is :allowed or standard.asks_more_than(aim) { continue }
+    if first_to_meet(standard, lineup, songs, order, from, rivals) is some(found) { return found }
+  }
+
+  last_resort
+}
+
+fn first_to_meet(
+  standard: Standard,
+  lineup: Lineup,
+  songs: [Song],
+  order: [Size],
+  from: Size,
+  rivals: Rivals,
+) -> (Size, List<Size>)? {
+  require not lineup.is_full()
+
+  var ruled_out = List<Size>()
+  for step in 0..order.size {
+    at = (from + step) % order.size
+    song = songs[order[at]]
+    if standard.ends_well and not ends_well(lineup.seconds_left() - song.seconds) { continue }
+    if rivals.leave_free(lineup.next_play(song), lineup, standard) { return (at, ruled_out) }
+    ruled_out.push(order[at])
   }
 
   none
