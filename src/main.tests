@@ -297,6 +297,18 @@ test "a playlist that names a hold says that it may not have lasted" with scenar
   })
 }
 
+test "a playlist explains a track that was lost, however it was replaced" with scenarios {
+  with_group("a,Rain,Ada,60:00\nb,Sun,Bo,60:00\n", () => {
+    (rock, pop) = (open_session("rock"), open_session("pop"))
+    add_all(pop, "a")
+    add_all(rock, "a")
+    _ = say(rock, "commit")
+    for command in each("fill", "swap 1 b", "drop 1;add b").split(';') { _ = say(pop, command) }
+    expect say(pop, "commit")
+      == "{pop_playlist}{rain_passed_over} rock plays it at 09:00:00-10:00:00 (committed)\n"
+  })
+}
+
 test "a playlist doesn't blame a track of its own that was swapped out" with scenarios {
   with_group("a,Rain,Ada,10:00\nb,Sun,Bo,60:00\nc,Wind,Ada,10:00\n", () => {
     pop = open_session("pop")
