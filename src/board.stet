@@ -119,6 +119,9 @@ fn Board.find_younger_clash(self, play: Play) -> Block? {
 pub fn Board.objections(self, lineup: Lineup) -> List<Block> {
   claim result.is_empty() == @allows_all(lineup)
   claim every block in result { @bears_out(block, lineup.station, lineup.plays) }
+  claim every play in lineup.plays {
+    @allows(play, lineup.plays) or any block in result { block.wanted.song.id == play.song.id }
+  }
 
   lineup.plays.filter_map(play => @find_block(play, lineup.station, lineup.plays))
 }

@@ -20,6 +20,12 @@ const examples_when_stuck = 10
 
 pub data Filled { lineup: Lineup, passed_over: List<Block> }
 
+// Whether the song is in the hour, or there's a reason why not.
+pub spec fn Filled.accounts_for(self, song: Song) -> Bool {
+  @lineup.plays.any(play => play.song == song)
+    or @passed_over.any(block => block.wanted.song.id == song.id)
+}
+
 // No song can start at `at`, in the attempt that got furthest.
 pub data Stuck { at: Second, examples: List<Block> }
 
@@ -57,6 +63,9 @@ pub fn fill(draft: Lineup, songs: [Song], board: Board) -> Filled {
 
   // A draft that's still allowed keeps all of its tracks, whatever younger sessions hold.
   claim if succeeds and board.allows_all(draft) { draft.plays.is_prefix_of(result.lineup.plays) }
+  claim if succeeds {
+    every play in draft.plays { result.accounts_for(play.song) }
+  }
 
   var kept = keep_allowed(draft, board)
   rivals = Rivals(board)
@@ -101,10 +110,10 @@ fn keep_allowed(draft: Lineup, board: Board) -> Filled {
   }
 
   claim if board.allows_all(draft) { result.lineup.plays == draft.plays }
+  claim every play in draft.plays { result.accounts_for(play.song) }
 
   var lineup = Lineup(draft.station, draft.hour), passed_over = List<Block>()
   for play in draft.plays {
-    if lineup.is_full() { break }
     if board.find_block(lineup.next_play(play.song), lineup.station, lineup.plays) is some(block) {
       passed_over.push(block)
     } else {

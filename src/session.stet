@@ -62,6 +62,15 @@ pub fn Session.fill(edit self, library: Library) -> Board {
     (old @lineup).plays.is_prefix_of(@lineup.plays)
   }
 
+  // Each track stays or gets a reason, and no song's reason is forgotten.
+  claim if succeeds {
+    every play in (old @lineup).plays {
+      @lineup.plays.any(kept => kept.song == play.song) or @blocked.has(play.song.id)
+    }
+  }
+
+  claim every id, _ in old @blocked { @blocked.has(id) }
+
   turn = @folder.take_turn()
   board = @read_board(turn)
   filled = filler.fill(@lineup, library.songs, board)
@@ -94,6 +103,19 @@ pub fn Session.change(edit self, change: Edit) -> Board {
       (old @lineup).plays.has(play) or result.allows(play, @lineup.plays)
     }
   }
+
+  // Each song that was lost or refused gets a reason, and no song's reason is forgotten.
+  claim if succeeds {
+    every play in (old @lineup).plays {
+      result.allows(play, (old @lineup).plays) or @blocked.has(play.song.id)
+    }
+  }
+
+  claim if fails edits.Refusal.blocked(blocks) {
+    every block in blocks { @blocked.has(block.wanted.song.id) }
+  }
+
+  claim every id, _ in old @blocked { @blocked.has(id) }
 
   turn = @folder.take_turn()
   board = @read_board(turn)
