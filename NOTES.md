@@ -49,7 +49,8 @@
   it to be filled again before a commit.
 - A session reads the library when it opens, and the gaps at every command. Changing the gaps doesn't
   change hours that are already committed.
-- A playlist explains the songs that were tried for it and blocked, and not the whole library.
+- A playlist explains the songs that were tried for it and blocked, and the tracks that it lost, but
+  not the whole library. A `fill` that fails adds none.
 - A commit checks each of those reasons again, for the time that the song was last tried at. If the
   choice that it named has changed or gone, the playlist names what rules the song out now, or leaves
   the song out if nothing does.

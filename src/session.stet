@@ -125,6 +125,9 @@ pub fn Session.change(edit self, change: Edit) -> Board {
   }
 
   turn.post_holds(@seat, edited)
+
+  // The edit may be replacing a track that was lost.
+  @remember(board.objections(@lineup))
   @lineup = edited
   board
 }
