@@ -477,6 +477,20 @@ test "a credit that reads two ways can't take an older session's song" with scen
   })
 }
 
+test "a credit that reads two ways keeps its distance in its own hour" with scenarios {
+  (artist, credit) =
+    each(("Bo", "Ada;feat. Bo"), ("Ada", `"Ada,;Bo"`), ("Cy;ft. Bo", "Ada;feat. Bo"))
+  with_group("a,One,{artist},30:00\nb,Two,{credit},30:00\n", () => {
+    expect run_command("g fill rock 2027-03-01T09").exit_code == 1
+
+    rock = open_session("rock")
+    (first, second) = each(("a", "b"), ("b", "a"))
+    add_all(rock, first)
+    reply = say(rock, "add {second}")
+    expect reply.starts_with("Not done") and reply.ends_with("09:00:00-09:30:00 (in this hour)\n")
+  })
+}
+
 test "why gives the times that a song is ruled out, and never for a younger hold" with scenarios {
   with_group("a,Rain,Ada,10:00\nb,Sun,Bo,60:00\nc,Wind,Ada,5:00\n", () => {
     _ = run_command("g schedule jazz 2027-03-01T08", input: "add a\nadd b\ncommit\n")
