@@ -159,6 +159,18 @@ pub proof fn a_commit_harms_nobody(lineup: Lineup, board: Board) {
     every j, another in lineup.plays { i == j or not clash(ours, another, board.gaps) }
   }
 
+  // Nor will anyone who reads the saved hour find a clash in it.
+  claim every i, ours in lineup.plays {
+    every j, another in lineup.plays {
+      i == j
+        or not clash(
+          ours.second_reading() else ours,
+          another.second_reading() else another,
+          board.gaps,
+        )
+    }
+  }
+
   // The board tells an hour's tracks apart by their starts, and no two of them share one.
   prove every j in 0..lineup.plays.size {
     every i in 0..j { lineup.plays[i].end <= lineup.plays[j].start }
