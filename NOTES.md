@@ -34,7 +34,7 @@
   blocks each artist in that credit, even if it was never closed. Where a saved name could be read two
   ways, such as "Ada," before "Bo", it blocks both "Ada," and "Ada".
 - A library song that would block more artists once it's saved, as `Ada;feat. Bo` would block Bo, is
-  kept apart from those artists in other hours too. Only its explanations list them.
+  kept apart from those artists too, in any hour. Only its explanations list them.
 - A session's age is the order in which it opened. Each hour of `fill --hours` is a new session.
 - A station's hour has one session at a time, and a second is refused.
 - A younger session learns that it has lost a track at its next command. It keeps the hold until it

@@ -35,11 +35,17 @@ pub spec fn is_clear_of(play: Play, lineup: Lineup, gaps: Gaps) -> Bool {
 }
 
 // Whether the play may go in an hour that has the plays `own`, which may include this one.
-// It has to be clear of other hours as their sessions will read it too, or a commit could take an
-// older session's song.
+// It has to be clear as the hour will be read once it's saved too, or a commit could take an older
+// session's song.
 pub spec fn Board.allows(self, play: Play, own: [Play]) -> Bool {
   @allows_reading(play, own)
-    and if play.second_reading() returns some(reread) { @allows_reading(reread, []) }
+    and if play.second_reading() returns reread {
+      @allows_reading(reread, []) and every other in own {
+        if other.second_reading() returns theirs {
+          other.start == play.start or not clash(reread, theirs, @gaps)
+        }
+      }
+    }
 }
 
 pub spec fn Board.allows_reading(self, play: Play, own: [Play]) -> Bool {
@@ -68,7 +74,9 @@ pub spec fn Board.bears_out(self, block: Block, station: Str, own: [Play]) -> Bo
           and holds.lineup.station == block.station
           and holds.lineup.plays.has(block.rival)
       }
-      :own_hour => block.station == station and own.has(block.rival)
+      :own_hour => block.station == station and any play in own {
+        block.rival == play or if play.second_reading() returns reread { block.rival == reread }
+      }
     }
 }
 
@@ -77,12 +85,14 @@ pub fn Board.find_block(self, play: Play, station: Str, own: [Play]) -> Block? {
   claim (result is none) == @allows(play, own)
   claim if result is some(block) { block.is_about(play) and @bears_out(block, station, own) }
 
-  @check_reading(play, station, own) else @check_reading(try play.second_reading(), station, [])
+  @check_reading(play, station, own)
+    else @check_reading(play.second_reading(), station, own.map(other => other.second_reading()))
 }
 
 fn Board.check_reading(self, play: Play, station: Str, own: [Play]) -> Block? {
   claim (result is none) == @allows_reading(play, own)
   claim if result is some(block) { block.wanted == play and @bears_out(block, station, own) }
+  claim if result is some(block) and block.standing is :own_hour { own.has(block.rival) }
 
   for lineup in @committed {
     if @find_clash(play, lineup, :committed) is some(block) { return block }
@@ -101,7 +111,7 @@ fn Board.check_reading(self, play: Play, station: Str, own: [Play]) -> Block? {
 pub fn Board.find_younger_hold(self, play: Play) -> Block? {
   claim if result is some(block) { block.is_about(play) and @bears_out(block, "", []) }
 
-  @find_younger_clash(play) else @find_younger_clash(try play.second_reading())
+  @find_younger_clash(play) else @find_younger_clash(play.second_reading())
 }
 
 fn Board.find_younger_clash(self, play: Play) -> Block? {
@@ -164,7 +174,8 @@ fn Board.has_rival(self, block: Block, own: Lineup) -> Bool {
     :committed => @committed.any(lineup => block.blames(lineup))
     :older_hold(_) | :younger_hold(_) =>
       @others.any(holds => @standing_of(holds) == block.standing and block.blames(holds.lineup))
-    :own_hour => block.blames(own)
+    :own_hour => block.station == own.station
+      and own.plays.any(play => block.rival == play or block.rival == play.second_reading())
   }
 }
 

@@ -231,7 +231,10 @@ spec fn Rivals.covers(self, board: Board) -> Bool {
 spec fn Rivals.allow(self, play: Play, own: Lineup) -> Bool {
   is_clear_of(play, own, @gaps)
     and not @block(play)
-    and not (play.second_reading() is some(reread) and @block(reread))
+    and not @block(play.second_reading())
+    and every other in own.plays {
+      not clash(play.second_reading(), other.second_reading(), @gaps)
+    }
 }
 
 spec fn Rivals.block(self, play: Play) -> Bool {
@@ -252,9 +255,11 @@ fn Rivals.new(board: Board) -> Rivals {
 }
 
 fn Rivals.leave_free(self, play: Play, own: Lineup, standard: Standard) -> Bool {
-  not own.plays.any(other => clash(play, other, @gaps))
-    and not @rule_out(play, standard)
-    and not (play.second_reading() is some(reread) and @rule_out(reread, standard))
+  if own.plays.any(other => clash(play, other, @gaps)) or @rule_out(play, standard) { return false }
+
+  reread = play.second_reading()
+  not own.plays.any(other => clash(reread, other.second_reading(), @gaps))
+    and not @rule_out(reread, standard)
 }
 
 fn Rivals.rule_out(self, play: Play, standard: Standard) -> Bool {

@@ -6,12 +6,12 @@ import ./songs { Song, is_same_song, shares_artist }
 // A song on the air, from `start` until just before `end`.
 pub data Play { song: Song, start: Second, end: Second } where start < end
 
-// The play as other sessions will read it once it's saved, if that's different. They look for
-// guests again, and so find Bo in the library's "Ada;feat. Bo".
-pub fn Play.second_reading(self) -> Play? {
+// The play as other sessions will read it once it's saved. They look for guests again, and so find
+// Bo in the library's "Ada;feat. Bo".
+pub fn Play.second_reading(self) -> Play {
   var song = copy @song
   credits.find_guests(edit song)
-  if song == @song { none } else { Play { song, start: @start, end: @end } }
+  Play { song, start: @start, end: @end }
 }
 
 // The least time, in seconds, from the end of one play to the start of the next.

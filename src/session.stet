@@ -162,12 +162,9 @@ pub proof fn a_commit_harms_nobody(lineup: Lineup, board: Board) {
   // Nor will anyone who reads the saved hour find a clash in it.
   claim every i, ours in lineup.plays {
     every j, another in lineup.plays {
-      i == j
-        or not clash(
-          ours.second_reading() else ours,
-          another.second_reading() else another,
-          board.gaps,
-        )
+      if ours.second_reading() returns a and another.second_reading() returns b {
+        i == j or not clash(a, b, board.gaps)
+      }
     }
   }
 
