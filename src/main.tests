@@ -383,6 +383,16 @@ test "a duet isn't on the air with one of its artists, however it's credited" wi
   })
 }
 
+test "a guest who's named partway through brackets isn't on two stations at once" with scenarios {
+  (duet, solo) = ("a,One,Ada (UK feat. Bo),60:00\n", "b,Two,{each("Bo", "Ada (UK)")},60:00\n")
+  with_group(each(duet, solo), () => {
+    _ = output("g fill rock 2027-03-01T09")
+    write_file("g/library.csv", header + duet + solo)
+    refused = run_command("g fill pop 2027-03-01T09")
+    expect refused.exit_code == 1 and refused.stdout == "" and refused.stderr.contains("rock")
+  })
+}
+
 test "guests are listed as artists, and what only looks like a credit isn't" with scenarios {
   songs = """
     a,One,Ada (feat. Bo),3:00
