@@ -86,3 +86,17 @@ pub fn Duet.song(self) -> Song {
     seconds: 3600,
   }
 }
+
+// A credit that ends the brackets in its lead's name, as in "Ada (UK feat. Bo)".
+pub type InnerDuet { lead: Artist, is_square: Bool, credit: Credit, has_ending: Bool }
+
+fn InnerDuet.lead_around(self, credit: Str) -> Text {
+  brackets = if @is_square { "[Live{credit}]" } else { "(Live{credit})" }
+  "{@lead.typed} {brackets}{if @has_ending { " Trio" } else { "" }}"
+}
+
+pub fn InnerDuet.artists_column(self) -> Text { @lead_around(@credit.typed()) }
+
+pub fn InnerDuet.artists(self) -> List<Name> {
+  [Name(@lead_around(""))] + @credit.artists().map(artist => Name(artist.typed))
+}
