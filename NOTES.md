@@ -28,7 +28,8 @@
 - Spaces may come between a credit's bracket and its marker, and a credit may hold brackets or another
   credit. What follows it goes on with the name before it: `Ada (feat. Bo) (UK)` is "Ada (UK)" and "Bo".
 - A marker further into an artist's brackets separates as it does anywhere, and the brackets stay:
-  `Ada (UK feat. Bo)` is "Ada (UK" and "Bo)".
+  `Ada (UK feat. Bo)` is listed as "Ada (UK" and "Bo)". It's kept apart from "Ada (UK)" and "Bo" too,
+  and so is `Ada (UK; Bo)`.
 - A title or an artist that's nothing but a credit is refused as blank.
 - An hour or a hold that was saved with a credit in a title or a name is listed as it was saved, and
   blocks each artist in that credit, even if it was never closed. Where a saved name could be read two

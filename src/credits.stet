@@ -26,13 +26,42 @@ pub fn find_guests(edit saved: Song) {
   claim every artist in old saved.artists { saved.artists.has(artist) }
 
   // Each command reads every nearby song while the others wait, and few of those have a credit.
-  if not may_hold_credit(saved.title) and not saved.artists.any(may_hold_credit) { return }
-
-  found = Credits.parse(saved.title.as_typed(), artists_column(saved.artists))
-  saved.title = found.title
-  for artist in found.artists {
-    if not artist.is_blank() { add_unlisted(edit saved.artists, artist) }
+  if may_hold_credit(saved.title) or saved.artists.any(may_hold_credit) {
+    found = Credits.parse(saved.title.as_typed(), artists_column(saved.artists))
+    saved.title = found.title
+    add_guests(edit saved.artists, found.artists + mend_brackets(found.artists))
+  } else if saved.artists.size > 1 {
+    add_guests(edit saved.artists, mend_brackets(saved.artists))
   }
+}
+
+fn add_guests(edit artists: List<Name>, guests: [Name]) {
+  for guest in guests {
+    if not guest.is_blank() { add_unlisted(edit artists, guest) }
+  }
+}
+
+// "Ada (UK feat. Bo)" is split into "Ada (UK" and "Bo)". For each pair of brackets that's parted
+// like that, this returns the names that were meant: "Ada (UK)" and "Bo".
+fn mend_brackets(names: [Name]) -> List<Name> {
+  var mended = List<Name>(), open = List<(Bracket, Size)>()
+  for index, name in names {
+    typed = name.as_typed()
+    for (at, char) in unicode.char_indices(typed) {
+      if Bracket.all.first_where(kind => char == kind.opener) is some(opened) {
+        open.push((opened, index))
+      } else if open.last() is some((bracket, host)) and char == bracket.closer {
+        if host != index {
+          mended.push(artist_name(names[host].as_typed() + typed[at..]))
+          mended.push(artist_name(typed[..at]))
+        }
+
+        _ = open.pop()
+      }
+    }
+  }
+
+  mended
 }
 
 fn may_hold_credit(saved: Name) -> Bool {
