@@ -393,6 +393,27 @@ test "a guest who's named partway through brackets isn't on two stations at once
   })
 }
 
+test "an artist isn't on two stations at once for how the name was typed" with scenarios {
+  (first, second) = each(
+    ("Ada Marsh", "Ada\u{a0}Marsh"),
+    ("Ada Marsh", "Ada Marsh\u{200e}"),
+    ("S\u{131}la", "SILA"),
+  )
+  with_group("a,One,{first},60:00\nb,Two,{second},60:00\n", () => {
+    _ = output("g fill rock 2027-03-01T09")
+    refused = run_command("g fill pop 2027-03-01T09")
+    expect refused.exit_code == 1 and refused.stdout == "" and refused.stderr.contains("rock")
+  })
+}
+
+test "a doubled space doesn't make another song, and is listed as it was typed" with scenarios {
+  with_group("a,Rain Again,Ada,20:00\nb,Rain  Again,Ada,20:00\nc,Sun,Bo,20:00\n", () => {
+    rock = open_session("rock")
+    add_all(rock, "a c")
+    expect say(rock, "add b").contains(`"Rain  Again" by Ada at 09:40:00: rock plays it as a`)
+  })
+}
+
 test "guests are listed as artists, and what only looks like a credit isn't" with scenarios {
   songs = """
     a,One,Ada (feat. Bo),3:00
