@@ -22,7 +22,8 @@
 - Hours are in UTC, so that none is skipped or repeated when the clocks change.
 - Two library rows are the same song if they have the same id, or the same title and an artist in
   common. A cover by someone else is a different song.
-- Names match whatever their case, but accents count.
+- Names and titles match whatever their case, their invisible marks, and the kind or number of spaces
+  between their words. Accents count, but not the dot on an i, so that Turkish capitals match.
 - A marker is never part of a longer word, as in `Loft.`. Nor does it count straight after `;`, or,
   unless it opens a bracket, straight before `)`, `]`, `,` or `;`, as in `Ada (6 ft.)`.
 - Spaces may come between a credit's bracket and its marker, and a credit may hold brackets or another

@@ -94,7 +94,7 @@ fn artists_column(saved: [Name]) -> Text {
 fn artist_name(part: Str) -> Name { Name(unicode.trim(part).words().list().join(" ")) }
 
 fn add_unlisted(edit artists: List<Name>, artist: Name) {
-  if not artists.any(listed => listed.key == artist.key) { artists.push(artist) }
+  if not artists.any(listed => listed.match_key == artist.match_key) { artists.push(artist) }
 }
 
 type Column = title | artists

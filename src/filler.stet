@@ -274,7 +274,7 @@ type PlayIndex {
 }
   claim every at, play in @plays { is_listed(@by_id, play.song.id, at) }
   claim every at, play in @plays {
-    every artist in play.song.artists { is_listed(@by_artist, artist.key, at) }
+    every artist in play.song.artists { is_listed(@by_artist, artist.match_key, at) }
   }
 
 spec fn is_listed(index: Map<Text, List<Size>>, key: Str, at: Size) -> Bool {
@@ -290,7 +290,7 @@ fn PlayIndex.add(edit self, lineup: Lineup) {
 
   for play in lineup.plays {
     list_under(edit @by_id, play.song.id, @plays.size)
-    for artist in play.song.artists { list_under(edit @by_artist, artist.key, @plays.size) }
+    for artist in play.song.artists { list_under(edit @by_artist, artist.match_key, @plays.size) }
     @plays.push(play)
   }
 }
@@ -311,7 +311,7 @@ fn PlayIndex.has_clash(self, play: Play, gaps: Gaps) -> Bool {
 
   if @by_id.get(play.song.id) is some(found) and @clashes_with(found, play, gaps) { return true }
   play.song.artists.any(artist => {
-    @by_artist.get(artist.key) is some(found) and @clashes_with(found, play, gaps)
+    @by_artist.get(artist.match_key) is some(found) and @clashes_with(found, play, gaps)
   })
 }
 

@@ -52,9 +52,9 @@ pub proof fn no_listener_hears_a_repeat(a: Play, b: Play, gaps: Gaps, first: Sec
   claim if a.song.id == b.song.id { (then - first).abs() > gaps.song }
   claim every ours in a.song.artists {
     every theirs in b.song.artists {
-      if ours.key == theirs.key {
+      if ours.match_key == theirs.match_key {
         (then - first).abs() > gaps.artist
-          and (a.song.title.key != b.song.title.key or (then - first).abs() > gaps.song)
+          and (a.song.title.match_key != b.song.title.match_key or (then - first).abs() > gaps.song)
       }
     }
   }

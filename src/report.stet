@@ -146,7 +146,8 @@ pub fn cause(block: Block, hour: Hour) -> Text {
 }
 
 fn shared_artists(a: Song, b: Song) -> Text {
-  shared_names = a.artists.filter(ours => b.artists.any(theirs => ours.key == theirs.key))
+  shared_names =
+    a.artists.filter(ours => b.artists.any(theirs => ours.match_key == theirs.match_key))
   shared_names.map(name => "{name}").join(" and ")
 }
 

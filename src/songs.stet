@@ -2,11 +2,27 @@
 import json { Json }
 import unicode
 
-// A title or an artist's name. It's shown as it was typed and compared by its key, so that case,
-// outer spaces and the way that an accent was typed don't matter.
-pub type Name { typed: Text, pub readonly key: Text }
+// A title or an artist's name. It's shown as it was typed, and compared by `match_key`.
+pub type Name {
+  typed: Text,
+  key: Text,                     // ignores case, outer spaces and the way that an accent was typed
+  pub readonly match_key: Text,  // also ignores spacing, invisible marks and the dot on an i
+}
 
-pub fn Name.new(typed: Str) -> Name { Name { typed, key: unicode.name_key(typed) } }
+pub fn Name.new(typed: Str) -> Name {
+  key = unicode.name_key(typed)
+  Name { typed, key, match_key: loosen(key) }
+}
+
+fn loosen(key: Str) -> Text {
+  // Each command reads every nearby name while the others wait, and most have nothing to loosen.
+  if key.bytes.all(byte => byte is ' '..='~') and not key.contains("  ") { return key }
+
+  visible = unicode.nfc(unicode.split_where(key, unicode.is_default_ignorable).join(""))
+
+  // In Turkish, I is the capital of a dotless i, and the capital of i has a dot.
+  unicode.words(visible).join(" ").replace("\u{131}", "i").replace("i\u{307}", "i")
+}
 
 pub fn Name.as_typed(self) -> Str { @typed }
 pub fn Name.is_blank(self) -> Bool { unicode.trim(@typed).is_empty() }
@@ -29,10 +45,10 @@ pub Song is Shown {
 pub fn Song.credit(self) -> Text { @artists.map(artist => "{artist}").join("; ") }
 
 pub fn shares_artist(a: Song, b: Song) -> Bool {
-  a.artists.any(ours => b.artists.any(theirs => ours.key == theirs.key))
+  a.artists.any(ours => b.artists.any(theirs => ours.match_key == theirs.match_key))
 }
 
 // A library often lists one song under several ids, such as an album version and a radio edit.
 pub fn is_same_song(a: Song, b: Song) -> Bool {
-  a.id == b.id or (a.title.key == b.title.key and shares_artist(a, b))
+  a.id == b.id or (a.title.match_key == b.title.match_key and shares_artist(a, b))
 }

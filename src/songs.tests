@@ -27,14 +27,15 @@ fn name_of(words: [TypedWord]) -> Name {
 
 test "a name matches however its words and spaces were typed" (words: List<TypedWord>) {
   usual = words.map(typed => TypedWord { word: typed.word, spelling: 0, space: 0 })
-  expect name_of(words).key == name_of(usual).key
+  expect name_of(words).match_key == name_of(usual).match_key
 }
 
 test "names only match if they have the same words" (a: List<TypedWord>, b: List<TypedWord>) {
-  expect (name_of(a).key == name_of(b).key)
+  expect (name_of(a).match_key == name_of(b).match_key)
     == (a.map(typed => typed.word) == b.map(typed => typed.word))
 }
 
 test "an accent or a space between words still counts" {
-  expect Name("Zoe").key != Name("Zo\u{eb}").key and Name("Ada Marsh").key != Name("AdaMarsh").key
+  expect Name("Zoe").match_key != Name("Zo\u{eb}").match_key
+    and Name("Ada Marsh").match_key != Name("AdaMarsh").match_key
 }
