@@ -1,6 +1,7 @@
 import io
 import system { FakeDisk }
 import ./duets { Duet }
+import ./folder { BadFile }
 import ./samples { at, song }
 import ./songs { Name, Song }
 
@@ -83,6 +84,13 @@ test "a session whose folder was removed doesn't write over its successor's hold
   second = filled(folder, "pop", 15)
   expect first.fill(folder.read_library()) fails :holds_are_gone
   _ = second.commit()
+}
+
+test "a stray folder with the last session number is reported" {
+  folder = new_folder()
+  stray = "g/sessions/72057594037927936"
+  Fs.write_file("{stray}/notes", "")
+  expect Session.open(folder, "rock", at(9)) fails BadFile { path, .. } and path == stray
 }
 
 // The first release saved the title whole, and only split the artists at a marker between spaces.
