@@ -215,7 +215,9 @@ pub fn Turn.take_seat(self, lineup: Lineup) -> Seat {
   }
 
   earlier = @list_sessions()
-  session = SessionNumber((earlier.last() else 0) + 1)
+  youngest = earlier.last() else 0
+  session = SessionNumber.of(youngest + 1)
+    else fail bad_file(@session_folder(youngest), "no session number follows this one")
   io.make_folders(@session_folder(session), durable: false)
   @save_holds(session, lineup)
 
