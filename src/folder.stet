@@ -161,6 +161,8 @@ fn Turn.read_hour(self, hour: Hour) -> List<Lineup> {
 // Returns a playlist that's safe to call committed. It's synced first, in case its own session was
 // killed just before it did that.
 pub fn Turn.find_playlist(self, station: Str, hour: Hour) -> Playlist? {
+  claim if succeeds { Folder.read_playlist(_, station, hour) returned result }
+
   playlist = try @folder.read_playlist(station, hour)
   io.sync_parent(@folder.playlist_path(station, hour))
   playlist
@@ -206,6 +208,13 @@ pub fn Turn.take_seat(self, lineup: Lineup) -> Seat {
   claim if succeeds {
     any io.lock(path, _, is_shared) returned lock {
       path == @seat_lock(result.session) and not is_shared and identical(lock, result.lock)
+    }
+  }
+
+  // Its hour is posted where `read_session` looks, so that no other session opens it.
+  claim if succeeds {
+    any io.save(path, contents, _) returned _ {
+      path == @holds_path(result.session) and contents == json.encode(lineup).bytes
     }
   }
 
