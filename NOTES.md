@@ -1,5 +1,18 @@
 # Notes
 
+## Open questions about the spec
+- **Should a marker count straight after other punctuation?** `Ada (UK)feat. Bo` and `Ada/feat. Bo` are
+  each one artist, who isn't kept apart from Bo. Counting it could split a name like `Left-ft. Swing`.
+- **Should a straight apostrophe match a curly one?** O'Day and O’Day are two artists, who can be on
+  the air together. Matching could ignore the kind of quote or dash.
+- **Is `Ada;feat. Bo` a credit?** It's listed as "Ada" and "feat. Bo", so that `Ada;Ft. Worth` stays
+  whole, but it's kept apart from Bo, and so is the other from "Worth". Such rows could be refused.
+- **Should the others give up waiting for a suspended scheduler?** One that's suspended in the middle
+  of a command stops them all, and after 10 s they say that they're waiting. A time limit would end
+  that wait, but could also fail a fair run on a busy day.
+- **Should a playlist's reasons be checked again whenever it's printed?** They're as they were at its
+  commit, so one may name a hold that was given up later. Checking would let the printout change.
+
 ## Rules that must always hold
 1. A listener who flips between committed playlists never hears a song again within the song gap, or
    an artist within the artist gap. That counts each artist of a duet, in whichever of README.md's
@@ -47,6 +60,8 @@
 - `fill` adds a younger session's choice only when no other song fits at that point, or it found no
   hour by sparing them. It tries to end the hour with a fade of 20 seconds at most, but takes a longer
   one over no hour. The same folder and hour give the same choices.
+- `fill` closes up after a lost track, and adds songs at the end. A track that moves up may override a
+  younger session's hold, and is passed over if it would clash with anything else.
 - An edit that pushes tracks past the end of the hour drops them. One that shortens the hour leaves
   it to be filled again before a commit.
 - A session reads the library when it opens, and the gaps at every command. Changing the gaps doesn't
@@ -59,3 +74,4 @@
 - A playlist's reasons don't change after its commit. So one that names a hold ends with a line that
   says the station may have chosen another song since.
 - A damaged playlist stops work on the hours that it could clash with, until it's mended or removed.
+- A symbolic link that leads out of the group's folder is refused, even for library.csv.
