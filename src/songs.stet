@@ -3,6 +3,7 @@ import json { Json }
 import unicode
 
 // A title or an artist's name. It's shown as it was typed, and compared by `match_key`.
+// `key` has to stay as it is, since stet checks that a saved Name reads back with the same fields.
 pub type Name {
   typed: Text,
   key: Text,                     // ignores case, outer spaces and the way that an accent was typed
