@@ -414,6 +414,35 @@ test "a doubled space doesn't make another song, and is listed as it was typed" 
   })
 }
 
+test "a curly apostrophe doesn't put a band on two stations at once" with scenarios {
+  with_group("a,One,Guns N' Roses,60:00\nb,Two,Guns N\u{2019} Roses,60:00\n", () => {
+    _ = output("g fill rock 2027-03-01T09")
+    refused = run_command("g fill pop 2027-03-01T09")
+    expect refused.exit_code == 1 and refused.stdout == "" and refused.stderr.contains("rock")
+  })
+}
+
+test "another quote or dash makes no other song or artist, and is shown as typed" with scenarios {
+  songs = """
+    a,Don't Go,Guns N' Roses,20:00
+    b,Sun,Jay-Z,20:00
+    c,Don\u{2019}t Go,Guns N\u{b4} Roses,3:00
+    d,Sky,Jay\u{2013}Z,3:00
+
+    """
+  with_group(songs, () => {
+    rock = open_session("rock")
+    add_all(rock, "a b")
+    expect say(rock, "add c") + say(rock, "add d") == """
+      Not done: these tracks would clash:
+        c "Don\u{2019}t Go" by Guns N\u{b4} Roses at 09:40:00: rock plays it as a at 09:00:00-09:20:00 (in this hour)
+      Not done: these tracks would clash:
+        d "Sky" by Jay\u{2013}Z at 09:40:00: rock plays Jay-Z in b "Sun" at 09:20:00-09:40:00 (in this hour)
+
+      """
+  })
+}
+
 test "guests are listed as artists, and what only looks like a credit isn't" with scenarios {
   songs = """
     a,One,Ada (feat. Bo),3:00
