@@ -3,8 +3,6 @@
 ## Open questions about the spec
 - **Should a marker count straight after other punctuation?** `Ada (UK)feat. Bo` and `Ada/feat. Bo` are
   each one artist, who isn't kept apart from Bo. Counting it could split a name like `Left-ft. Swing`.
-- **Should a straight apostrophe match a curly one?** O'Day and O’Day are two artists, who can be on
-  the air together. Matching could ignore the kind of quote or dash.
 - **Is `Ada;feat. Bo` a credit?** It's listed as "Ada" and "feat. Bo", so that `Ada;Ft. Worth` stays
   whole, but it's kept apart from Bo, and so is the other from "Worth". Such rows could be refused.
 - **Should the others give up waiting for a suspended scheduler?** One that's suspended in the middle
@@ -16,7 +14,7 @@
 ## Rules that must always hold
 1. A listener who flips between committed playlists never hears a song again within the song gap, or
    an artist within the artist gap. That counts each artist of a duet, in whichever of README.md's
-   ways the credit is written, and the hours on either side.
+   ways the credit is written and whichever quotes or dashes were typed, and the hours on either side.
 2. When holds clash, the older session keeps its choice: a younger one can neither block it nor
    commit over it.
 3. A swap that fails leaves my hour, and its holds, exactly as they were.
@@ -37,6 +35,9 @@
   common. A cover by someone else is a different song.
 - Names and titles match whatever their case, their invisible marks, and the kind or number of spaces
   between their words. Accents count, but not the dot on an i, so that Turkish capitals match.
+- In matching, `'`, the backtick, U+00B4, U+02BC, U+2018 and U+2019 are one character. So are `"`,
+  U+201C and U+201D, and so are `-`, U+2010 to U+2015 and U+2212. That goes for saved hours and holds
+  too. Names are shown as typed, and `ODay` isn't `O'Day`.
 - A marker is never part of a longer word, as in `Loft.`. Nor does it count straight after `;`, or,
   unless it opens a bracket, straight before `)`, `]`, `,` or `;`, as in `Ada (6 ft.)`.
 - Spaces may come between a credit's bracket and its marker, and a credit may hold brackets or another

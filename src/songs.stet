@@ -3,19 +3,15 @@ import json { Json }
 import unicode
 
 // A title or an artist's name. It's shown as it was typed, and compared by `match_key`.
-// `key` has to stay as it is, since stet checks that a saved Name reads back with the same fields.
-pub type Name {
-  typed: Text,
-  key: Text,                     // ignores case, outer spaces and the way that an accent was typed
-  pub readonly match_key: Text,  // also ignores spacing, invisible marks and the dot on an i
-}
+// Only the typed text is saved, so saved hours are matched by today's rules.
+pub type Name { typed: Text, pub readonly match_key: Text }
 
-pub fn Name.new(typed: Str) -> Name {
+pub fn Name.new(typed: Str) -> Name { Name { typed, match_key: straighten(loosen(typed)) } }
+
+// Ignores case, spacing, invisible marks, the dot on an i and the way that an accent was typed.
+fn loosen(typed: Str) -> Text {
   key = unicode.name_key(typed)
-  Name { typed, key, match_key: loosen(key) }
-}
 
-fn loosen(key: Str) -> Text {
   // Each command reads every nearby name while the others wait, and most have nothing to loosen.
   if key.bytes.all(byte => byte is ' '..='~') and not key.contains("  ") { return key }
 
@@ -23,6 +19,22 @@ fn loosen(key: Str) -> Text {
 
   // In Turkish, I is the capital of a dotless i, and the capital of i has a dot.
   unicode.words(visible).join(" ").replace("\u{131}", "i").replace("i\u{307}", "i")
+}
+
+// Ignores the kind of each quote and dash.
+fn straighten(take key: Text) -> Text {
+  if key.is_ascii() and not key.has('`') { return key }
+
+  var straight = ""
+  for char in key.chars { straight.push_char(plain_form(char)) }
+  straight
+}
+
+table plain_form(char: Char) -> Char {
+  '`' or '\u{b4}' or '\u{2bc}' or '\u{2018}' or '\u{2019}' => '\''
+  '\u{201c}' or '\u{201d}'              => '"'
+  '\u{2010}'..='\u{2015}' or '\u{2212}' => '-'
+  else                                  => char
 }
 
 pub fn Name.as_typed(self) -> Str { @typed }
