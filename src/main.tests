@@ -443,6 +443,20 @@ test "another quote or dash makes no other song or artist, and is shown as typed
   })
 }
 
+test "a saved reason names the artists that matched at its commit" with scenarios {
+  path = "g/playlists/2027-03-01T09/pop.json"
+  with_group("a,Rain,Ada;O'Day,60:00\nb,Sun,Bo,60:00\nc,Wind,Ada;O`Day,60:00\n", () => {
+    _ = run_command("g schedule rock 2027-03-01T09", input: "add a\ncommit\n")
+    _ = run_command("g schedule pop 2027-03-01T09", input: "add c\nadd b\ncommit\n")
+    expect output("g playlist pop 2027-03-01T09").contains("rock plays Ada and O'Day in a")
+
+    // This is the file that an earlier release would have saved.
+    saved = scenarios.read_file(path) else panic("pop has committed")
+    write_file(path, saved.replace(`,"matching":"any_quote_or_dash"`, ""))
+    expect output("g playlist pop 2027-03-01T09").contains("rock plays Ada in a")
+  })
+}
+
 test "guests are listed as artists, and what only looks like a credit isn't" with scenarios {
   songs = """
     a,One,Ada (feat. Bo),3:00

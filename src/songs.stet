@@ -40,6 +40,9 @@ table plain_form(char: Char) -> Char {
 pub fn Name.as_typed(self) -> Str { @typed }
 pub fn Name.is_blank(self) -> Bool { unicode.trim(@typed).is_empty() }
 
+// Whether the names match, and have the same kinds of quotes and dashes too.
+pub fn Name.matches_strictly(self, other: Name) -> Bool { loosen(@typed) == loosen(other.typed) }
+
 pub Name is Shown, FromText {
   fn text(self) -> Text { @typed }
   fn read(text: Str) -> Name? { Name(text) }
