@@ -101,6 +101,7 @@ test "a mistake on the command line is refused" with scenarios {
     expect run_command("g fill rock 2027-03-01T09 --hours 0").exit_code == 2
     expect run_command("g fill rock 9999-12-31T23 --hours 2").stderr.contains("no hour follows it")
     expect run_command("elsewhere holds").exit_code == 2
+    expect run_command("elsewhere playlist rock 2027-03-01T09") == run_command("elsewhere holds")
   })
 }
 
@@ -605,5 +606,63 @@ test "an older session may ask for fill's song at any moment" with scenarios {
       expect committed_ids("rock", "09") == ["a"]
       expect committed_ids("pop", "09") is [other] and other != "a"
     }
+  })
+}
+
+// More than a fill of one hour makes.
+const file_operations = 120
+
+// Suspends a fill before each of its file operations in turn. Returns nothing from `meanwhile` if
+// the fill had ended by then.
+fn suspend_fill<T>(slot: Str, meanwhile: concurrent fn() -> T) -> (CommandResult, T?) {
+  operation = each(1..=file_operations)
+  (filled, seen) =
+    sim.pause_at_file_operation(operation, 1h, () => run_command("g fill {slot}"), _ => meanwhile())
+  if operation == file_operations { expect seen is none }
+  (filled, seen)
+}
+
+test "playlist doesn't wait for another station or hour, wherever that's suspended" with scenarios {
+  with_group(long_songs, () => {
+    committed = output("g fill rock 2027-03-01T09")
+    (filled, _) = suspend_fill(each("pop 2027-03-01T09", "rock 2027-03-01T10"), () => {
+      rock = start_command("g playlist rock 2027-03-01T09")
+      jazz = start_command("g playlist jazz 2027-03-01T09")
+      expect rock.wait_for_exit(1s) == 0 and rock.stdout() == committed
+      expect jazz.wait_for_exit(1s) == 1
+    })
+
+    expect filled.exit_code == 0
+  })
+}
+
+test "playlist never prints an hour whose commit then fails" with scenarios {
+  with_group(long_songs, () => {
+    (filled, started) = suspend_fill("rock 2027-03-01T09", () => {
+      process = start_command("g playlist rock 2027-03-01T09")
+      _ = process.wait_for_exit(1s)
+      set_disk_fault(:error, optional: true)
+      process
+    })
+
+    reader = started else return
+    expect reader.wait_for_exit(1m) is not none
+    expect reader.stdout() == "" or (filled.exit_code == 0 and reader.stdout() == filled.stdout)
+  })
+}
+
+test "the others wait for a suspended scheduler, and say so once, after 10 seconds" with scenarios {
+  with_group(long_songs, () => {
+    notice = "sisters: waiting for another scheduler. If one is suspended, resume it or end it.\n"
+    turn = Folder("g").take_turn()
+    waiter =
+      start_command(each("g holds", "g fill pop 2027-03-01T09", "g schedule pop 2027-03-01T09"))
+    waiter.type_text("quit\n")
+    expect waiter.wait_for_exit(9s) is none and waiter.stderr() == ""
+    expect waiter.wait_for_exit(2s) is none and waiter.stderr() == notice
+    expect waiter.wait_for_exit(5m) is none
+
+    _ = take turn
+    expect waiter.wait_for_exit(1s) == 0 and waiter.stderr() == notice
   })
 }
