@@ -5,11 +5,6 @@
   each one artist, who isn't kept apart from Bo. Counting it could split a name like `Left-ft. Swing`.
 - **Is `Ada;feat. Bo` a credit?** It's listed as "Ada" and "feat. Bo", so that `Ada;Ft. Worth` stays
   whole, but it's kept apart from Bo, and so is the other from "Worth". Such rows could be refused.
-- **Should the others give up waiting for a suspended scheduler?** One that's suspended in the middle
-  of a command stops them all, and after 10 s they say that they're waiting. A time limit would end
-  that wait, but could also fail a fair run on a busy day.
-- **Should a playlist's reasons be checked again whenever it's printed?** They're as they were at its
-  commit, so one may name a hold that was given up later. Checking would let the printout change.
 
 ## Rules that must always hold
 1. A listener who flips between committed playlists never hears a song again within the song gap, or
@@ -23,6 +18,8 @@
 6. When I'm told that a station's choice blocked a song, that choice really clashes with it. A
    playlist only names choices that still stood when it was committed.
 7. A name or a title that has no guest credit is never split or shortened.
+8. I can print a committed hour while any scheduler of another station or hour is suspended, and I'm
+   never shown an hour whose commit then fails.
 
 ## Other rules
 - A gap runs from the end of one play to the start of the next, on any station, including the same
@@ -57,7 +54,10 @@
   changes it, and gets the track back if the older session lets go.
 - `why` lists younger sessions' holds too, as "yours to take" and not "ruled out".
 - A suspended session is alive, and keeps its holds. One that's suspended in the middle of a command
-  can make everyone wait until it's resumed or killed.
+  can make the other schedulers and `holds` wait, with no limit, until it's resumed or killed. Once a
+  wait has lasted 10 seconds, they say so on standard error, once for that wait: `sisters: waiting for
+  another scheduler. If one is suspended, resume it or end it.`
+- `playlist` only waits while the very hour that it was asked for is being saved, with the same notice.
 - `fill` adds a younger session's choice only when no other song fits at that point, or it found no
   hour by sparing them. It tries to end the hour with a fade of 20 seconds at most, but takes a longer
   one over no hour. The same folder and hour give the same choices.

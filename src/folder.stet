@@ -1,11 +1,13 @@
 // The group's shared folder:
 //
-//     group.json                    the stations and the gaps
-//     library.csv                   the songs
-//     playlists/HOUR/STATION.json   a committed hour
-//     sessions/NUMBER/holds.json    a session's provisional hour
+//     group.json                       the stations and the gaps
+//     library.csv                      the songs
+//     playlists/HOUR/STATION.json      a committed hour
+//     playlists/HOUR/.locks/STATION/   locked while that hour is being saved
+//     sessions/NUMBER/holds.json       a session's provisional hour
 import io
 import json { Json }
+import tasks
 import ./board { Block, Holds, SessionNumber }
 import ./group { Group }
 import ./hours { Hour }
@@ -59,6 +61,11 @@ fn Folder.playlist_path(self, station: Str, hour: Hour) -> Path {
   "{@hour_folder(hour)}/{station}.json"
 }
 
+// It's a folder so that any user who may read the playlist may lock it.
+fn Folder.playlist_lock(self, station: Str, hour: Hour) -> Path {
+  "{@hour_folder(hour)}/.locks/{station}/"
+}
+
 fn Folder.read_playlist(self, station: Str, hour: Hour) -> Playlist? {
   // Only a missing file passes for an hour that isn't committed.
   claim if succeeds and result is none {
@@ -84,17 +91,69 @@ fn Folder.read_playlist(self, station: Str, hour: Hour) -> Playlist? {
   playlist
 }
 
+// Returns a committed hour without taking a turn. It only waits for a save of that very hour.
+pub fn Folder.find_playlist(self, station: Str, hour: Hour) -> Playlist? {
+  claim if succeeds { last Folder.read_playlist(_, station, hour) returned result }
+  claim before io.lock(path, _, _) { path == @playlist_lock(station, hour) }
+
+  var playlist = @read_playlist(station, hour) else {
+    _ = io.open("{@top}/")  // A missing group doesn't pass for an hour that isn't committed.
+    return none
+  }
+
+  // A save makes the lock before the file. So a file without one, such as an earlier release's,
+  // isn't being saved. Any other may be taken back until its lock is free.
+  lock: io.Lock? = wait_for_lock(
+    @playlist_lock(station, hour),
+    is_shared: true,
+  ) catch io.Error { reason: :missing, .. } {
+    none
+  }
+
+  if lock is not none { playlist = try @read_playlist(station, hour) }
+
+  // Its own session may have been killed just before it did this.
+  io.sync_parent(@playlist_path(station, hour))
+  playlist
+}
+
+const notice_after = 10s
+
+// The wait has no limit, since waiters aren't served in order and long runs can keep one out.
+// It's made of short ones, since an endless `io.lock` prints a notice of its own.
+fn wait_for_lock(path: Path, is_shared: Bool = false) -> io.Lock {
+  claim if succeeds {
+    any io.lock(locked, _, shared) returned lock {
+      locked == path and shared == is_shared and identical(lock, result)
+    }
+  }
+
+  var has_given_notice = false
+  loop {
+    return io.lock(path, notice_after, is_shared) catch e {
+      if e.reason is not :busy or tasks.is_canceled() { fail e }
+      if not has_given_notice {
+        io.print_error(
+          "sisters: waiting for another scheduler. If one is suspended, resume it or end it."
+        )
+      }
+
+      has_given_notice = true
+      continue
+    }
+  }
+}
+
 // While a process has a turn, no other has one. Everything that a decision depends on is read and
 // written through a turn. Don't print or read input during one, since that can wait for a person.
 pub type Turn { folder: Folder, lock: io.Lock }
 
-// The wait has no limit, since waiters aren't served in order and long runs can keep one out.
 pub fn Folder.take_turn(self) -> Turn {
   claim if succeeds {
     any io.lock(_, _, is_shared) returned lock { not is_shared and identical(lock, result.lock) }
   }
 
-  Turn { folder: self, lock: io.lock("{@top}/") }
+  Turn { folder: self, lock: wait_for_lock("{@top}/") }
 }
 
 // Returns every station's committed hours that could clash with this one, including those of a
@@ -177,7 +236,7 @@ pub fn Turn.find_playlist(self, station: Str, hour: Hour) -> Playlist? {
 
 pub fn Turn.save_playlist(self, playlist: Playlist) {
   // It goes where `read_hour` looks, by a save that's whole and replaces nothing.
-  claim never uses files except [io.make_folders, io.save_new, io.remove]
+  claim never uses files except [io.make_folders, io.lock, io.save_new, io.remove]
   claim if succeeds {
     any io.save_new(path, contents, _) returned _ {
       path == @folder.playlist_path(playlist.lineup.station, playlist.lineup.hour)
@@ -192,6 +251,11 @@ pub fn Turn.save_playlist(self, playlist: Playlist) {
   // Each call only syncs the deepest of any folders that a killed run has already made.
   io.make_folders(@folder.playlists_folder())
   io.make_folders(@folder.hour_folder(playlist.lineup.hour))
+
+  // Readers wait for this, so that none sees a file that's then removed.
+  lock_path = @folder.playlist_lock(playlist.lineup.station, playlist.lineup.hour)
+  io.make_folders(lock_path, durable: false)
+  _lock = wait_for_lock(lock_path)
 
   path = @folder.playlist_path(playlist.lineup.station, playlist.lineup.hour)
   io.save_new(path, json.encode(playlist)) catch e {

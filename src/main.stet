@@ -68,6 +68,7 @@ claim before folder.Turn.take_seat(_, lineup) inside Session.open {
 // Nothing else is written but holds and the sessions' own folders.
 claim never uses files except [
   files.read,
+  Folder.find_playlist,
   Folder.take_turn,
   folder.Turn.find_playlist,
   folder.Turn.read_holds,
@@ -152,8 +153,10 @@ fn schedule(group: Folder, station: Str, hour: Hour) {
 }
 
 fn print_playlist(group: Folder, station: Str, hour: Hour, options: Show) {
-  found = group.take_turn().find_playlist(station, hour)
-  playlist = found
+  // Playout depends on this, and a suspended scheduler can keep the turn for ever.
+  claim Folder.take_turn never called
+
+  playlist = group.find_playlist(station, hour)
     else fail Refused { station, hour, reason: report.line("the hour isn't committed") }
   io.write_stdout(
     if options.csv { report.playlist_csv(playlist.lineup) } else { report.playlist(playlist) }
