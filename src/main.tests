@@ -375,6 +375,8 @@ test "a duet isn't on the air with one of its artists, however it's credited" wi
     `Two,"Ada Marsh, feat. Bo Linden"`,
     "Two,Ada Marsh feat.Bo Linden",
     "Two (feat. Bo Linden),Ada Marsh",
+    "Two,Ada Marsh/feat. Bo Linden",
+    "Two,Ada Marsh - feat. Bo Linden",
   )
   with_group(solo, () => {
     _ = output("g fill rock 2027-03-01T09")
@@ -486,6 +488,45 @@ test "guests are listed as artists, and what only looks like a credit isn't" wit
     expect output("g library") == """
       a  3:00  Six Ft. Under  The Loft. Band
       b  3:00  Up (Feathers)  Ada (UK)
+
+      """
+  })
+}
+
+test "punctuation before a marker belongs to neither name, unless it's in a word" with scenarios {
+  songs = """
+    a,One,Ada (UK)feat. Bo,3:00
+    b,Two,Ada/feat. Bo,3:00
+    c,Six,AC/DC / FT. Bo,3:00
+    d,Ten,Jay-Z - feat. Bo,3:00
+    e,Sun,Ada;feat. Bo,3:00
+    f,Sky,Ada; featuring Bo,3:00
+    g,Sea (feat. Bo;ft. Cy),Ada,3:00
+
+    """
+  look_alikes = """
+    a,Up/Ft. Worth Blues,Left-ft. Swing,3:00
+    b,Sun (Mix feat. Bo),Little Feat.;Sunn O))),3:00
+    c,Sky - feat. Nobody,10 Ft Ganja Plant,3:00
+
+    """
+  with_group(songs, () => {
+    expect output("g library") == """
+      a  3:00  One  Ada (UK); Bo
+      b  3:00  Two  Ada; Bo
+      c  3:00  Six  AC/DC; Bo
+      d  3:00  Ten  Jay-Z; Bo
+      e  3:00  Sun  Ada; Bo
+      f  3:00  Sky  Ada; Bo
+      g  3:00  Sea  Ada; Bo; Cy
+
+      """
+
+    write_file("g/library.csv", header + look_alikes)
+    expect output("g library") == """
+      a  3:00  Up/Ft. Worth Blues  Left-ft. Swing
+      b  3:00  Sun (Mix feat. Bo)  Little Feat.; Sunn O)))
+      c  3:00  Sky - feat. Nobody  10 Ft Ganja Plant
 
       """
   })
