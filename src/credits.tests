@@ -41,7 +41,34 @@ test "a marker that touches a semicolon is part of a name" {
   expect parts_of("Two", "Little Feat.;Ft. Worth") == "Two|Little Feat.|Ft. Worth"
 }
 
-const pieces: [Str] = ["(", ")", "[", "]", ",", ";", " ", "\u{a0}", "ft.", "Featuring", "\u{eb}"]
+test "a marker counts straight after any closing bracket, in either column" {
+  (lead, artists) = each(
+    ("Ada (UK)", "Ada (UK)"),
+    ("Ada [2]", "Ada [2]"),
+    ("Ada(ft. Cy)", "Ada|Cy"),
+    ("Ada [ft. Cy]", "Ada|Cy"),
+  )
+  column = "{lead}{each("feat. ", "FT.", "Featuring ")}Bo"
+  expect parts_of("Two", column) == "Two|{artists}|Bo"
+  expect parts_of("Two (ft. {column})", "Di") == "Two|Di|{artists}|Bo"
+}
+
+const pieces: [Str] = [
+  "(",
+  ")",
+  "[",
+  "]",
+  ",",
+  ";",
+  "/",
+  "-",
+  " ",
+  "\u{a0}",
+  "ft.",
+  "Featuring",
+  "\u{eb}",
+]
+
 type Piece = Int where 0 <= it < pieces.size
 
 test "no jumble of brackets and markers loses a letter of a name" (drawn: List<Piece>) {

@@ -30,14 +30,23 @@ table Marker | typed: Str {
   featuring  | "feaTURing "
 }
 
-table Frame    | open: Str | close: Str {
-  space        | " "       | ""
-  comma        | ", "      | ""
-  tight_comma  | ","       | ""
-  round        | " ("      | ")"
-  tight_round  | "("       | ")"
-  spaced_round | " ( "     | " )"
-  square       | " ["      | "]"
+table Frame    | open: Str         | close: Str {
+  space        | " "               | ""
+  comma        | ", "              | ""
+  tight_comma  | ","               | ""
+  slash        | " / "             | ""
+  tight_slash  | "/"               | ""
+  list         | "; "              | ""
+  tight_list   | ";"               | ""
+  dash         | " - "             | ""
+  long_dash    | "\u{a0}\u{2014} " | ""
+  slash_round  | "/("              | ")"
+  list_round   | "; ("             | ")"
+  dash_square  | " \u{2013} ["     | "]"
+  round        | " ("              | ")"
+  tight_round  | "("               | ")"
+  spaced_round | " ( "             | " )"
+  square       | " ["              | "]"
 }
 
 type Separator = semicolon | credit(Frame, Marker)
@@ -63,8 +72,10 @@ fn Credit.artists(self) -> List<Artist> {
   [@guests.first] + @guests.more.map(((_, guest)) => guest)
 }
 
-// A title's credits have to be in brackets.
-fn Duet.title_credits(self) -> List<Credit> { @in_title.filter(credit => credit.frame.close != "") }
+// A title's credits have to be in brackets, and any punctuation before those is the title's own.
+fn Duet.title_credits(self) -> List<Credit> {
+  @in_title.filter(credit => credit.frame.open.trim() is "(" | "[")
+}
 
 pub fn Duet.title_column(self) -> Text {
   "{@title.before}{@title_credits().map(credit => credit.typed()).join("")}{@title.after}"
