@@ -1,10 +1,7 @@
 # Notes
 
 ## Open questions about the spec
-- **Should a marker count straight after other punctuation?** `Ada (UK)feat. Bo` and `Ada/feat. Bo` are
-  each one artist, who isn't kept apart from Bo. Counting it could split a name like `Left-ft. Swing`.
-- **Is `Ada;feat. Bo` a credit?** It's listed as "Ada" and "feat. Bo", so that `Ada;Ft. Worth` stays
-  whole, but it's kept apart from Bo, and so is the other from "Worth". Such rows could be refused.
+None.
 
 ## Rules that must always hold
 1. A listener who flips between committed playlists never hears a song again within the song gap, or
@@ -35,8 +32,11 @@
 - In matching, `'`, the backtick, U+00B4, U+02BC, U+2018 and U+2019 are one character. So are `"`,
   U+201C and U+201D, and so are `-`, U+2010 to U+2015 and U+2212. That goes for saved hours and holds
   too. Names are shown as typed, and `ODay` isn't `O'Day`.
-- A marker is never part of a longer word, as in `Loft.`. Nor does it count straight after `;`, or,
-  unless it opens a bracket, straight before `)`, `]`, `,` or `;`, as in `Ada (6 ft.)`.
+- A marker is never part of a longer word, as in `Loft.` or `Left-ft. Swing`. Nor, unless it opens a
+  bracket, does it count straight before `)`, `]`, `,` or `;`, as in `Ada (6 ft.)`.
+- In `artists`, and within a title's credit, a marker counts straight after `)`, `]`, `/` or `;`. A `,`,
+  `/` or `;` before a marker or its bracket belongs to neither name, and nor does any kind of dash with
+  a space on each side. Nor do several of them, as in `Ada // feat. Bo`.
 - Spaces may come between a credit's bracket and its marker, and a credit may hold brackets or another
   credit. What follows it goes on with the name before it: `Ada (feat. Bo) (UK)` is "Ada (UK)" and "Bo".
 - A marker further into an artist's brackets separates as it does anywhere, and the brackets stay:

@@ -1,16 +1,22 @@
 // Finds the artists that a song's title and its column of artists name.
 import unicode
-import ./songs { Name, Song }
+import ./songs { Name, Song, is_dash }
 
 // The title and any of the artists may be blank.
 pub data Credits { title: Name, artists: List<Name>, has_unclosed_credit: Bool }
 
-pub fn Credits.parse(title: Str, artists: Str) -> Credits {
-  in_title = split(title, :title)
-  in_artists = split(artists, :artists)
+// The earlier rules took no slash, semicolon, dash or closing bracket for the start of a credit.
+// A saved hour goes on blocking everyone that they find in it.
+type Rules = earlier | current
 
-  var names = in_artists.parts.map(part => artist_name(part))
-  for part in in_title.parts[1..] { add_unlisted(edit names, artist_name(part)) }
+pub fn Credits.parse(title: Str, artists: Str) -> Credits { parse_by(:current, title, artists) }
+
+fn parse_by(rules: Rules, title: Str, artists: Str) -> Credits {
+  in_title = split(title, :title, rules)
+  in_artists = split(artists, :artists, rules)
+
+  var names = in_artists.artists()
+  for guest in in_title.artists() { add_unlisted(edit names, guest) }
 
   Credits {
     title: Name(unicode.trim(in_title.parts[0])),
@@ -27,9 +33,12 @@ pub fn find_guests(edit saved: Song) {
 
   // Each command reads every nearby song while the others wait, and few of those have a credit.
   if may_hold_credit(saved.title) or saved.artists.any(may_hold_credit) {
-    found = Credits.parse(saved.title.as_typed(), artists_column(saved.artists))
-    saved.title = found.title
-    add_guests(edit saved.artists, found.artists + mend_brackets(found.artists))
+    (title, column) = (copy saved.title, artists_column(saved.artists))
+    for rules in Rules.all {
+      found = parse_by(rules, title.as_typed(), column)
+      saved.title = found.title
+      add_guests(edit saved.artists, found.artists + mend_brackets(found.artists))
+    }
   } else if saved.artists.size > 1 {
     add_guests(edit saved.artists, mend_brackets(saved.artists))
   }
@@ -72,9 +81,11 @@ fn may_hold_credit(saved: Name) -> Bool {
   may_have_lost_marker(saved)
 }
 
-// For instance, "Ada," and "Bo" were saved for "Ada, feat. Bo".
+// For instance, "Ada," and "Bo" were saved for "Ada, feat. Bo". The space after a dash was lost
+// too.
 fn may_have_lost_marker(saved: Name) -> Bool {
-  last_char(saved.as_typed()) is some(',' | '(' | '[')
+  last = last_char(saved.as_typed()) else return false
+  last is ',' | '/' | '(' | '[' or (is_dash(last) and strip_separator("{saved} ") is not none)
 }
 
 // The names are read together, since one credit may be spread over several of them.
@@ -111,24 +122,36 @@ data OpenCredit { bracket: Bracket, host: Size, depth: Size = 0 }
 // A column, as far as it's been read. Each part is an artist, apart from the first of a title's.
 type Splitter {
   column: Column,
+  rules: Rules,
   parts: List<Text> = [""],
   current: Size = 0,
   open: List<OpenCredit> = [],
+  after_semicolon: Size? = none,    // the part that the latest semicolon began
+  may_be_blank: Set<Size> = Set(),  // the parts that lie between a semicolon and a credit
 }
 
-fn split(text: Str, column: Column) -> Splitter {
-  var splitter = Splitter { column }, rest = text
+fn split(text: Str, column: Column, rules: Rules) -> Splitter {
+  var splitter = Splitter { column, rules }, rest = text
   loop {
-    is_after_semicolon = text[..text.size - rest.size].ends_with(";")
     if strip_marker(rest) is some(guests)
-        and not is_after_semicolon
-        and splitter.begin_credit(guests) {
+        and splitter.begin_credit(text[..text.size - rest.size], guests) {
       rest = guests
     } else {
       char = rest.next_char() else return splitter
       splitter.read_char(char, rest)
     }
   }
+}
+
+fn Splitter.artists(self) -> List<Name> {
+  var names = List<Name>()
+  for index, part in @parts {
+    if index == 0 and @column is :title { continue }
+    name = artist_name(part)
+    if not (name.is_blank() and @may_be_blank.has(index)) { names.push(name) }
+  }
+
+  names
 }
 
 fn strip_marker(text: Str) -> Str? {
@@ -147,17 +170,22 @@ fn strip_marker(text: Str) -> Str? {
 
 // Starts the credit that a marker introduces. Returns false if it's part of a name or a title, as
 // in "Loft." and "Ada (6 ft.)".
-fn Splitter.begin_credit(edit self, guests: Str) -> Bool {
+fn Splitter.begin_credit(edit self, lead_in: Str, guests: Str) -> Bool {
+  if @rules is :earlier and lead_in.ends_with(";") { return false }
+
   (before, spaces) = unicode.split_suffix_where(@parts[@current], char => char.is_space())
   previous = last_char(before)
   if Bracket.all.first_where(kind => previous == kind.opener) is some(bracket) {
     @parts[@current].truncate(before.size - 1)
     @open_credit(bracket)
   } else {
-    starts_word = previous is none or previous == ',' or not spaces.is_empty()
+    starts_word = previous is none
+      or previous == ','
+      or not spaces.is_empty()
+      or (@rules is :current and last_char(lead_in) is some(')' | ']' | '/'))
     ends_name = first_char(guests) is some(next) and is_closing_mark(next)
     if not @is_among_artists() or not starts_word or ends_name { return false }
-    @drop_comma()
+    @drop_separator()
   }
 
   @begin_part()
@@ -166,7 +194,12 @@ fn Splitter.begin_credit(edit self, guests: Str) -> Bool {
 
 // "&" and "," don't separate artists, since they're part of many bands' names.
 fn Splitter.read_char(edit self, char: Char, rest: Str) {
-  if char == ';' and @is_among_artists() { return @begin_part() }
+  if char == ';' and @is_among_artists() {
+    @begin_part()
+    @after_semicolon = @current
+    return
+  }
+
   if edit @open.last() is some(credit) {
     if char == credit.bracket.opener { credit.depth += 1 }
     if char == credit.bracket.closer {
@@ -181,7 +214,7 @@ fn Splitter.read_char(edit self, char: Char, rest: Str) {
 fn Splitter.open_credit(edit self, bracket: Bracket) {
   // The bracket was read before its marker, and so was counted as an ordinary one.
   if edit @open.last() is some(outer) and outer.bracket == bracket { outer.depth -= 1 }
-  if @is_among_artists() { @drop_comma() }
+  if @is_among_artists() { @drop_separator() }
   @open.push(OpenCredit { bracket, host: @current })
 }
 
@@ -201,9 +234,25 @@ fn Splitter.begin_part(edit self) {
   @parts.push("")
 }
 
-fn Splitter.drop_comma(edit self) {
-  name = trim_end(@parts[@current]).strip_suffix(",") else return
+// Removes the punctuation between a name and the credit that follows it.
+fn Splitter.drop_separator(edit self) {
+  var name = @parts[@current][..]
+  match @rules {
+    :earlier => name = trim_end(name).strip_suffix(",") else name
+    :current => while strip_separator(name) is some(shorter) { name = shorter }
+  }
+
+  if trim_end(name).is_empty() and @after_semicolon == @current { @may_be_blank.add(@current) }
   @parts[@current].truncate(name.size)
+}
+
+// A dash needs a space on each side, since it's part of names such as "Left-ft. Swing".
+fn strip_separator(text: Str) -> Str? {
+  (trimmed, spaces) = unicode.split_suffix_where(text, char => char.is_space())
+  var name = trimmed
+  mark = try name.next_back()
+  is_spaced = not spaces.is_empty() and last_char(name) is some(previous) and previous.is_space()
+  if mark is ',' | '/' or (is_dash(mark) and is_spaced) { name } else { none }
 }
 
 fn is_closing_mark(char: Char) -> Bool { char is ')' | ']' | ',' | ';' }

@@ -14,6 +14,10 @@ test parts_of {
   "Two", "Ada [feat. Sunn O)))]"                  => "Two|Ada|Sunn O)))"
   "Two", "Ada\u{a0}featuring\u{a0}Bo ft.!!!"      => "Two|Ada|Bo|!!!"
   "Two", "Ada (feat. Bo (ft. Cy))"                => "Two|Ada|Bo|Cy"
+  "Two", "Ada; (feat. Bo) Cy"                     => "Two|Ada|Cy|Bo"
+  "Two", "Ada // feat. Bo; - ft. Cy"              => "Two|Ada|Bo|Cy"
+  "Two", "+/- feat. Bo -ft. Cy"                   => "Two|+/-|Bo -ft. Cy"
+  "Two / (feat. Bo)feat. Cy", "Ada"               => "Two / feat. Cy|Ada|Bo"
   "(feat. Bo) Two", "Ada"                         => "Two|Ada|Bo"
   "Two (feat. Bo)[Live]", "Ada"                   => "Two [Live]|Ada|Bo"
   "One; Two (ft. bo; Cy  Day) [ft. CY DAY]", "Bo" => "One; Two|Bo|Cy Day"
@@ -24,6 +28,8 @@ test "a name or a title with no credit is left whole" {
     "Loft.",
     "Defeat. Featuring's",
     "Left-ft. Swing",
+    "Left\u{2013}ft. Swing",
+    "AC/DC - Live",
     "6ft. Tall",
     "Ada (6 ft.)",
     "Ada [also featuring]",
@@ -37,8 +43,8 @@ test "a name or a title with no credit is left whole" {
   expect not Credits.parse(text, text).has_unclosed_credit
 }
 
-test "a marker that touches a semicolon is part of a name" {
-  expect parts_of("Two", "Little Feat.;Ft. Worth") == "Two|Little Feat.|Ft. Worth"
+test "a marker is part of a name before a semicolon, and a credit after one" {
+  expect parts_of("Two", "Little Feat.;Ft. Worth") == "Two|Little Feat.|Worth"
 }
 
 test "a marker counts straight after any closing bracket, in either column" {
@@ -97,6 +103,12 @@ test "a saved credit that the library would refuse still gives its artists" {
 
 test "a saved name that ends with a comma counts both with it and without" {
   expect with_guests(song("Two", "Ada,;Bo", 3)).credit() == "Ada,; Bo; Ada"
+}
+
+test "a saved name that ends with a slash or a dash counts both with it and without" {
+  lead = each("Ada/", "Ada /", "Ada -", "Ada \u{2212}")
+  found = with_guests(song("Two", each("{lead};Bo", "{lead} (feat. Bo)"), 3))
+  for artist in [lead, "Ada", "Bo"] { expect found.artists.has(Name(artist)) }
 }
 
 test "a saved song with no credit is left as it is" {

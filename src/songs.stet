@@ -30,6 +30,8 @@ fn straighten(take key: Text) -> Text {
   straight
 }
 
+pub fn is_dash(char: Char) -> Bool { plain_form(char) == '-' }
+
 table plain_form(char: Char) -> Char {
   '`' or '\u{b4}' or '\u{2bc}' or '\u{2018}' or '\u{2019}' => '\''
   '\u{201c}' or '\u{201d}'              => '"'
