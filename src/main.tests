@@ -682,7 +682,7 @@ test "playlist never prints an hour whose commit then fails" with scenarios {
     (filled, started) = suspend_fill("rock 2027-03-01T09", () => {
       process = start_command("g playlist rock 2027-03-01T09")
       _ = process.wait_for_exit(1s)
-      set_disk_fault(:error, optional: true)
+      scenarios.main_host().edit_disk(disk => { disk.failing_syncs = 1 })
       process
     })
 
