@@ -396,6 +396,36 @@ test "a guest who's named partway through brackets isn't on two stations at once
   })
 }
 
+test "a guest partway through brackets is listed alike everywhere" with scenarios {
+  songs = """
+    a,One,Ada (UK feat. Bo),3:00
+    b,Two,Ada (UK; Bo),3:00
+    c,Six,"Ada [Live, ft. Bo; Cy] Trio",3:00
+
+    """
+  with_group(songs, () => {
+    expect output("g library") == """
+      a  3:00  One  Ada (UK); Bo
+      b  3:00  Two  Ada (UK); Bo
+      c  3:00  Six  Ada [Live] Trio; Bo; Cy
+
+      """
+
+    write_file("g/library.csv", header + "a,One,Ada (UK feat. Bo),60:00\nb,Two,Cy;feat. Bo,3:00\n")
+    expect output("g fill rock 2027-03-01T09")
+      == "rock 2027-03-01T09, committed\n1  09:00:00  60:00  a  One  Ada (UK); Bo\n"
+    expect output("g playlist rock 2027-03-01T09 --csv").ends_with(",a,One,Ada (UK); Bo\n")
+    expect say(open_session("pop"), "add b") == """
+      Not done: these tracks would clash:
+        b "Two" by Cy; Bo at 09:00:00: rock plays Bo in a "One" at 09:00:00-10:00:00 (committed)
+
+      """
+
+    add_all(open_session("jazz", "15"), "a")
+    expect output("g holds").ends_with("a  One  Ada (UK); Bo\n")
+  })
+}
+
 test "an artist isn't on two stations at once for how the name was typed" with scenarios {
   (first, second) = each(
     ("Ada Marsh", "Ada\u{a0}Marsh"),
@@ -572,6 +602,30 @@ test "an hour that was committed with a credit in a name still opens, and blocks
     expect output("g playlist rock 2027-03-01T09").ends_with("Two  Ada Marsh (feat. Bo Linden)\n")
     expect scenarios.read_file(path) == saved
   })
+}
+
+test "an hour that was committed with two readings prints as it did, and blocks both"
+    with scenarios {
+  path = "g/playlists/2027-03-01T09/rock.json"
+  saved = `{"lineup":{"station":"rock","hour":"2027-03-01T09","plays":[{"song":{"id":"x",`
+    + `"title":"Two","artists":["Ada (UK","Cy)","feat. Bo","O\u2019Day"],"seconds":3600},`
+    + `"start":1803891600,"end":1803895200}]},"blocked":[]}`
+  with_group(
+    "b,Sun,Bo,3:00\nc,Sky,Cy,3:00\nd,Sea,O'Day,3:00\ne,Six,ODay,3:00\nf,Ten,Ada (UK),3:00\n",
+    () => {
+      write_file(path, saved)
+      pop = open_session("pop")
+      for (id, artist) in [("b", "Bo"), ("c", "Cy"), ("d", "O\u{2019}Day"), ("f", "Ada (UK)")] {
+        expect say(pop, "add {id}")
+          .ends_with("rock plays {artist} in x \"Two\" at 09:00:00-10:00:00 (committed)\n")
+      }
+
+      add_all(pop, "e")
+      expect output("g playlist rock 2027-03-01T09")
+        .ends_with("x  Two  Ada (UK; Cy); feat. Bo; O\u{2019}Day\n")
+      expect scenarios.read_file(path) == saved
+    },
+  )
 }
 
 test "a credit that reads two ways can't take an older session's song" with scenarios {
