@@ -1,4 +1,3 @@
-import ./duets { InnerDuet }
 import ./samples { song }
 
 // The title and the artists, with bars between them.
@@ -114,19 +113,4 @@ test "a saved name that ends with a slash or a dash counts both with it and with
 test "a saved song with no credit is left as it is" {
   saved = song(each("\u{c9}t\u{e9}", "Six Ft. Under"), each("Zo\u{eb} Day;Bo", "The Loft. Band"), 3)
   expect with_guests(saved) == saved
-}
-
-test "a credit partway through brackets gives each artist, in either column" (
-  duet: InnerDuet,
-  is_in_title: Bool,
-) {
-  column = duet.artists_column()
-  listed = if is_in_title {
-    Credits.parse("Two (ft. {column})", "Di")
-  } else {
-    Credits.parse("Two", column)
-  }
-
-  found = with_guests(Song { id: "duet", title: listed.title, artists: listed.artists, seconds: 1 })
-  for artist in duet.artists() { expect found.artists.has(artist) }
 }

@@ -1,5 +1,5 @@
-import ./duets { Duet }
-import ./songs { is_same_song, shares_artist }
+import ./duets { Duet, InnerDuet }
+import ./songs { Name, is_same_song, shares_artist }
 
 fn parse_rows(rows: Str) -> List<Song> { Library.parse("id,title,artists,length\n{rows}").songs }
 
@@ -55,6 +55,39 @@ test "a damaged library is read or refused, and never crashes" (position: u16, n
 test "a song has just its own title and artists, however they're credited" (duet: Duet) {
   expect parse_rows("duet,\"{duet.title_column()}\",\"{duet.artists_column()}\",60:00\n")
     == [duet.song()]
+}
+
+test "a credit partway through brackets gives just its artists, in either column" (
+  duet: InnerDuet,
+) {
+  column = duet.artists_column()
+  found = parse_rows("a,Two,\"{column}\",3:00\nb,\"Two (ft. {column})\",Di,3:00\n")
+  expect found[0].artists == duet.artists()
+  expect found[1].title == Name("Two")
+
+  // A title's guests are only listed once.
+  var with_di: List<Name> = [Name("Di")]
+  for artist in duet.artists() { with_di.push_unique(artist) }
+  expect found[1].artists == with_di
+}
+
+const pieces: [Str] = ["(", ")", "[", "]", ",", ";", "/", " -", " ", "ft.", "(ft. ", "Ada", "Bo"]
+type Piece = Int where 0 <= it < pieces.size
+
+test "a row is refused, or has the same title and artists once it's saved" (
+  drawn: List<Piece>,
+  is_in_title: Bool,
+) {
+  jumble = "\"Cy{drawn.map(piece => pieces[piece]).join("")}Di\""
+  columns = if is_in_title { "{jumble},Ed" } else { "Two,{jumble}" }
+  found = parse_rows("a,{columns},3:00\n") catch e {
+    expect e.reason.starts_with("line 2: ")
+    return
+  }
+
+  var saved = copy found[0]
+  credits.find_guests(edit saved)
+  expect saved == found[0]
 }
 
 test "a credit has to be closed and to name somebody, in either column" {
