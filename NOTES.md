@@ -17,6 +17,8 @@ None.
 7. A name or a title that has no guest credit is never split or shortened.
 8. I can print a committed hour while any scheduler of another station or hour is suspended, and I'm
    never shown an hour whose commit then fails.
+9. The artists that `library` lists for a song are exactly those that it's kept apart from, before and
+   after it's saved. Playlists, holds and explanations show the same title and list.
 
 ## Other rules
 - A gap runs from the end of one play to the start of the next, on any station, including the same
@@ -39,15 +41,17 @@ None.
   a space on each side. Nor do several of them, as in `Ada // feat. Bo`.
 - Spaces may come between a credit's bracket and its marker, and a credit may hold brackets or another
   credit. What follows it goes on with the name before it: `Ada (feat. Bo) (UK)` is "Ada (UK)" and "Bo".
-- A marker further into an artist's brackets separates as it does anywhere, and the brackets stay:
-  `Ada (UK feat. Bo)` is listed as "Ada (UK" and "Bo)". It's kept apart from "Ada (UK)" and "Bo" too,
-  and so is `Ada (UK; Bo)`.
+- A marker or a `;` further into an artist's brackets begins a guest, and the closing bracket and what
+  follows it go on with the first name: `Ada [Live, ft. Bo; Cy] Trio` is "Ada [Live] Trio", "Bo" and
+  "Cy". Brackets that this leaves empty are dropped.
 - A title or an artist that's nothing but a credit is refused as blank.
 - An hour or a hold that was saved with a credit in a title or a name is listed as it was saved, and
   blocks each artist in that credit, even if it was never closed. Where a saved name could be read two
-  ways, such as "Ada," before "Bo", it blocks both "Ada," and "Ada".
-- A library song that would block more artists once it's saved, as `Ada;feat. Bo` would block Bo, is
-  kept apart from those artists too, in any hour. Only its explanations list them.
+  ways, such as "Ada," or "Ada -" before "Bo", it blocks both that and "Ada". Saved as "Ada (UK" and
+  "Bo)", they block "Ada (UK)" and "Bo" too.
+- A library row is refused, with its line and exit code 2, if its song would be read in another way once
+  it's saved. That's so of `Ada,;Bo`, `Ada/;Bo` and `Ada -;Bo`, and of a last artist who ends with a
+  marker, as in `Ada (ft. Little Feat.)`.
 - A session's age is the order in which it opened. Each hour of `fill --hours` is a new session.
 - A station's hour has one session at a time, and a second is refused.
 - A younger session learns that it has lost a track at its next command. It keeps the hold until it

@@ -5,8 +5,9 @@ import ./songs { Name, Song, is_dash }
 // The title and any of the artists may be blank.
 pub data Credits { title: Name, artists: List<Name>, has_unclosed_credit: Bool }
 
-// The earlier rules took no slash, semicolon, dash or closing bracket for the start of a credit.
-// A saved hour goes on blocking everyone that they find in it.
+// The earlier rules took no slash, semicolon, dash or closing bracket for the start of a credit,
+// and split "Ada (UK; Bo)" into "Ada (UK" and "Bo)". A saved hour still blocks everyone that they
+// find.
 type Rules = earlier | current
 
 pub fn Credits.parse(title: Str, artists: Str) -> Credits { parse_by(:current, title, artists) }
@@ -44,13 +45,22 @@ pub fn find_guests(edit saved: Song) {
   }
 }
 
+// The song as other sessions will read it once it's saved.
+pub fn read_back(take song: Song) -> Song {
+  find_guests(edit song)
+  song
+}
+
+// A song by "Ada," and "Bo" has two, for instance, since that's how "Ada, feat. Bo" was once saved.
+pub fn has_one_reading(song: Song) -> Bool { read_back(song) == song }
+
 fn add_guests(edit artists: List<Name>, guests: [Name]) {
   for guest in guests {
     if not guest.is_blank() { add_unlisted(edit artists, guest) }
   }
 }
 
-// "Ada (UK feat. Bo)" is split into "Ada (UK" and "Bo)". For each pair of brackets that's parted
+// "Ada (UK feat. Bo)" was saved as "Ada (UK" and "Bo)". For each pair of brackets that's parted
 // like that, this returns the names that were meant: "Ada (UK)" and "Bo".
 fn mend_brackets(names: [Name]) -> List<Name> {
   var mended = List<Name>(), open = List<(Bracket, Size)>()
@@ -115,9 +125,12 @@ table Bracket | opener: Char | closer: Char {
   square      | '['          | ']'
 }
 
+// For each kind of bracket, the parts that have one open, innermost last.
+type Hosts = Map<Bracket, List<Size>>
+
 // A credit whose closing bracket is still to come. The text after it goes on with the part `host`.
-// `depth` counts the other brackets of its kind that are open inside it.
-data OpenCredit { bracket: Bracket, host: Size, depth: Size = 0 }
+// Nothing within it can close the brackets around it.
+data OpenCredit { bracket: Bracket, host: Size, around: Hosts }
 
 // A column, as far as it's been read. Each part is an artist, apart from the first of a title's.
 type Splitter {
@@ -126,6 +139,7 @@ type Splitter {
   parts: List<Text> = [""],
   current: Size = 0,
   open: List<OpenCredit> = [],
+  hosts: Hosts = Map(),             // of the ordinary brackets, within the innermost open credit
   after_semicolon: Size? = none,    // the part that the latest semicolon began
   may_be_blank: Set<Size> = Set(),  // the parts that lie between a semicolon and a credit
 }
@@ -200,32 +214,57 @@ fn Splitter.read_char(edit self, char: Char, rest: Str) {
     return
   }
 
-  if edit @open.last() is some(credit) {
-    if char == credit.bracket.opener { credit.depth += 1 }
-    if char == credit.bracket.closer {
-      if credit.depth == 0 { return @close_credit(rest) }
-      credit.depth -= 1
+  for bracket in Bracket.all {
+    if char == bracket.opener { @hosts.get_or_insert(bracket, []).push(@current) }
+    if char == bracket.closer {
+      if @pop_host(bracket) is some(host) { return @close_bracket(bracket, host) }
+      if @open.last()?.bracket == bracket { return @close_credit(rest) }
     }
   }
 
   @parts[@current].push_char(char)
 }
 
+fn Splitter.pop_host(edit self, bracket: Bracket) -> Size? {
+  edit hosts = @hosts.get(bracket) else return none
+  hosts.pop()
+}
+
+// A bracket ends any guests that began within it, and goes on with the name that opened it.
+fn Splitter.close_bracket(edit self, bracket: Bracket, host: Size) {
+  if host != @current and @rules is :current {
+    @current = host
+    @trim_part()
+
+    // The brackets held nothing but guests, as in "Ada (, feat. Bo)".
+    if last_char(@parts[host]) == bracket.opener {
+      _ = @parts[host].pop()
+      return
+    }
+  }
+
+  @parts[@current].push_char(bracket.closer)
+}
+
 fn Splitter.open_credit(edit self, bracket: Bracket) {
   // The bracket was read before its marker, and so was counted as an ordinary one.
-  if edit @open.last() is some(outer) and outer.bracket == bracket { outer.depth -= 1 }
+  _ = @pop_host(bracket)
   if @is_among_artists() { @drop_separator() }
-  @open.push(OpenCredit { bracket, host: @current })
+  around = replace(edit @hosts, Map())
+  @open.push(OpenCredit { bracket, host: @current, around })
 }
 
 // The space before a credit goes with it, unless that would run two words together.
 fn Splitter.close_credit(edit self, rest: Str) {
   credit = @open.pop() else panic("a credit is open")
   @current = credit.host
+  @hosts = credit.around
   is_before_word = first_char(rest) is some(next)
     and (unicode.is_letter(next) or unicode.is_digit(next) or next is '(' | '[')
-  if not is_before_word { @parts[@current].truncate(trim_end(@parts[@current]).size) }
+  if not is_before_word { @trim_part() }
 }
+
+fn Splitter.trim_part(edit self) { @parts[@current].truncate(trim_end(@parts[@current]).size) }
 
 fn Splitter.is_among_artists(self) -> Bool { @column is :artists or not @open.is_empty() }
 

@@ -9,7 +9,12 @@ fn parts_of(title: Str, artists: Str) -> Text {
 test parts_of {
   "Two", "Ada (feat. Bo) (UK); Cy"                => "Two|Ada (UK)|Bo|Cy"
   "Two", "Ada , (feat. Bo), ft. Cy"               => "Two|Ada|Bo|Cy"
-  "Two", "Ada (UK feat. Bo)"                      => "Two|Ada (UK|Bo)"
+  "Two", "Ada (UK feat. Bo)"                      => "Two|Ada (UK)|Bo"
+  "Two", "Ada (UK; Bo) [US ft. Cy] Trio; Di"      => "Two|Ada (UK) [US] Trio|Bo|Cy|Di"
+  "Two", "Ada (UK; Bo (US; Cy) Duo)"              => "Two|Ada (UK)|Bo (US) Duo|Cy"
+  "Two", "Ada (UK [ft. Sunn O)))] ft. Bo)"        => "Two|Ada (UK)|Sunn O)))|Bo"
+  "Two", "Ada (, feat. Bo)"                       => "Two|Ada|Bo"
+  "Two (ft. Bo)", "Ada (UK; Bo)"                  => "Two|Ada (UK)|Bo"
   "Two", "Ada [feat. Sunn O)))]"                  => "Two|Ada|Sunn O)))"
   "Two", "Ada\u{a0}featuring\u{a0}Bo ft.!!!"      => "Two|Ada|Bo|!!!"
   "Two", "Ada (feat. Bo (ft. Cy))"                => "Two|Ada|Bo|Cy"
@@ -82,11 +87,6 @@ test "no jumble of brackets and markers loses a letter of a name" (drawn: List<P
   expect parts_of("Two", text).count("\u{eb}") == text.count("\u{eb}")
 }
 
-fn with_guests(take saved: Song) -> Song {
-  find_guests(edit saved)
-  saved
-}
-
 test "a saved credit that the library would refuse still gives its artists" {
   (title, artists) = each(
     ("Two", "Ada (feat. Bo"),
@@ -95,22 +95,22 @@ test "a saved credit that the library would refuse still gives its artists" {
     ("Two (feat. Bo", "Ada"),
     ("Two [featuring]", "Ada;Bo"),
   )
-  found = with_guests(song(title, artists, 3))
+  found = read_back(song(title, artists, 3))
   expect found.title == Name("Two")
   expect found.artists.has(Name("Ada")) and found.artists.has(Name("Bo"))
 }
 
 test "a saved name that ends with a comma counts both with it and without" {
-  expect with_guests(song("Two", "Ada,;Bo", 3)).credit() == "Ada,; Bo; Ada"
+  expect read_back(song("Two", "Ada,;Bo", 3)).credit() == "Ada,; Bo; Ada"
 }
 
 test "a saved name that ends with a slash or a dash counts both with it and without" {
   lead = each("Ada/", "Ada /", "Ada -", "Ada \u{2212}")
-  found = with_guests(song("Two", each("{lead};Bo", "{lead} (feat. Bo)"), 3))
+  found = read_back(song("Two", each("{lead};Bo", "{lead} (feat. Bo)"), 3))
   for artist in [lead, "Ada", "Bo"] { expect found.artists.has(Name(artist)) }
 }
 
 test "a saved song with no credit is left as it is" {
   saved = song(each("\u{c9}t\u{e9}", "Six Ft. Under"), each("Zo\u{eb} Day;Bo", "The Loft. Band"), 3)
-  expect with_guests(saved) == saved
+  expect read_back(saved) == saved
 }

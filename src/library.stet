@@ -1,7 +1,7 @@
 // The music library, which is a CSV file with the columns id, title, artists and length.
 import csv
 import unicode
-import ./credits { Credits }
+import ./credits { Credits, has_one_reading }
 import ./songs { Length, Song }
 
 pub type Library { pub readonly songs: List<Song> }
@@ -16,6 +16,7 @@ table Mistake | message: Str {
   no_title    | "the title is blank"
   no_artist   | "an artist's name is blank"
   unclosed    | "a guest credit's bracket is never closed"
+  ambiguous   | "the title and artists can be read in two ways"
   bad_length  | "the length has to be minutes and seconds, such as 3:45"
 }
 
@@ -48,7 +49,9 @@ fn parse_song(row: Row, used_ids: Set<Text>) -> Song {
   if title.is_blank() { fail Mistake.no_title }
 
   seconds = parse_length(row.length.trim()) else fail Mistake.bad_length
-  Song { id, title, artists, seconds }
+  song = Song { id, title, artists, seconds }
+  if not has_one_reading(song) { fail Mistake.ambiguous }
+  song
 }
 
 fn parse_length(text: Str) -> Length? {

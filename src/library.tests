@@ -28,6 +28,10 @@ test "a mistake is reported with its line" {
     ("s2, ,Bo,3:00", Mistake.no_title),
     ("s2,Sun,,3:00", Mistake.no_artist),
     ("s2,Sun,Bo;,3:00", Mistake.no_artist),
+    (`s2,Sun,"Bo,;Cy",3:00`, Mistake.ambiguous),
+    ("s2,Sun,Bo -;Cy,3:00", Mistake.ambiguous),
+    ("s2,Sun [ft. Cy)],Bo (UK,3:00", Mistake.ambiguous),
+    ("s2,Sun (f(ft. Cy)t. Di),Bo,3:00", Mistake.ambiguous),
     ("s2,(feat. Cy),Bo,3:00", Mistake.no_title),
     ("s2,Sun,(feat. Cy),3:00", Mistake.no_artist),
     ("s2,Sun (feat. Cy),,3:00", Mistake.no_artist),

@@ -589,6 +589,16 @@ test "a credit that's never closed is refused with its line" with scenarios {
   })
 }
 
+test "a row that reads two ways is refused with its line" with scenarios {
+  with_group("a,One,Ada,3:00\nb,Two,\"Ada,;Bo\",3:00\n", () => {
+    command = each("library", "fill rock 2027-03-01T09", "schedule rock 2027-03-01T09")
+    expect run_command("g {command}") == CommandResult {
+      exit_code: 2,
+      stderr: "sisters: g/library.csv: line 3: the title and artists can be read in two ways\n",
+    }
+  })
+}
+
 test "an hour that was committed with a credit in a name still opens, and blocks" with scenarios {
   path = "g/playlists/2027-03-01T09/rock.json"
   saved = `{"lineup":{"station":"rock","hour":"2027-03-01T09","plays":[{"song":{"id":"b",`
@@ -628,8 +638,8 @@ test "an hour that was committed with two readings prints as it did, and blocks 
   )
 }
 
-test "a credit that reads two ways can't take an older session's song" with scenarios {
-  (artist, credit) = each(("Bo", "Ada;feat. Bo"), ("Ada", `"Ada,;Bo"`))
+test "a credit after punctuation can't take an older session's song" with scenarios {
+  (artist, credit) = each(("Bo", "Ada;feat. Bo"), ("Ada", "Ada - feat. Bo"))
   with_group("a,One,{artist},60:00\nb,Two,{credit},60:00\n", () => {
     (rock, pop) = (open_session("rock"), open_session("pop"))
     add_all(pop, "b")
@@ -647,9 +657,9 @@ test "a credit that reads two ways can't take an older session's song" with scen
   })
 }
 
-test "a credit that reads two ways keeps its distance in its own hour" with scenarios {
+test "a credit after punctuation keeps its distance in its own hour" with scenarios {
   (artist, credit) =
-    each(("Bo", "Ada;feat. Bo"), ("Ada", `"Ada,;Bo"`), ("Cy;ft. Bo", "Ada;feat. Bo"))
+    each(("Bo", "Ada;feat. Bo"), ("Ada", "Ada - feat. Bo"), ("Cy;ft. Bo", "Ada;feat. Bo"))
   with_group("a,One,{artist},30:00\nb,Two,{credit},30:00\n", () => {
     expect run_command("g fill rock 2027-03-01T09").exit_code == 1
 
