@@ -26,29 +26,12 @@ pub type Rule = song_gap | artist_gap
 // Why a play was ruled out: `station` had chosen `rival`.
 pub data Block { wanted: Play, rival: Play, station: Text, standing: Standing, rule: Rule }
 
-pub spec fn Block.is_about(self, play: Play) -> Bool {
-  @wanted == play or play.second_reading() == @wanted
-}
-
 pub spec fn is_clear_of(play: Play, lineup: Lineup, gaps: Gaps) -> Bool {
   every other in lineup.plays { not clash(play, other, gaps) }
 }
 
 // Whether the play may go in an hour that has the plays `own`, which may include this one.
-// It has to be clear as the hour will be read once it's saved too, or a commit could take an older
-// session's song.
 pub spec fn Board.allows(self, play: Play, own: [Play]) -> Bool {
-  @allows_reading(play, own)
-    and if play.second_reading() returns reread {
-      @allows_reading(reread, []) and every other in own {
-        if other.second_reading() returns theirs {
-          other.start == play.start or not clash(reread, theirs, @gaps)
-        }
-      }
-    }
-}
-
-pub spec fn Board.allows_reading(self, play: Play, own: [Play]) -> Bool {
   (every lineup in @committed { is_clear_of(play, lineup, @gaps) })
     and (every holds in @others {
       if holds.session < @session { is_clear_of(play, holds.lineup, @gaps) }
@@ -74,25 +57,14 @@ pub spec fn Board.bears_out(self, block: Block, station: Str, own: [Play]) -> Bo
           and holds.lineup.station == block.station
           and holds.lineup.plays.has(block.rival)
       }
-      :own_hour => block.station == station and any play in own {
-        block.rival == play or if play.second_reading() returns reread { block.rival == reread }
-      }
+      :own_hour => block.station == station and own.has(block.rival)
     }
 }
 
 // Returns a choice that rules this play out, if there's one. `own` are the plays of the same hour.
 pub fn Board.find_block(self, play: Play, station: Str, own: [Play]) -> Block? {
   claim (result is none) == @allows(play, own)
-  claim if result is some(block) { block.is_about(play) and @bears_out(block, station, own) }
-
-  @check_reading(play, station, own)
-    else @check_reading(play.second_reading(), station, own.map(other => other.second_reading()))
-}
-
-fn Board.check_reading(self, play: Play, station: Str, own: [Play]) -> Block? {
-  claim (result is none) == @allows_reading(play, own)
   claim if result is some(block) { block.wanted == play and @bears_out(block, station, own) }
-  claim if result is some(block) and block.standing is :own_hour { own.has(block.rival) }
 
   for lineup in @committed {
     if @find_clash(play, lineup, :committed) is some(block) { return block }
@@ -109,12 +81,6 @@ fn Board.check_reading(self, play: Play, station: Str, own: [Play]) -> Block? {
 
 // Returns a younger session's hold that this play would override, if there's one.
 pub fn Board.find_younger_hold(self, play: Play) -> Block? {
-  claim if result is some(block) { block.is_about(play) and @bears_out(block, "", []) }
-
-  @find_younger_clash(play) else @find_younger_clash(play.second_reading())
-}
-
-fn Board.find_younger_clash(self, play: Play) -> Block? {
   claim if result is some(block) { block.wanted == play and @bears_out(block, "", []) }
 
   for holds in @others {
@@ -130,7 +96,7 @@ pub fn Board.objections(self, lineup: Lineup) -> List<Block> {
   claim result.is_empty() == @allows_all(lineup)
   claim every block in result { @bears_out(block, lineup.station, lineup.plays) }
   claim every play in lineup.plays {
-    @allows(play, lineup.plays) or any block in result { block.wanted.song.id == play.song.id }
+    @allows(play, lineup.plays) or any block in result { block.wanted == play }
   }
 
   lineup.plays.filter_map(play => @find_block(play, lineup.station, lineup.plays))
@@ -157,7 +123,7 @@ pub fn Board.all_clashes(self, play: Play) -> List<Block> {
 // returns whatever rules the play out now.
 pub fn Board.recheck(self, earlier: Block, own: Lineup) -> Block? {
   claim if result is some(block) {
-    block.is_about(earlier.wanted) and @bears_out(block, own.station, own.plays)
+    block.wanted == earlier.wanted and @bears_out(block, own.station, own.plays)
   }
 
   claim if @bears_out(earlier, own.station, own.plays) { result == earlier }
@@ -174,8 +140,7 @@ fn Board.has_rival(self, block: Block, own: Lineup) -> Bool {
     :committed => @committed.any(lineup => block.blames(lineup))
     :older_hold(_) | :younger_hold(_) =>
       @others.any(holds => @standing_of(holds) == block.standing and block.blames(holds.lineup))
-    :own_hour => block.station == own.station
-      and own.plays.any(play => block.rival == play or block.rival == play.second_reading())
+    :own_hour => block.blames(own)
   }
 }
 

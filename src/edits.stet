@@ -1,11 +1,19 @@
 // The changes that a person makes to an hour by hand.
 import ./board { Block, Board }
+import ./credits
 import ./lineup { Lineup }
 import ./plays { clash }
 import ./songs { Song }
 
 // A position counts from 0.
 pub type Edit = add(Song) | swap(position: Size, song: Song) | drop(position: Size)
+
+pub spec fn Edit.has_one_reading(self) -> Bool {
+  match self {
+    :add(song) | :swap(_, song) => credits.has_one_reading(song)
+    :drop(_) => true
+  }
+}
 
 pub type Refusal = hour_is_full | no_such_track | blocked(List<Block>)
 
@@ -46,11 +54,10 @@ pub fn apply(change: Edit, lineup: Lineup, board: Board) -> Lineup {
   claim if fails Refusal.blocked(blocks) {
     asked_for(change, lineup) is some(asked) and any tried: Lineup {
       tried.hour == lineup.hour and tried.lays_out(asked) and every block in blocks {
-        (any play in tried.plays {
-          block.is_about(play)
-            and not lineup.plays.has(play)
-            and not board.allows(play, tried.plays)
-        }) and board.bears_out(block, lineup.station, tried.plays)
+        tried.plays.has(block.wanted)
+          and not lineup.plays.has(block.wanted)
+          and not board.allows(block.wanted, tried.plays)
+          and board.bears_out(block, lineup.station, tried.plays)
       }
     }
   }

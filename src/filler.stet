@@ -2,6 +2,7 @@
 import fnv
 import random
 import ./board { Block, Board, is_clear_of }
+import ./credits { has_one_reading }
 import ./hours { Second }
 import ./lineup { Lineup }
 import ./plays { Gaps, Play, clash }
@@ -48,6 +49,10 @@ pub fn fill(draft: Lineup, songs: [Song], board: Board) -> Filled {
       and result.lineup.station == draft.station
       and result.lineup.hour == draft.hour
       and board.allows_all(result.lineup)
+  }
+
+  claim if succeeds and draft.has_one_reading() and every song in songs { has_one_reading(song) } {
+    result.lineup.has_one_reading()
   }
 
   // Each reason names a real choice, which really clashes.
@@ -229,16 +234,7 @@ spec fn Rivals.covers(self, board: Board) -> Bool {
 }
 
 spec fn Rivals.allow(self, play: Play, own: Lineup) -> Bool {
-  is_clear_of(play, own, @gaps)
-    and not @block(play)
-    and not @block(play.second_reading())
-    and every other in own.plays {
-      not clash(play.second_reading(), other.second_reading(), @gaps)
-    }
-}
-
-spec fn Rivals.block(self, play: Play) -> Bool {
-  any other in @blocking.plays { clash(play, other, @gaps) }
+  is_clear_of(play, own, @gaps) and every other in @blocking.plays { not clash(play, other, @gaps) }
 }
 
 fn Rivals.new(board: Board) -> Rivals {
@@ -255,15 +251,9 @@ fn Rivals.new(board: Board) -> Rivals {
 }
 
 fn Rivals.leave_free(self, play: Play, own: Lineup, standard: Standard) -> Bool {
-  if own.plays.any(other => clash(play, other, @gaps)) or @rule_out(play, standard) { return false }
-
-  reread = play.second_reading()
-  not own.plays.any(other => clash(reread, other.second_reading(), @gaps))
-    and not @rule_out(reread, standard)
-}
-
-fn Rivals.rule_out(self, play: Play, standard: Standard) -> Bool {
-  @blocking.has_clash(play, @gaps) or (standard.spares_younger and @younger.has_clash(play, @gaps))
+  not own.plays.any(other => clash(play, other, @gaps))
+    and not @blocking.has_clash(play, @gaps)
+    and not (standard.spares_younger and @younger.has_clash(play, @gaps))
 }
 
 // Plays that clash share an id or an artist, so those are all that a song is compared with.

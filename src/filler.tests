@@ -74,12 +74,11 @@ test "with songs to choose from, the last is hardly faded" {
 
 type Few = Int where 0 <= it < 12
 type Minutes = Int where 3 <= it <= 25
-data Sample { id: Few, artist: Few, guest: Few?, reads_two_ways: Bool, minutes: Minutes }
+data Sample { id: Few, artist: Few, guest: Few?, minutes: Minutes }
 
 fn from_samples(samples: [Sample]) -> List<Song> {
   samples.map(sample => {
-    marker = if sample.reads_two_ways { "feat. " } else { "" }
-    guest = if sample.guest is some(number) { ";{marker}A{number}" } else { "" }
+    guest = if sample.guest is some(number) { ";A{number}" } else { "" }
     song("s{sample.id}", "A{sample.artist}{guest}", sample.minutes)
   })
 }

@@ -5,6 +5,7 @@ import ./credits { Credits, has_one_reading }
 import ./songs { Length, Song }
 
 pub type Library { pub readonly songs: List<Song> }
+  claim every song in @songs { has_one_reading(song) }
 
 pub data BadLibrary { reason: Text }
 

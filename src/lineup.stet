@@ -60,9 +60,14 @@ pub spec fn Lineup.preserves(self, saved: Lineup) -> Bool {
     }
 }
 
+pub spec fn Lineup.has_one_reading(self) -> Bool {
+  every play in @plays { credits.has_one_reading(play.song) }
+}
+
 // Counts any guests that were saved in a title or a name among their songs' artists.
 pub fn Lineup.find_guests(edit self) {
   claim @preserves(old self)
+  claim if (old self).has_one_reading() { self == old self }
 
   for edit play in @plays { credits.find_guests(edit play.song) }
 }

@@ -1,18 +1,9 @@
 // The rule that keeps songs and artists apart.
-import ./credits
 import ./hours { Hour, Second }
 import ./songs { Song, is_same_song, shares_artist }
 
 // A song on the air, from `start` until just before `end`.
 pub data Play { song: Song, start: Second, end: Second } where start < end
-
-// The play as other sessions will read it once it's saved. They look for guests again, and so find
-// Bo in the library's "Ada;feat. Bo".
-pub fn Play.second_reading(self) -> Play {
-  var song = copy @song
-  credits.find_guests(edit song)
-  Play { song, start: @start, end: @end }
-}
 
 // The least time, in seconds, from the end of one play to the start of the next.
 pub data Gaps { song: Size, artist: Size }

@@ -66,7 +66,7 @@ pub fn draft(lineup: Lineup, board: Board) -> Text {
 // it.
 pub fn rivals(song: Song, hour: Hour, board: Board) -> Text {
   all_hour = Play { song, start: hour.start(), end: hour.end() }
-  found = board.all_clashes(all_hour.second_reading())
+  found = board.all_clashes(all_hour)
   if found.is_empty() { return line("No other hour's choice blocks {song}.") }
 
   var text = line("{song}:")

@@ -1,13 +1,14 @@
 // One scheduler's work on one hour of one station. Each step takes a turn, looks at the rest of the
 // group afresh, decides, and posts its holds or its playlist before the turn ends.
 import ./board { Block, Board, Holds, SessionNumber, is_clear_of }
+import ./credits
 import ./edits { Edit }
 import ./filler
 import ./folder { Folder, Playlist, Seat, Turn }
 import ./hours { Hour }
 import ./library { Library }
 import ./lineup { Lineup, tracks_are_in_order }
-import ./plays { Gaps, clash }
+import ./plays { Gaps, Play, clash }
 import ./songs { shares_artist }
 
 pub type Session {
@@ -16,6 +17,8 @@ pub type Session {
   pub readonly lineup: Lineup,
   blocked: Map<Text, Block> = Map(),  // the latest reason for each song, by its id
 }
+  // So the others read its holds and its playlist just as it checked them.
+  claim @lineup.has_one_reading()
 
 pub type Problem =
   | unknown_station
@@ -82,6 +85,7 @@ pub fn Session.fill(edit self, library: Library) -> Board {
 
 // Makes the edit if every track that it moves is still allowed. Returns the board that it went by.
 pub fn Session.change(edit self, change: Edit) -> Board {
+  proved require change.has_one_reading()
   claim if fails { @lineup == old @lineup and Turn.post_holds never returned _ }
   claim before Turn.post_holds(_, _, posted) { edits.apply returned posted }
   claim before edits.apply(asked, lineup, board) {
@@ -136,7 +140,7 @@ pub fn Session.look(self) -> Board { @read_board(@folder.take_turn()) }
 
 // What has to be true of an hour when it's saved.
 pub spec fn may_commit(lineup: Lineup, board: Board) -> Bool {
-  lineup.is_full() and board.allows_all(lineup)
+  lineup.is_full() and board.allows_all(lineup) and lineup.has_one_reading()
 }
 
 // The rule from the other side: what a commit can never do to the group.
@@ -162,8 +166,8 @@ pub proof fn a_commit_harms_nobody(lineup: Lineup, board: Board) {
   // Nor will anyone who reads the saved hour find a clash in it.
   claim every i, ours in lineup.plays {
     every j, another in lineup.plays {
-      if ours.second_reading() returns a and another.second_reading() returns b {
-        i == j or not clash(a, b, board.gaps)
+      if credits.read_back(ours.song) returns a and credits.read_back(another.song) returns b {
+        i == j or not clash(Play { ..ours, song: a }, Play { ..another, song: b }, board.gaps)
       }
     }
   }
