@@ -7,7 +7,6 @@
 //     sessions/NUMBER/holds.json       a session's provisional hour
 import io
 import json { Json }
-import tasks
 import ./board { Block, Holds, SessionNumber }
 import ./group { Group }
 import ./hours { Hour }
@@ -131,7 +130,7 @@ fn wait_for_lock(path: Path, is_shared: Bool = false) -> io.Lock {
   var has_given_notice = false
   loop {
     return io.lock(path, notice_after, is_shared) catch e {
-      if e.reason is not :busy or tasks.is_canceled() { fail e }
+      if e.reason is not :busy { fail e }
       if not has_given_notice {
         io.print_error(
           "sisters: waiting for another scheduler. If one is suspended, resume it or end it."

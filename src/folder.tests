@@ -49,7 +49,7 @@ test "a playlist that's damaged or misplaced is an error, and not an empty hour"
 test "only one process has a turn at a time" {
   folder = new_folder()
   turn = folder.take_turn()
-  expect tasks.limit_waits(1h, () => folder.take_turn()) fails io.Error { reason: :busy, .. }
+  expect tasks.limit_waits(1h, () => folder.take_turn()) fails io.Error { reason: :canceled, .. }
   _ = take turn
   _ = folder.take_turn()
 }
