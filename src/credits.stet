@@ -33,14 +33,14 @@ pub fn find_guests(edit saved: Song) {
   claim every artist in old saved.artists { saved.artists.has(artist) }
 
   // Each command reads every nearby song while the others wait, and few of those have a credit.
-  if may_hold_credit(saved.title) or saved.artists.any(may_hold_credit) {
+  if may_hold_credit(saved) {
     (title, column) = (copy saved.title, artists_column(saved.artists))
     for rules in Rules.all {
       found = parse_by(rules, title.as_typed(), column)
       saved.title = found.title
       add_guests(edit saved.artists, found.artists + mend_brackets(found.artists))
     }
-  } else if saved.artists.size > 1 {
+  } else {
     add_guests(edit saved.artists, mend_brackets(saved.artists))
   }
 }
@@ -52,7 +52,13 @@ pub fn read_back(take song: Song) -> Song {
 }
 
 // A song by "Ada," and "Bo" has two, for instance, since that's how "Ada, feat. Bo" was once saved.
-pub fn has_one_reading(song: Song) -> Bool { read_back(song) == song }
+pub fn has_one_reading(song: Song) -> Bool {
+  claim result == (read_back(song) == song)
+
+  // This saves copying most of the library.
+  if not may_hold_credit(song) and mend_brackets(song.artists).is_empty() { return true }
+  read_back(song) == song
+}
 
 fn add_guests(edit artists: List<Name>, guests: [Name]) {
   for guest in guests {
@@ -63,6 +69,8 @@ fn add_guests(edit artists: List<Name>, guests: [Name]) {
 // "Ada (UK feat. Bo)" was saved as "Ada (UK" and "Bo)". For each pair of brackets that's parted
 // like that, this returns the names that were meant: "Ada (UK)" and "Bo".
 fn mend_brackets(names: [Name]) -> List<Name> {
+  if names.size < 2 { return [] }
+
   var mended = List<Name>(), open = List<(Bracket, Size)>()
   for index, name in names {
     typed = name.as_typed()
@@ -83,12 +91,9 @@ fn mend_brackets(names: [Name]) -> List<Name> {
   mended
 }
 
-fn may_hold_credit(saved: Name) -> Bool {
-  for (at, _) in unicode.char_indices(saved.as_typed()) {
-    if strip_marker(saved.as_typed()[at..]) is not none { return true }
-  }
-
-  may_have_lost_marker(saved)
+fn may_hold_credit(saved: Song) -> Bool {
+  has_marker(saved.title.as_typed())
+    or saved.artists.any(name => has_marker(name.as_typed()) or may_have_lost_marker(name))
 }
 
 // For instance, "Ada," and "Bo" were saved for "Ada, feat. Bo". The space after a dash was lost
@@ -112,7 +117,11 @@ fn artists_column(saved: [Name]) -> Text {
   column
 }
 
-fn artist_name(part: Str) -> Name { Name(unicode.trim(part).words().list().join(" ")) }
+fn artist_name(part: Str) -> Name {
+  name = unicode.trim(part)
+  is_tidy = name.bytes.all(byte => byte >= ' ') and not name.contains("  ")
+  if is_tidy { Name(name) } else { Name(name.words().list().join(" ")) }
+}
 
 fn add_unlisted(edit artists: List<Name>, artist: Name) {
   if not artists.any(listed => listed.match_key == artist.match_key) { artists.push(artist) }
@@ -126,7 +135,7 @@ table Bracket | opener: Char | closer: Char {
 }
 
 // For each kind of bracket, the parts that have one open, innermost last.
-type Hosts = Map<Bracket, List<Size>>
+type Hosts = [List<Size>; 2]
 
 // A credit whose closing bracket is still to come. The text after it goes on with the part `host`.
 // Nothing within it can close the brackets around it.
@@ -139,14 +148,22 @@ type Splitter {
   parts: List<Text> = [""],
   current: Size = 0,
   open: List<OpenCredit> = [],
-  hosts: Hosts = Map(),             // of the ordinary brackets, within the innermost open credit
+  hosts: Hosts = [[], []],          // of the ordinary brackets, within the innermost open credit
   after_semicolon: Size? = none,    // the part that the latest semicolon began
   may_be_blank: Set<Size> = Set(),  // the parts that lie between a semicolon and a credit
 }
 
+// The separator, the brackets and the first letter of a marker.
+const significant = ascii_set(";()[]fF")
+
 fn split(text: Str, column: Column, rules: Rules) -> Splitter {
   var splitter = Splitter { column, rules }, rest = text
   loop {
+    // Every fill reads the whole library, so ordinary text is taken a run at a time.
+    run = rest.find_in(significant) else rest.size
+    splitter.parts[splitter.current].add(rest[..run])
+    rest = rest[run..]
+
     if strip_marker(rest) is some(guests)
         and splitter.begin_credit(text[..text.size - rest.size], guests) {
       rest = guests
@@ -166,6 +183,14 @@ fn Splitter.artists(self) -> List<Name> {
   }
 
   names
+}
+
+fn has_marker(text: Str) -> Bool {
+  for at, byte in text.bytes {
+    if byte is 'f' | 'F' and strip_marker(text[at..]) is not none { return true }
+  }
+
+  false
 }
 
 fn strip_marker(text: Str) -> Str? {
@@ -215,19 +240,14 @@ fn Splitter.read_char(edit self, char: Char, rest: Str) {
   }
 
   for bracket in Bracket.all {
-    if char == bracket.opener { @hosts.get_or_insert(bracket, []).push(@current) }
+    if char == bracket.opener { @hosts[Int(bracket)].push(@current) }
     if char == bracket.closer {
-      if @pop_host(bracket) is some(host) { return @close_bracket(bracket, host) }
+      if @hosts[Int(bracket)].pop() is some(host) { return @close_bracket(bracket, host) }
       if @open.last()?.bracket == bracket { return @close_credit(rest) }
     }
   }
 
   @parts[@current].push_char(char)
-}
-
-fn Splitter.pop_host(edit self, bracket: Bracket) -> Size? {
-  edit hosts = @hosts.get(bracket) else return none
-  hosts.pop()
 }
 
 // A bracket ends any guests that began within it, and goes on with the name that opened it.
@@ -248,9 +268,9 @@ fn Splitter.close_bracket(edit self, bracket: Bracket, host: Size) {
 
 fn Splitter.open_credit(edit self, bracket: Bracket) {
   // The bracket was read before its marker, and so was counted as an ordinary one.
-  _ = @pop_host(bracket)
+  _ = @hosts[Int(bracket)].pop()
   if @is_among_artists() { @drop_separator() }
-  around = replace(edit @hosts, Map())
+  around = replace(edit @hosts, [[], []])
   @open.push(OpenCredit { bracket, host: @current, around })
 }
 

@@ -6,12 +6,12 @@ import unicode
 // Only the typed text is saved, so saved hours are matched by today's rules.
 pub type Name { typed: Text, pub readonly match_key: Text }
 
-pub fn Name.new(typed: Str) -> Name { Name { typed, match_key: straighten(loosen(typed)) } }
+pub fn Name.new(typed: Str) -> Name {
+  Name { typed, match_key: loosen(straighten(unicode.name_key(typed))) }
+}
 
-// Ignores case, spacing, invisible marks, the dot on an i and the way that an accent was typed.
-fn loosen(typed: Str) -> Text {
-  key = unicode.name_key(typed)
-
+// Ignores spacing, invisible marks and the dot on an i.
+fn loosen(take key: Text) -> Text {
   // Each command reads every nearby name while the others wait, and most have nothing to loosen.
   if key.bytes.all(byte => byte is ' '..='~') and not key.contains("  ") { return key }
 
@@ -23,9 +23,10 @@ fn loosen(typed: Str) -> Text {
 
 // Ignores the kind of each quote and dash.
 fn straighten(take key: Text) -> Text {
-  if key.is_ascii() and not key.has('`') { return key }
+  if key.chars.all(char => plain_form(char) == char) { return key }
 
   var straight = ""
+  straight.reserve(key.size)
   for char in key.chars { straight.push_char(plain_form(char)) }
   straight
 }
@@ -43,7 +44,9 @@ pub fn Name.as_typed(self) -> Str { @typed }
 pub fn Name.is_blank(self) -> Bool { unicode.trim(@typed).is_empty() }
 
 // Whether the names match, and have the same kinds of quotes and dashes too.
-pub fn Name.matches_strictly(self, other: Name) -> Bool { loosen(@typed) == loosen(other.typed) }
+pub fn Name.matches_strictly(self, other: Name) -> Bool {
+  loosen(unicode.name_key(@typed)) == loosen(unicode.name_key(other.typed))
+}
 
 pub Name is Shown, FromText {
   fn text(self) -> Text { @typed }
