@@ -55,6 +55,8 @@ pub fn run(edit work: Session, songs: Library) -> Ending {
 
 // Returns the reply, and how the session ended if it did.
 fn carry_out(request: Request, edit work: Session, songs: Library) -> (Text, Ending?) {
+  proved require if request is :change(change) { change.has_one_reading() }
+
   board = match request {
     :fill => work.fill(songs)
     :change(change) => work.change(change)

@@ -52,12 +52,15 @@ pub fn read_back(take song: Song) -> Song {
 }
 
 // A song by "Ada," and "Bo" has two, for instance, since that's how "Ada, feat. Bo" was once saved.
-pub fn has_one_reading(song: Song) -> Bool {
-  claim result == (read_back(song) == song)
+pub spec fn has_one_reading(song: Song) -> Bool {
+  if read_back(song) returns saved { saved == song }
+}
 
-  // This saves copying most of the library.
-  if not may_hold_credit(song) and mend_brackets(song.artists).is_empty() { return true }
-  read_back(song) == song
+pub fn is_ambiguous(song: Song) -> Bool {
+  claim result != has_one_reading(song)
+
+  // The first test saves copying most of the library.
+  (may_hold_credit(song) or not mend_brackets(song.artists).is_empty()) and read_back(song) != song
 }
 
 fn add_guests(edit artists: List<Name>, guests: [Name]) {

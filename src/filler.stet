@@ -116,6 +116,7 @@ fn keep_allowed(draft: Lineup, board: Board) -> Filled {
 
   claim if board.allows_all(draft) { result.lineup.plays == draft.plays }
   claim every play in draft.plays { result.accounts_for(play.song) }
+  claim if draft.has_one_reading() { result.lineup.has_one_reading() }
 
   var lineup = Lineup(draft.station, draft.hour), passed_over = List<Block>()
   for play in draft.plays {
@@ -145,6 +146,10 @@ fn top_up(
   claim (old lineup.plays).is_prefix_of(lineup.plays)
   claim every board: Board {
     if rivals.covers(board) and board.allows_all(old lineup) { board.allows_all(lineup) }
+  }
+
+  claim if (old lineup).has_one_reading() and every song in songs { has_one_reading(song) } {
+    lineup.has_one_reading()
   }
 
   var skips = List<Skip>(), skipped = Set<Size>(), from = 0

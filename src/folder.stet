@@ -94,6 +94,7 @@ fn Folder.read_playlist(self, station: Str, hour: Hour) -> Playlist? {
 pub fn Folder.find_playlist(self, station: Str, hour: Hour) -> Playlist? {
   claim if succeeds { last Folder.read_playlist(_, station, hour) returned result }
   claim before io.lock(path, _, _) { path == @playlist_lock(station, hour) }
+  claim never uses files except [files.read, io.lock, io.sync_parent]
 
   var playlist = @read_playlist(station, hour) else {
     _ = io.open("{@top}/")  // A missing group doesn't pass for an hour that isn't committed.
@@ -241,6 +242,12 @@ pub fn Turn.save_playlist(self, playlist: Playlist) {
       path == @folder.playlist_path(playlist.lineup.station, playlist.lineup.hour)
         and contents == json.encode(playlist).bytes
     }
+  }
+
+  // It first takes the lock that `Folder.find_playlist` waits for, and no other hour's.
+  claim before io.save_new(_, _, _) { io.lock returned _ }
+  claim before io.lock(path, _, is_shared) {
+    path == @folder.playlist_lock(playlist.lineup.station, playlist.lineup.hour) and not is_shared
   }
 
   claim before io.remove(path, _) {

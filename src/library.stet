@@ -51,7 +51,7 @@ fn parse_song(row: Row, used_ids: Set<Text>) -> Song {
 
   seconds = parse_length(row.length.trim()) else fail Mistake.bad_length
   song = Song { id, title, artists, seconds }
-  if not has_one_reading(song) { fail Mistake.ambiguous }
+  if credits.is_ambiguous(song) { fail Mistake.ambiguous }
   song
 }
 

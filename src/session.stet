@@ -263,7 +263,9 @@ fn Session.read_board(self, turn: Turn) -> Board {
     last Turn.read_committed(_, @lineup.hour, result.gaps) returned saved
       and result.committed.size == saved.size
       and every i, lineup in saved {
-        result.committed[i].preserves(lineup) and not is_same_slot(lineup, @lineup)
+        result.committed[i].preserves(lineup)
+          and not is_same_slot(lineup, @lineup)
+          and if lineup.has_one_reading() { result.committed[i] == lineup }
       }
   }
 
