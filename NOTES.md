@@ -44,7 +44,7 @@ None.
 - A marker or a `;` further into an artist's brackets begins a guest, and the closing bracket and what
   follows it go on with the first name: `Ada [Live, ft. Bo; Cy] Trio` is "Ada [Live] Trio", "Bo" and
   "Cy". Brackets that this leaves empty are dropped.
-- A title or an artist that's nothing but a credit is refused as blank.
+- A title or a first artist that's nothing but a credit is refused as blank.
 - An hour or a hold that was saved with a credit in a title or a name is listed as it was saved, and
   blocks each artist in that credit, even if it was never closed. Where a saved name could be read two
   ways, such as "Ada," or "Ada -" before "Bo", it blocks both that and "Ada". Saved as "Ada (UK" and
@@ -76,7 +76,7 @@ None.
 - A commit checks each of those reasons again, for the time that the song was last tried at. If the
   choice that it named has changed or gone, the playlist names what rules the song out now, or leaves
   the song out if nothing does.
-- A playlist's reasons don't change after its commit. So one that names a hold ends with a line that
-  says the station may have chosen another song since.
+- A playlist's reasons stay as they were at its commit, down to the artists that they name. So one that
+  names a hold ends with a line that says the station may have chosen another song since.
 - A damaged playlist stops work on the hours that it could clash with, until it's mended or removed.
 - A symbolic link that leads out of the group's folder is refused, even for library.csv.

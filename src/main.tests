@@ -717,7 +717,7 @@ test "an older session may ask for fill's song at any moment" with scenarios {
 // More than a fill of one hour makes.
 const file_operations = 120
 
-// Suspends a fill before each of its file operations in turn. Returns nothing from `meanwhile` if
+// Suspends a fill before each of its file operations in turn. The second result is none if
 // the fill had ended by then.
 fn suspend_fill<T>(slot: Str, meanwhile: concurrent fn() -> T) -> (CommandResult, T?) {
   operation = each(1..=file_operations)
