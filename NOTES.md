@@ -76,7 +76,9 @@ None.
 - A commit checks each of those reasons again, for the time that the song was last tried at. If the
   choice that it named has changed or gone, the playlist names what rules the song out now, or leaves
   the song out if nothing does.
-- A playlist's reasons stay as they were at its commit, down to the artists that they name. So one that
-  names a hold ends with a line that says the station may have chosen another song since.
+- A playlist's reasons stay as they were at its commit. So one that names a hold ends with a line that
+  says the station may have chosen another song since.
+- If two songs share several artists, a playlist's reason leaves out any whose quotes or dashes differ,
+  unless that leaves none. That keeps earlier playlists as they were. A session's replies name them all.
 - A damaged playlist stops work on the hours that it could clash with, until it's mended or removed.
 - A symbolic link that leads out of the group's folder is refused, even for library.csv.

@@ -17,14 +17,7 @@ import ./plays { Gaps, is_in_reach }
 pub type Folder { top: Path }
 
 // A committed hour, and why it doesn't have the other songs that were tried.
-pub data Playlist {
-  lineup: Lineup,
-  blocked: List<Block>,
-  matching: Matching = :strict,  // how its commit found the artists that each reason names
-}
-
-// Earlier releases told the kinds of quotes and dashes apart, and didn't save this.
-pub type Matching = strict | any_quote_or_dash
+pub data Playlist { lineup: Lineup, blocked: List<Block> }
 
 pub Playlist is Json { is_saved = true }
 

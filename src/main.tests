@@ -476,17 +476,18 @@ test "another quote or dash makes no other song or artist, and is shown as typed
   })
 }
 
-test "a saved reason names the artists that matched at its commit" with scenarios {
-  path = "g/playlists/2027-03-01T09/pop.json"
-  with_group("a,Rain,Ada;O'Day,60:00\nb,Sun,Bo,60:00\nc,Wind,Ada;O`Day,60:00\n", () => {
+test "a saved reason gains no name from the matching of quotes, unless it has no other"
+    with scenarios {
+  (lead, in_session, in_playlist) = each(("Ada", "Ada and O'Day", "Ada"), ("Cy", "O'Day", "O'Day"))
+  with_group("a,Rain,Ada;O'Day,60:00\nb,Sun,Bo,60:00\nc,Wind,{lead};O`Day,60:00\n", () => {
     _ = run_command("g schedule rock 2027-03-01T09", input: "add a\ncommit\n")
-    _ = run_command("g schedule pop 2027-03-01T09", input: "add c\nadd b\ncommit\n")
-    expect output("g playlist pop 2027-03-01T09").contains("rock plays Ada and O'Day in a")
+    pop = open_session("pop")
+    expect say(pop, "add c").contains("rock plays {in_session} in a")
 
-    // This is the file that an earlier release would have saved.
-    saved = scenarios.read_file(path) else panic("pop has committed")
-    write_file(path, saved.replace(`,"matching":"any_quote_or_dash"`, ""))
-    expect output("g playlist pop 2027-03-01T09").contains("rock plays Ada in a")
+    add_all(pop, "b")
+    committed = say(pop, "commit")
+    expect committed.contains("rock plays {in_playlist} in a")
+    expect output("g playlist pop 2027-03-01T09") == committed
   })
 }
 

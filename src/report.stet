@@ -6,7 +6,7 @@ import unicode
 import ./board { Block, Board, Holds, Standing }
 import ./edits { Refusal }
 import ./filler { Stuck }
-import ./folder { Matching, Playlist }
+import ./folder { Playlist }
 import ./hours { Hour, Second, show_length }
 import ./lineup { Lineup }
 import ./plays { Play }
@@ -84,7 +84,7 @@ pub fn rivals(song: Song, hour: Hour, board: Board) -> Text {
 pub fn playlist(committed: Playlist) -> Text {
   var text = line("{slot(committed.lineup)}, committed")
     + tracks(committed.lineup)
-    + blocks("Passed over:", committed.blocked, committed.lineup.hour, committed.matching)
+    + blocks("Passed over:", committed.blocked, committed.lineup.hour, is_saved: true)
 
   // A playlist never changes, so it outlives any hold that it names.
   if committed.blocked.any(block => block.standing is :older_hold(_) | :younger_hold(_)) {
@@ -122,42 +122,37 @@ pub fn sessions(live: [Holds]) -> Text {
 }
 
 // Returns nothing, not even the heading, if there are no blocks.
-pub fn blocks(
-  heading: Str,
-  found: [Block],
-  hour: Hour,
-  matching: Matching = :any_quote_or_dash,
-) -> Text {
+pub fn blocks(heading: Str, found: [Block], hour: Hour, is_saved: Bool = false) -> Text {
   if found.is_empty() { return "" }
 
   var text = line(heading)
   for block in found {
     start = hour.show_time(block.wanted.start)
-    text += line("  {block.wanted.song} at {start}: {cause(block, hour, matching)}")
+    text += line("  {block.wanted.song} at {start}: {cause(block, hour, is_saved)}")
   }
 
   text
 }
 
 // Says which station's choice it was, as in "pop plays it at 09:00:00-09:04:00 (committed)".
-pub fn cause(block: Block, hour: Hour, matching: Matching = :any_quote_or_dash) -> Text {
+pub fn cause(block: Block, hour: Hour, is_saved: Bool = false) -> Text {
   rival = block.rival.song
   choice = match block.rule {
     :song_gap => if rival.id == block.wanted.song.id { "it" } else { "it as {rival.id}" }
     :artist_gap =>
-      "{shared_artists(rival, block.wanted.song, matching)} in {rival.id} \"{rival.title}\""
+      "{shared_artists(rival, block.wanted.song, is_saved)} in {rival.id} \"{rival.title}\""
   }
 
   "{block.station} plays {choice} at {span(block.rival, hour)} ({standing(block.standing)})"
 }
 
-fn shared_artists(a: Song, b: Song, matching: Matching) -> Text {
-  shared_names = a.artists.filter(ours => b.artists.any(theirs => match matching {
-    :strict => ours.matches_strictly(theirs)
-    :any_quote_or_dash => ours.match_key == theirs.match_key
-  }))
-
-  shared_names.map(name => "{name}").join(" and ")
+// A saved reason names the artists that matched at its commit, when a quote or a dash may still
+// have told two names apart. So it only names those that differ in that way if there are no others.
+fn shared_artists(a: Song, b: Song, is_saved: Bool) -> Text {
+  matching = a.artists.filter(ours => b.artists.any(theirs => ours.match_key == theirs.match_key))
+  strict = matching.filter(ours => b.artists.any(theirs => ours.matches_strictly(theirs)))
+  named = if is_saved and not strict.is_empty() { strict } else { matching }
+  named.map(name => "{name}").join(" and ")
 }
 
 fn span(play: Play, hour: Hour) -> Text {

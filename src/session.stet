@@ -245,7 +245,7 @@ pub fn Session.commit(self) -> Playlist {
     .filter(block => not @lineup.plays.any(play => play.song.id == block.wanted.song.id))
     .filter_map(block => board.recheck(block, @lineup))
     .sorted_by(block => block.wanted.start)
-  playlist = Playlist { lineup: @lineup, blocked, matching: :any_quote_or_dash }
+  playlist = Playlist { lineup: @lineup, blocked }
   turn.save_playlist(playlist)
   playlist
 }
