@@ -19,6 +19,9 @@ None.
    never shown an hour whose commit then fails.
 9. The artists that `library` lists for a song are exactly those that it's kept apart from, before and
    after it's saved. Playlists, holds and explanations show the same title and list.
+10. Every track of a committed hour fits the clock as it stood at that commit.
+11. No clock or rotation gets a song past the gaps, or past an older session's hold.
+12. An edit or a `fill` that the clock refuses leaves my hour and its holds exactly as they were.
 
 ## Other rules
 - A gap runs from the end of one play to the start of the next, on any station, including the same
@@ -63,14 +66,15 @@ None.
   another scheduler. If one is suspended, resume it or end it.`
 - `playlist` only waits while the very hour that it was asked for is being saved, with the same notice.
 - `fill` adds a younger session's choice only when no other song fits at that point, or it found no
-  hour by sparing them. It tries to end the hour with a fade of 20 seconds at most, but takes a longer
+  hour by sparing them (for a clock, see below). It tries to end the hour with a fade of 20 seconds at most, but takes a longer
   one over no hour. The same folder and hour give the same choices.
-- `fill` closes up after a lost track, and adds songs at the end. A track that moves up may override a
-  younger session's hold, and is passed over if it would clash with anything else.
+- With no clock, `fill` closes up after a lost track, and adds songs at the end. With or without one, a
+  track that moves may override a younger session's hold, and is passed over if it would clash with
+  anything else.
 - An edit that pushes tracks past the end of the hour drops them. One that shortens the hour leaves
   it to be filled again before a commit.
-- A session reads the library when it opens, and the gaps at every command. Changing the gaps doesn't
-  change hours that are already committed.
+- A session reads the library, with its categories, when it opens, and the gaps and the clocks at every
+  command. Changing them doesn't change hours that are already committed.
 - A playlist explains the songs that were tried for it and blocked, and the tracks that it lost, but
   not the whole library. A `fill` that fails adds none.
 - A commit checks each of those reasons again, for the time that the song was last tried at. If the
@@ -81,4 +85,20 @@ None.
 - If two songs share several artists, a playlist's reason leaves out any whose quotes or dashes differ,
   unless that leaves none. That keeps earlier playlists as they were. A session's replies name them all.
 - A damaged playlist stops work on the hours that it could clash with, until it's mended or removed.
+- Categories and slots match as names do, and are shown as typed. Playlists and holds don't save them.
+- One clock may list an hour twice. A clock may name a category that no song has.
+- Under a clock, an edit only has to fit where it leaves another song at a track's number than was
+  there. So a track that no longer fits doesn't stop an edit that only changes its start.
+- A commit reports tracks that don't fit before clashes, and both before silence.
+- Under a clock, `fill` takes the free song that the station has rested longest, under any id. That goes
+  by the hour's earlier tracks and the station's 24 hours before, and not by later hours or by holds.
+  One of those playlists that's damaged or can't be read is ignored, unless it could clash.
+- It departs from that order for these reasons alone, the weightiest first: to escape a dead end, to
+  keep as many later tracks in their slots as it can, to spare younger holds, and to end well.
+- It only changes the last four tracks to end well, and only if that brings the fade down to 20 seconds.
+  It never gives up a track that can stay, or takes a younger session's choice, for that.
+- A track that fits and can stay where it is is never replaced, even to escape a dead end. If two of the
+  hour's own tracks clash, the earlier one stays.
+- Under a clock, "Passed over" has the songs that were ahead in the rotation and were blocked, which
+  may be by a later track that was kept. Not fitting is never a reason there.
 - A symbolic link that leads out of the group's folder is refused, even for library.csv.
