@@ -1,15 +1,16 @@
-// The music library, which is a CSV file with the columns id, title, artists and length.
+// The music library, which is a CSV file with the columns id, title, artists and length, and
+// perhaps categories.
 import csv
 import unicode
 import ./credits { Credits, has_one_reading }
-import ./songs { Length, Song }
+import ./songs { Length, Name, Song }
 
 pub type Library { pub readonly songs: List<Song> }
   claim every song in @songs { has_one_reading(song) }
 
 pub data BadLibrary { reason: Text }
 
-data Row is csv.Csv { id: Text, title: Text, artists: Text, length: Text }
+data Row is csv.Csv { id: Text, title: Text, artists: Text, length: Text, categories: Text = "" }
 
 table Mistake | message: Str {
   bad_id      | "the id has to be one word"
@@ -23,9 +24,10 @@ table Mistake | message: Str {
 
 pub fn Library.parse(text: Str) -> Library {
   var songs = List<Song>(), ids = Set<Text>()
+  options = csv.RecordOptions { allow_missing: ["categories"] }
   var reader = csv.named_reader(text, ',') catch e { fail BadLibrary { reason: "{e}" } }
   while reader.next() catch e { fail BadLibrary { reason: "{e}" } } {
-    row = reader.decode<Row>() catch e { fail BadLibrary { reason: "{e}" } }
+    row = reader.decode<Row>(options) catch e { fail BadLibrary { reason: "{e}" } }
     song = parse_song(row, ids) catch mistake {
       fail BadLibrary { reason: "line {reader.line}: {mistake.message}" }
     }
@@ -50,9 +52,19 @@ fn parse_song(row: Row, used_ids: Set<Text>) -> Song {
   if title.is_blank() { fail Mistake.no_title }
 
   seconds = parse_length(row.length.trim()) else fail Mistake.bad_length
-  song = Song { id, title, artists, seconds }
+  song = Song { id, title, artists, seconds, categories: parse_categories(row.categories) }
   if credits.is_ambiguous(song) { fail Mistake.ambiguous }
   song
+}
+
+fn parse_categories(column: Str) -> List<Name> {
+  var categories = List<Name>()
+  for part in column.split(';') {
+    category = unicode.trim(part)
+    if not category.is_empty() { categories.push(Name(category)) }
+  }
+
+  categories
 }
 
 fn parse_length(text: Str) -> Length? {

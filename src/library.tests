@@ -20,6 +20,13 @@ test "columns are found by name, and others are ignored" {
   expect library.find("s2") is none
 }
 
+test "categories are trimmed, and blank ones are ignored" {
+  (column, expected) =
+    each(("", ""), (" ; \u{a0};", ""), (" Rock Gold ;;hit\u{a0}", "Rock Gold|hit"))
+  library = Library.parse("categories,id,title,artists,length\n{column},s1,Rain,Ada,3:00\n")
+  expect library.songs[0].categories.map(category => "{category}").join("|") == expected
+}
+
 test "a mistake is reported with its line" {
   (row, mistake) = each(
     ("s 2,Sun,Bo,3:00", Mistake.bad_id),

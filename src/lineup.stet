@@ -72,6 +72,13 @@ pub fn Lineup.find_guests(edit self) {
   for edit play in @plays { credits.find_guests(edit play.song) }
 }
 
+// The hour as it reads back from a file.
+pub fn Lineup.without_categories(self) -> Lineup {
+  var saved = copy self
+  for edit play in saved.plays { play.song.categories = [] }
+  saved
+}
+
 // How this song would be played if it came next.
 pub fn Lineup.next_play(self, song: Song) -> Play {
   require not @is_full()

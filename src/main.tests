@@ -772,3 +772,25 @@ test "the others wait for a suspended scheduler, and say so once, after 10 secon
     expect waiter.wait_for_exit(1s) == 0 and waiter.stderr() == notice
   })
 }
+
+const header_with_categories = "id,title,artists,length,categories\n"
+
+test "the library lists categories, and a playlist doesn't save them" with scenarios {
+  with_group("", () => {
+    songs = "a,One,Ada,3:00,hit;gold\nb,Two,Bo,3:00,\nc,Six,Cy,3:00, Rock Gold ;;\n"
+    write_file("g/library.csv", header_with_categories + songs)
+    expect output("g library") == """
+      a  3:00  One  Ada  [hit; gold]
+      b  3:00  Two  Bo
+      c  3:00  Six  Cy   [Rock Gold]
+
+      """
+
+    write_file("g/library.csv", header_with_categories + "a,One,Ada,60:00,hit\n")
+    _ = output("g fill rock 2027-03-01T09")
+    expect scenarios.read_file("g/playlists/2027-03-01T09/rock.json")
+      == `{"lineup":{"station":"rock","hour":"2027-03-01T09","plays":[{"song":{"id":"a",`
+        + `"title":"One","artists":["Ada"],"seconds":3600},`
+        + `"start":1803891600,"end":1803895200}]},"blocked":[]}`
+  })
+}

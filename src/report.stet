@@ -20,7 +20,12 @@ pub fn slot(lineup: Lineup) -> Text { "{lineup.station} {lineup.hour}" }
 
 pub fn library(songs: [Song]) -> Text {
   rows: List<List<Text>> = songs.map(song => {
-    [song.id, show_length(song.seconds), "{song.title}", song.credit()]
+    var row: List<Text> = [song.id, show_length(song.seconds), "{song.title}", song.credit()]
+    if not song.categories.is_empty() {
+      row.push("[{song.categories.map(category => "{category}").join("; ")}]")
+    }
+
+    row
   })
 
   unicode.format_table(rows, [:left, :right])

@@ -288,7 +288,8 @@ fn Session.read_board(self, turn: Turn) -> Board {
 
   // If someone has emptied sessions/, this session's number may now be another's.
   var others = turn.read_holds()
-  own = others.find(Holds { session: @number(), lineup: @lineup }) else fail Problem.holds_are_gone
+  own = others.find(Holds { session: @number(), lineup: @lineup.without_categories() })
+    else fail Problem.holds_are_gone
   _ = others.remove(own)
 
   for edit lineup in committed { lineup.find_guests() }

@@ -2,7 +2,7 @@
 import json { Json }
 import unicode
 
-// A title or an artist's name. It's shown as it was typed, and compared by `match_key`.
+// A title, an artist or a category. It's shown as it was typed, and compared by `match_key`.
 // Only the typed text is saved, so saved hours are matched by today's rules.
 pub type Name { typed: Text, pub readonly match_key: Text }
 
@@ -55,9 +55,16 @@ pub Name is Shown, FromText {
 
 pub type Length = Int where 1 <= it <= 0xffff_ffff
 
-pub data Song { id: Text, title: Name, artists: List<Name>, seconds: Length }
+pub data Song {
+  id: Text,
+  title: Name,
+  artists: List<Name>,
+  seconds: Length,
+  categories: List<Name> = [],
+}
 
-pub Song is Json
+// Only a song's own session goes by its categories, and earlier releases refuse an unknown field.
+pub Song is Json { skip categories }
 
 pub Song is Shown {
   fn text(self) -> Text { "{@id} \"{@title}\" by {@credit()}" }
