@@ -1,6 +1,6 @@
 // The group's shared folder:
 //
-//     group.json                       the stations and the gaps
+//     group.json                       the stations, the gaps and the clocks
 //     library.csv                      the songs
 //     playlists/HOUR/STATION.json      a committed hour
 //     playlists/HOUR/.locks/STATION/   locked while that hour is being saved
@@ -8,7 +8,7 @@
 import io
 import json { Json }
 import ./board { Block, Holds, SessionNumber }
-import ./group { Group }
+import ./group { BadGroup, Group }
 import ./hours { Hour }
 import ./library { BadLibrary, Library }
 import ./lineup { Lineup }
@@ -34,7 +34,7 @@ pub fn Folder.new(top: Path) -> Folder { Folder { top } }
 
 pub fn Folder.read_group(self) -> Group {
   path: Path = "{@top}/group.json"
-  Group.parse(io.read_text(path)) catch json.Error(e) { fail bad_file(path, "{e}") }
+  Group.parse(io.read_text(path)) catch BadGroup { reason } { fail bad_file(path, reason) }
 }
 
 pub fn Folder.read_library(self) -> Library {

@@ -6,11 +6,14 @@ pub type Second = Int where 0 <= it <= 253_402_300_800
 
 type HourNumber = Int where 0 <= it < 70_389_528
 
+pub type HourOfDay = Int where 0 <= it <= 23
+
 // One hour on the clock, which is written as 2027-03-01T09.
 pub data Hour { number: HourNumber }
 
 pub fn Hour.start(self) -> Second { @number * 3600 }
 pub fn Hour.end(self) -> Second { @start() + 3600 }
+pub fn Hour.of_day(self) -> HourOfDay { @number % 24 }
 pub fn Hour.next(self) -> Hour? { Hour { number: try HourNumber.of(@number + 1) } }
 
 pub Hour is Shown, FromText {

@@ -794,3 +794,27 @@ test "the library lists categories, and a playlist doesn't save them" with scena
         + `"start":1803891600,"end":1803895200}]},"blocked":[]}`
   })
 }
+
+fn set_clocks(clocks: Str) {
+  gaps = `"song_gap_minutes":60,"artist_gap_minutes":15`
+  write_file("g/group.json", `{"stations":["rock","pop"],` + gaps + `,"clocks":[` + clocks + "]}")
+}
+
+fn with_clocks(clocks: Str, songs: Str, scene: fn()) {
+  with_group("", () => {
+    set_clocks(clocks)
+    write_file("g/library.csv", header_with_categories + songs)
+    scene()
+  })
+}
+
+test "two clocks for one hour are an error in group.json" with scenarios {
+  clocks = `{"station":"rock","hours":[6,7],"slots":["hit"]},`
+    + `{"station":"rock","hours":[7,8],"slots":["gold"]}`
+  with_clocks(clocks, "a,One,Ada,60:00,hit\n", () => {
+    expect run_command("g fill rock 2027-03-01T09") == CommandResult {
+      exit_code: 2,
+      stderr: "sisters: g/group.json: rock has two clocks for hour 7\n",
+    }
+  })
+}

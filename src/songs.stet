@@ -72,6 +72,10 @@ pub Song is Shown {
 
 pub fn Song.credit(self) -> Text { @artists.map(artist => "{artist}").join("; ") }
 
+pub fn Song.has_category(self, wanted: Name) -> Bool {
+  @categories.any(category => category.match_key == wanted.match_key)
+}
+
 pub fn shares_artist(a: Song, b: Song) -> Bool {
   a.artists.any(ours => b.artists.any(theirs => ours.match_key == theirs.match_key))
 }
