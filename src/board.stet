@@ -1,6 +1,8 @@
 // What a session sees of the rest of the group, and whose choice wins a clash.
+import ./clocks { HourClock, Misfit }
 import ./lineup { Lineup }
 import ./plays { Gaps, Play, breaks_song_gap, clash }
+import ./songs { Song }
 
 // Sessions are numbered in the order that they open, so a lower number is an older session.
 pub type SessionNumber = Size
@@ -15,6 +17,7 @@ pub spec fn Holds.preserves(self, posted: Holds) -> Bool {
 pub data Board {
   session: SessionNumber,  // the one that's looking
   gaps: Gaps,
+  clock: HourClock? = none,  // of that session's hour
   committed: List<Lineup>,
   others: List<Holds>,
 }
@@ -41,6 +44,15 @@ pub spec fn Board.allows(self, play: Play, own: [Play]) -> Bool {
 
 pub spec fn Board.allows_all(self, lineup: Lineup) -> Bool {
   every play in lineup.plays { @allows(play, lineup.plays) }
+}
+
+// With no clock, any song fits anywhere.
+pub spec fn Board.fits(self, song: Song, position: Size) -> Bool {
+  if @clock is some(clock) { clock.fits(song, position) }
+}
+
+pub spec fn Board.fits_all(self, lineup: Lineup) -> Bool {
+  every position, play in lineup.plays { @fits(play.song, position) }
 }
 
 // Whether the block names a real choice of that station's, which really clashes.
@@ -100,6 +112,28 @@ pub fn Board.objections(self, lineup: Lineup) -> List<Block> {
   }
 
   lineup.plays.filter_map(play => @find_block(play, lineup.station, lineup.plays))
+}
+
+pub fn Board.misfits(self, lineup: Lineup) -> List<Misfit> {
+  claim result.is_empty() == @fits_all(lineup)
+  claim every misfit in result {
+    lineup.plays.get(misfit.position) == misfit.play
+      and not @fits(misfit.play.song, misfit.position)
+  }
+
+  claim every position, play in lineup.plays {
+    @fits(play.song, position) or any misfit in result { misfit.position == position }
+  }
+
+  clock = @clock else return []
+  var found = List<Misfit>()
+  for position, play in lineup.plays {
+    if not clock.fits(play.song, position) {
+      found.push(Misfit { play, position, slot: clock.slot(position) })
+    }
+  }
+
+  found
 }
 
 // Returns every choice of the rest of the group's that clashes with this play.

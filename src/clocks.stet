@@ -1,4 +1,5 @@
 // A station's format: which category of song each track of an hour has to have.
+import ./plays { Play }
 import ./songs { Name, Song }
 
 // Track N takes slot N, and the slots start again when they run out.
@@ -10,6 +11,9 @@ pub fn HourClock.slot(self, position: Size) -> read Name { @slots[position % @sl
 pub fn HourClock.fits(self, song: Song, position: Size) -> Bool {
   song.has_category(@slot(position))
 }
+
+// A track that doesn't have its slot's category.
+pub data Misfit { play: Play, position: Size, slot: Name }
 
 test "the slots start again, and match categories as names do" {
   clock = HourClock { slots: [Name(" Rock  'n' Roll"), Name("GOLD")] }

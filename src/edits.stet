@@ -1,5 +1,6 @@
 // The changes that a person makes to an hour by hand.
 import ./board { Block, Board }
+import ./clocks { Misfit }
 import ./credits
 import ./lineup { Lineup }
 import ./plays { clash }
@@ -15,7 +16,7 @@ pub spec fn Edit.has_one_reading(self) -> Bool {
   }
 }
 
-pub type Refusal = hour_is_full | no_such_track | blocked(List<Block>)
+pub type Refusal = hour_is_full | no_such_track | misfit(List<Misfit>) | blocked(List<Block>)
 
 // The songs that the person asked for, in order, if the edit makes sense for this hour.
 pub spec fn asked_for(change: Edit, lineup: Lineup) -> [Song]? {
@@ -35,6 +36,24 @@ pub fn apply(change: Edit, lineup: Lineup, board: Board) -> Lineup {
     result.station == lineup.station
       and result.hour == lineup.hour
       and every play in result.plays { lineup.plays.has(play) or board.allows(play, result.plays) }
+  }
+
+  // Each track that's new or has a new number fits the clock.
+  claim if succeeds {
+    every position, play in result.plays {
+      lineup.has_at(position, play.song) or board.fits(play.song, position)
+    }
+  }
+
+  // The clock only refuses an edit for such a track.
+  claim if fails Refusal.misfit(misfits) {
+    not misfits.is_empty()
+      and asked_for(change, lineup) is some(asked)
+      and every misfit in misfits {
+        asked.get(misfit.position) == misfit.play.song
+          and not lineup.has_at(misfit.position, misfit.play.song)
+          and not board.fits(misfit.play.song, misfit.position)
+      }
   }
 
   // An edit is only called blocked if something clashes.
@@ -78,8 +97,13 @@ pub fn apply(change: Edit, lineup: Lineup, board: Board) -> Lineup {
     }
   }
 
-  // A track that hasn't moved may have been lost to an older session, but not through this edit.
+  // A track that keeps its number may not fit a clock that has changed, but not through this edit.
   edited = Lineup(lineup.station, lineup.hour, songs)
+  misfits =
+    board.misfits(edited).filter(misfit => not lineup.has_at(misfit.position, misfit.play.song))
+  if not misfits.is_empty() { fail Refusal.misfit(misfits) }
+
+  // Likewise, a track that hasn't moved may have been lost to an older session.
   blocks = edited.plays
     .filter(play => not lineup.plays.has(play))
     .filter_map(play => board.find_block(play, edited.station, edited.plays))

@@ -46,6 +46,10 @@ pub fn Lineup.seconds_left(self) -> Int { @hour.end() - @end() }
 pub fn Lineup.is_full(self) -> Bool { @end() >= @hour.end() }
 pub fn Lineup.songs(self) -> List<Song> { @plays.map(play => play.song) }
 
+pub fn Lineup.has_at(self, position: Size, song: Song) -> Bool {
+  position < @plays.size and @plays[position].song == song
+}
+
 // Whether this is the hour that was saved, with each track in its place and none of its artists
 // lost.
 pub spec fn Lineup.preserves(self, saved: Lineup) -> Bool {

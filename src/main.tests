@@ -818,3 +818,104 @@ test "two clocks for one hour are an error in group.json" with scenarios {
     }
   })
 }
+
+const hit_and_gold = `{"station":"rock","slots":["hit","gold"]}`
+
+const hits_and_golds = """
+  a,One,Ada,20:00,hit
+  b,Two,Bo,20:00,gold
+  c,Six,Cy,25:00,hit
+  d,Ten,Ada,20:00,gold
+
+  """
+
+test "a session shows each track's slot, and refuses an edit that doesn't fit" with scenarios {
+  with_clocks(hit_and_gold, hits_and_golds, () => {
+    input = "add b\nadd a\nadd d\nadd b\nadd c\ndrop 1\nswap 2 a\ncommit\n"
+    expect run_command("g schedule rock 2027-03-01T09", input: input) == CommandResult {
+      exit_code: 0,
+      stdout: """
+        rock 2027-03-01T09, session 1
+        Not done: these tracks don't fit the clock:
+          b "Two" by Bo at 09:00:00: track 1 needs hit
+        1  09:00:00  20:00  a  One  Ada  [hit]
+        40:00 is still empty.
+        Not done: these tracks would clash:
+          d "Ten" by Ada at 09:20:00: rock plays Ada in a "One" at 09:00:00-09:20:00 (in this hour)
+        1  09:00:00  20:00  a  One  Ada  [hit]
+        2  09:20:00  20:00  b  Two  Bo   [gold]
+        20:00 is still empty.
+        1  09:00:00  20:00  a  One  Ada  [hit]
+        2  09:20:00  20:00  b  Two  Bo   [gold]
+        3  09:40:00  20:00  c  Six  Cy   [hit]   (faded from 25:00)
+        Not done: these tracks don't fit the clock:
+          b "Two" by Bo at 09:00:00: track 1 needs hit
+          c "Six" by Cy at 09:20:00: track 2 needs gold
+        Not done: these tracks don't fit the clock:
+          a "One" by Ada at 09:20:00: track 2 needs gold
+        rock 2027-03-01T09, committed
+        1  09:00:00  20:00  a  One  Ada
+        2  09:20:00  20:00  b  Two  Bo
+        3  09:40:00  20:00  c  Six  Cy   (faded from 25:00)
+        Passed over:
+          d "Ten" by Ada at 09:20:00: rock plays Ada in a "One" at 09:00:00-09:20:00 (in this hour)
+
+        """,
+    }
+  })
+}
+
+test "an hour that no clock covers takes any song, and shows no slots" with scenarios {
+  clocks = `{"station":"rock","hours":[6],"slots":["hit"]},{"station":"pop","slots":["hit"]}`
+  with_clocks(clocks, "a,One,Ada,20:00,hit\nb,Two,Bo,20:00,\n", () => {
+    expect say(open_session("rock"), "add b")
+      == "1  09:00:00  20:00  b  Two  Bo\n40:00 is still empty.\n"
+  })
+}
+
+test "an edit that the clock refuses changes nothing" with scenarios {
+  with_clocks(hit_and_gold, hits_and_golds, () => {
+    rock = open_session("rock")
+    add_all(rock, "a b")
+    (hour, holds) = (say(rock, "show"), output("g holds"))
+    expect holds.ends_with("1  09:00:00  20:00  a  One  Ada\n2  09:20:00  20:00  b  Two  Bo\n")
+    expect say(rock, each("add d", "swap 2 c", "drop 1"))
+      .starts_with("Not done: these tracks don't fit the clock:\n")
+    expect say(rock, "show") == hour and output("g holds") == holds
+  })
+}
+
+test "tracks that a new clock doesn't fit are still held, but aren't committed" with scenarios {
+  with_clocks(hit_and_gold, hits_and_golds + "e,Sun,Ed,21:00,hit\nf,Sky,Flo,20:00,soul\n", () => {
+    (pop, rock) = (open_session("pop"), open_session("rock"))
+    add_all(rock, "a b c")
+    add_all(pop, "a")
+    holds = output("g holds")
+    set_clocks(`{"station":"rock","slots":["hit","SOUL"]}`)
+    expect say(rock, "show") == """
+      1  09:00:00  20:00  a  One  Ada  [hit]
+      2  09:20:00  20:00  b  Two  Bo   [SOUL]
+      3  09:40:00  20:00  c  Six  Cy   [hit]   (faded from 25:00)
+      These don't fit the clock:
+        b "Two" by Bo at 09:20:00: track 2 needs SOUL
+      These can't stay:
+        a "One" by Ada at 09:00:00: pop plays it at 09:00:00-09:20:00 (held by older session 1)
+
+      """
+    expect say(rock, "commit") == """
+      Not done: these tracks don't fit the clock:
+        b "Two" by Bo at 09:20:00: track 2 needs SOUL
+
+      """
+    expect output("g holds") == holds
+
+    // Track 2 starts later, but keeps its number.
+    expect say(rock, "swap 1 e").ends_with("at 09:21:00: track 2 needs SOUL\n")
+    _ = say(rock, "swap 2 f")
+    committed = say(rock, "commit")
+    expect committed_ids("rock", "09") == ["e", "f", "c"]
+
+    set_clocks(hit_and_gold)
+    expect output("g playlist rock 2027-03-01T09") == committed
+  })
+}

@@ -4,6 +4,7 @@ import printf
 import time
 import unicode
 import ./board { Block, Board, Holds, Standing }
+import ./clocks { HourClock, Misfit }
 import ./edits { Refusal }
 import ./filler { Stuck }
 import ./folder { Playlist }
@@ -31,7 +32,7 @@ pub fn library(songs: [Song]) -> Text {
   unicode.format_table(rows, [:left, :right])
 }
 
-pub fn tracks(lineup: Lineup) -> Text {
+pub fn tracks(lineup: Lineup, clock: HourClock? = none) -> Text {
   var rows = List<List<Text>>()
   for index, play in lineup.plays {
     start = lineup.hour.show_time(play.start)
@@ -44,6 +45,7 @@ pub fn tracks(lineup: Lineup) -> Text {
       "{play.song.title}",
       play.song.credit(),
     ]
+    if clock is some(format) { row.push("[{format.slot(index)}]") }
     if play.end - play.start < play.song.seconds {
       row.push("(faded from {show_length(play.song.seconds)})")
     }
@@ -57,7 +59,8 @@ pub fn tracks(lineup: Lineup) -> Text {
 // An hour that's being worked on, and how it stands with the rest of the group.
 pub fn draft(lineup: Lineup, board: Board) -> Text {
   overridden = lineup.plays.filter_map(play => board.find_younger_hold(play))
-  var text = tracks(lineup)
+  var text = tracks(lineup, board.clock)
+    + misfits("These don't fit the clock:", board.misfits(lineup), lineup.hour)
     + blocks("These can't stay:", board.objections(lineup), lineup.hour)
     + blocks("These override younger sessions' holds:", overridden, lineup.hour)
   if not lineup.is_full() {
@@ -139,6 +142,19 @@ pub fn blocks(heading: Str, found: [Block], hour: Hour, is_saved: Bool = false) 
   text
 }
 
+// Returns nothing, not even the heading, if every track fits.
+fn misfits(heading: Str, found: [Misfit], hour: Hour) -> Text {
+  if found.is_empty() { return "" }
+
+  var text = line(heading)
+  for misfit in found {
+    start = hour.show_time(misfit.play.start)
+    text += line("  {misfit.play.song} at {start}: track {misfit.position + 1} needs {misfit.slot}")
+  }
+
+  text
+}
+
 // Says which station's choice it was, as in "pop plays it at 09:00:00-09:04:00 (committed)".
 pub fn cause(block: Block, hour: Hour, is_saved: Bool = false) -> Text {
   rival = block.rival.song
@@ -185,6 +201,7 @@ pub fn problem(what: Problem, hour: Hour) -> Text {
     :already_open(session) => line("session {session} is working on the hour")
     :holds_are_gone => line("this session's holds were removed from the folder, so start another")
     :not_full(seconds_left) => line("{show_length(seconds_left)} of the hour is still empty")
+    :misfit(found) => refusal(:misfit(found), hour)
     :tracks_lost(lost) => blocks("these tracks have to change first:", lost, hour)
   }
 }
@@ -193,6 +210,7 @@ pub fn refusal(why: Refusal, hour: Hour) -> Text {
   match why {
     :hour_is_full => line("the hour is full")
     :no_such_track => line("the hour has no such track")
+    :misfit(found) => misfits("these tracks don't fit the clock:", found, hour)
     :blocked(found) => blocks("these tracks would clash:", found, hour)
   }
 }

@@ -1,6 +1,7 @@
 // One scheduler's work on one hour of one station. Each step takes a turn, looks at the rest of the
 // group afresh, decides, and posts its holds or its playlist before the turn ends.
 import ./board { Block, Board, Holds, SessionNumber, is_clear_of }
+import ./clocks { Misfit }
 import ./credits
 import ./edits { Edit }
 import ./filler
@@ -26,6 +27,7 @@ pub type Problem =
   | already_open(SessionNumber)
   | holds_are_gone
   | not_full(seconds_left: Int)
+  | misfit(List<Misfit>)
   | tracks_lost(List<Block>)
 
 pub fn Session.open(folder: Folder, station: Str, hour: Hour) -> Session {
@@ -140,7 +142,10 @@ pub fn Session.look(self) -> Board { @read_board(@folder.take_turn()) }
 
 // What has to be true of an hour when it's saved.
 pub spec fn may_commit(lineup: Lineup, board: Board) -> Bool {
-  lineup.is_full() and board.allows_all(lineup) and lineup.has_one_reading()
+  lineup.is_full()
+    and board.allows_all(lineup)
+    and board.fits_all(lineup)
+    and lineup.has_one_reading()
 }
 
 // The rule from the other side: what a commit can never do to the group.
@@ -229,6 +234,8 @@ pub fn Session.commit(self) -> Playlist {
 
   turn = @folder.take_turn()
   board = @read_board(turn)
+  misfits = board.misfits(@lineup)
+  if not misfits.is_empty() { fail Problem.misfit(misfits) }
   objections = board.objections(@lineup)
   if not objections.is_empty() { fail Problem.tracks_lost(objections) }
   if not @lineup.is_full() { fail Problem.not_full(@lineup.seconds_left()) }
@@ -250,12 +257,14 @@ pub fn Session.commit(self) -> Playlist {
   playlist
 }
 
-// The gaps are read each time, so that a session that was left open can't commit by old ones.
+// The gaps and the clock are read each time, so that a session that was left open can't commit by
+// old ones.
 fn Session.read_board(self, turn: Turn) -> Board {
   claim if succeeds {
     result.session == @seat.session
       and last Folder.read_group returned group
       and result.gaps == group.gaps()
+      and result.clock == group.clock(@lineup.station, @lineup.hour)
   }
 
   // It has the committed hours that are in reach, and no others. This hour isn't one of them yet.
@@ -282,7 +291,8 @@ fn Session.read_board(self, turn: Turn) -> Board {
     }
   }
 
-  gaps = @folder.read_group().gaps()
+  settings = @folder.read_group()
+  (gaps, clock) = (settings.gaps(), settings.clock(@lineup.station, @lineup.hour))
   var committed = turn.read_committed(@lineup.hour, gaps)
   if committed.any(lineup => is_same_slot(lineup, @lineup)) { fail Problem.already_committed }
 
@@ -294,7 +304,7 @@ fn Session.read_board(self, turn: Turn) -> Board {
 
   for edit lineup in committed { lineup.find_guests() }
   for edit holds in others { holds.lineup.find_guests() }
-  Board { session: @number(), gaps, committed, others }
+  Board { session: @number(), gaps, clock, committed, others }
 }
 
 fn Session.remember(edit self, blocks: [Block]) {
