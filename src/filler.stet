@@ -1,11 +1,12 @@
 // Chooses songs for the rest of an hour. A commit checks every track again, on a newer board.
 import fnv
 import random
-import ./board { Block, Board, is_clear_of }
+import ./board { Block, Board }
 import ./credits { has_one_reading }
 import ./hours { Second }
 import ./lineup { Lineup }
-import ./plays { Gaps, Play, clash }
+import ./plays { Play }
+import ./rivals { Rivals }
 import ./songs { Song }
 
 // The first choices can leave nothing for later in the hour, so the library is tried in this many
@@ -79,7 +80,7 @@ pub fn fill(draft: Lineup, songs: [Song], board: Board) -> Filled {
   // The last two ignore younger sessions, whose holds therefore never cost this one its hour.
   var order = List<Size>(), furthest = copy kept.lineup
   for aim in Standard.all {
-    if aim.spares_younger and rivals.younger.plays.is_empty() { continue }
+    if aim.spares_younger and not rivals.has_younger() { continue }
 
     // The seed gives each hour of each station its own order, which a second run repeats.
     var rng = random.new(fnv.hash_64("{draft.station} {draft.hour}"))
@@ -207,7 +208,10 @@ fn first_to_meet(
     at = (from + step) % order.size
     song = songs[order[at]]
     if standard.ends_well and not ends_well(lineup.seconds_left() - song.seconds) { continue }
-    if rivals.leave_free(lineup.next_play(song), lineup, standard) { return (at, ruled_out) }
+    if rivals.leave_free(lineup.next_play(song), lineup, standard.spares_younger) {
+      return (at, ruled_out)
+    }
+
     ruled_out.push(order[at])
   }
 
@@ -224,92 +228,4 @@ fn explain(song: Song, position: Size, lineup: Lineup, board: Board) -> Block {
   board.find_block(play, lineup.station, lineup.plays[..position])
     else board.find_younger_hold(play)
     else panic("the index holds only the board's plays")
-}
-
-// The rest of the group's plays: those that block this session, and those that it may override.
-type Rivals { gaps: Gaps, blocking: PlayIndex = PlayIndex {}, younger: PlayIndex = PlayIndex {} }
-
-// Whether the index has every play that blocks the board's session.
-spec fn Rivals.covers(self, board: Board) -> Bool {
-  @gaps == board.gaps
-    and (every lineup in board.committed { @blocking.has_all(lineup) })
-    and every holds in board.others {
-      if holds.session < board.session { @blocking.has_all(holds.lineup) }
-    }
-}
-
-spec fn Rivals.allow(self, play: Play, own: Lineup) -> Bool {
-  is_clear_of(play, own, @gaps) and every other in @blocking.plays { not clash(play, other, @gaps) }
-}
-
-fn Rivals.new(board: Board) -> Rivals {
-  claim result.covers(board)
-
-  var rivals = Rivals { gaps: board.gaps }
-  for lineup in board.committed { rivals.blocking.add(lineup) }
-  for holds in board.others {
-    if holds.session < board.session { rivals.blocking.add(holds.lineup) }
-    if holds.session > board.session { rivals.younger.add(holds.lineup) }
-  }
-
-  rivals
-}
-
-fn Rivals.leave_free(self, play: Play, own: Lineup, standard: Standard) -> Bool {
-  not own.plays.any(other => clash(play, other, @gaps))
-    and not @blocking.has_clash(play, @gaps)
-    and not (standard.spares_younger and @younger.has_clash(play, @gaps))
-}
-
-// Plays that clash share an id or an artist, so those are all that a song is compared with.
-type PlayIndex {
-  plays: List<Play> = [],
-  by_id: Map<Text, List<Size>> = Map(),
-  by_artist: Map<Text, List<Size>> = Map(),
-}
-  claim every at, play in @plays { is_listed(@by_id, play.song.id, at) }
-  claim every at, play in @plays {
-    every artist in play.song.artists { is_listed(@by_artist, artist.match_key, at) }
-  }
-
-spec fn is_listed(index: Map<Text, List<Size>>, key: Str, at: Size) -> Bool {
-  index.get(key) is some(positions) and positions.has(at)
-}
-
-spec fn PlayIndex.has_all(self, lineup: Lineup) -> Bool {
-  every play in lineup.plays { @plays.has(play) }
-}
-
-fn PlayIndex.add(edit self, lineup: Lineup) {
-  claim @plays == old @plays + lineup.plays
-
-  for play in lineup.plays {
-    list_under(edit @by_id, play.song.id, @plays.size)
-    for artist in play.song.artists { list_under(edit @by_artist, artist.match_key, @plays.size) }
-    @plays.push(play)
-  }
-}
-
-fn list_under(edit index: Map<Text, List<Size>>, key: Str, at: Size) {
-  claim is_listed(index, key, at)
-  claim every other: Text {
-    every position: Size {
-      if is_listed(old index, other, position) { is_listed(index, other, position) }
-    }
-  }
-
-  index.get_or_insert(key, []).push(at)
-}
-
-fn PlayIndex.has_clash(self, play: Play, gaps: Gaps) -> Bool {
-  claim result == any other in @plays { clash(play, other, gaps) }
-
-  if @by_id.get(play.song.id) is some(found) and @clashes_with(found, play, gaps) { return true }
-  play.song.artists.any(artist => {
-    @by_artist.get(artist.match_key) is some(found) and @clashes_with(found, play, gaps)
-  })
-}
-
-fn PlayIndex.clashes_with(self, positions: [Size], play: Play, gaps: Gaps) -> Bool {
-  positions.any(at => clash(play, @plays[at], gaps))
 }

@@ -1,4 +1,5 @@
 import ./board { Holds }
+import ./plays { Gaps }
 import ./samples { at, board_with, song }
 
 // Songs that each have an artist of their own.
