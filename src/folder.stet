@@ -178,6 +178,19 @@ spec fn has_all_of(hour: Hour, lineups: [Lineup]) -> Bool {
   }
 }
 
+// Returns what this station has committed in the `count` hours before this one, oldest first. A
+// playlist that can't be read is left out, so no check of the gaps may go by this.
+pub fn Turn.read_history(self, station: Str, until: Hour, count: Size) -> List<Lineup> {
+  var lineups = List<Lineup>()
+  for back in reverse 1..count + 1 {
+    hour = until.earlier_by(back) else continue
+    found = @folder.read_playlist(station, hour) catch _ { continue }
+    if found is some(playlist) { lineups.push(playlist.lineup) }
+  }
+
+  lineups
+}
+
 fn Turn.list_hours(self) -> List<Hour> {
   claim if succeeds {
     last names_in(@folder.playlists_folder()) returned names and every name in names {

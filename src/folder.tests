@@ -46,6 +46,16 @@ test "a playlist that's damaged or misplaced is an error, and not an empty hour"
   expect turn.read_committed(at(8), two_hours) fails BadFile { .. }
 }
 
+test "a station's history is its own hours just before, without any that are damaged" {
+  turn = new_folder().take_turn()
+  for hour in [3, 4, 6, 8, 9, 10] { turn.save_playlist(playlist("rock", hour)) }
+  turn.save_playlist(playlist("pop", 7))
+  io.save("g/playlists/2027-03-01T07/rock.json", "\{")
+  io.make_folders("g/playlists/2027-03-01T05/rock.json")
+  expect turn.read_history("rock", at(9), 5).map(lineup => lineup.hour) == [at(4), at(6), at(8)]
+  expect turn.read_history("rock", Hour { number: 0 }, 24) == []
+}
+
 test "only one process has a turn at a time" {
   folder = new_folder()
   turn = folder.take_turn()

@@ -16,6 +16,10 @@ pub fn Hour.end(self) -> Second { @start() + 3600 }
 pub fn Hour.of_day(self) -> HourOfDay { @number % 24 }
 pub fn Hour.next(self) -> Hour? { Hour { number: try HourNumber.of(@number + 1) } }
 
+pub fn Hour.earlier_by(self, count: Size) -> Hour? {
+  Hour { number: try HourNumber.of(@number - count) }
+}
+
 pub Hour is Shown, FromText {
   misfit = "must be a date and an hour, such as 2027-03-01T09"
 

@@ -1,5 +1,6 @@
 // Values that several modules' tests share.
 import ./board { Board, Holds }
+import ./clocks { HourClock }
 import ./hours { Hour }
 import ./lineup { Lineup }
 import ./plays { Gaps }
@@ -14,6 +15,14 @@ pub fn at(hour: Int) -> Hour {
 pub fn song(id: Str, artists: Str, minutes: Int) -> Song {
   Song { id, title: Name(id), artists: artists.split(';').map(Name.new), seconds: minutes * 60 }
 }
+
+// The same, with categories that semicolons separate.
+pub fn tagged(id: Str, artists: Str, minutes: Int, categories: Str) -> Song {
+  Song { ..song(id, artists, minutes), categories: categories.split(';').map(Name.new) }
+}
+
+// Spaces separate the slots.
+pub fn clock_of(slots: Str) -> HourClock { HourClock { slots: slots.words().map(Name.new) } }
 
 // What session 5 sees, when the song gap is two hours and the artist gap is ten minutes.
 pub fn board_with(committed: [Lineup] = [], others: [Holds] = []) -> Board {

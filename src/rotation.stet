@@ -1,0 +1,105 @@
+// The order in which a station's songs come round under a clock: the longest rested first.
+import fnv
+import random
+import ./clocks { HourClock }
+import ./hours { Hour, Second }
+import ./lineup { Lineup }
+import ./plays { Play }
+import ./songs { Name, Song, shares_artist }
+
+// A song's rest is counted over this many hours before its own.
+pub const hours_remembered = 24
+
+pub type Rotation {
+  songs: [Song],
+  // each slot's songs, in the order that they have as the hour starts
+  queues: Map<Text, List<Size>>,
+  this_hour: Airplay = Airplay {},
+}
+
+// `history` is the station's earlier hours, oldest first.
+pub fn Rotation.new(
+  station: Str,
+  hour: Hour,
+  clock: HourClock,
+  songs: [Song],
+  history: [Lineup],
+) -> Rotation {
+  var earlier = Airplay {}
+  for lineup in history {
+    for play in lineup.plays { earlier.add(play) }
+  }
+
+  var queues = Map.of(clock.slots, slot => (copy slot.match_key, List<Size>()))
+  for index, song in songs {
+    for category in song.categories {
+      edit queue = queues.get(category.match_key) else continue
+      if queue.last() != index { queue.push(index) }
+    }
+  }
+
+  // The seed gives each hour of each station its own order of unplayed songs.
+  var rng = random.new(fnv.hash_64("{station} {hour}"))
+  last_starts = songs.map(song => earlier.last_start(song))
+  for _, edit queue in queues {
+    rng.shuffle(edit queue)
+    queue.sort_by_int(index => order_of(last_starts[index]))
+  }
+
+  Rotation { songs, queues }
+}
+
+fn order_of(last_start: Second?) -> Int {
+  if last_start is some(at) { at } else { -1 }
+}
+
+// Counts the hour's next track.
+pub fn Rotation.add(edit self, play: Play) { @this_hour.add(play) }
+
+// Takes back the track that was added last.
+pub fn Rotation.take_back(edit self, song: Song) { @this_hour.take_back(song) }
+
+// How far a caller has gone through one slot's songs.
+pub type Walk { slot: Text, step: Size = 0, replays: List<Size>? = none }
+
+pub fn Walk.new(slot: Name) -> Walk { Walk { slot: slot.match_key } }
+
+// Returns the next longest rested song, as its index in the library. A category can be large, and
+// one of its first few is usually taken, so this doesn't sort it for each track.
+pub fn Rotation.next(self, edit walk: Walk) -> Size? {
+  queue = @queues.get(walk.slot) else panic("each of the clock's slots has a queue")
+  while queue.get(walk.step) is some(index) {
+    walk.step += 1
+    if @this_hour.last_start(@songs[index]) is none { return index }
+  }
+
+  if walk.replays is none {
+    var played = queue.filter_map(index => (try @this_hour.last_start(@songs[index]), index))
+    played.sort_by_int(((start, _)) => start)
+    walk.replays = played.reversed().map(((_, index)) => index)
+  }
+
+  edit replays = walk.replays else return none
+  replays.pop()
+}
+
+// One station's plays, which are added in the order that they're heard.
+type Airplay { by_id: Map<Text, List<Second>> = Map(), by_title: Map<Text, List<Play>> = Map() }
+
+fn Airplay.add(edit self, play: Play) {
+  @by_id.get_or_insert(play.song.id, []).push(play.start)
+  @by_title.get_or_insert(play.song.title.match_key, []).push(play)
+}
+
+fn Airplay.take_back(edit self, song: Song) {
+  if edit @by_id.get(song.id) is some(starts) { _ = starts.pop() }
+  if edit @by_title.get(song.title.match_key) is some(plays) { _ = plays.pop() }
+}
+
+// When this song last started, under its own id or any other.
+fn Airplay.last_start(self, song: Song) -> Second? {
+  by_id = @by_id.get(song.id)?.last()
+  namesakes = @by_title.get(song.title.match_key) else return by_id
+  twin = namesakes.last_where(play => shares_artist(play.song, song)) else return by_id
+  max(twin.start, by_id else twin.start)
+}
