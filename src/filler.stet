@@ -1,4 +1,5 @@
-// Chooses songs for the rest of an hour. A commit checks every track again, on a newer board.
+// Chooses songs for the rest of an hour that has no clock. A commit checks every track again, on a
+// newer board.
 import fnv
 import random
 import ./board { Block, Board }
@@ -7,7 +8,7 @@ import ./hours { Second }
 import ./lineup { Lineup }
 import ./plays { Play }
 import ./rivals { Rivals }
-import ./songs { Song }
+import ./songs { Name, Song }
 
 // The first choices can leave nothing for later in the hour, so the library is tried in this many
 // orders for each standard.
@@ -18,7 +19,7 @@ const attempts = 30
 const longest_fade_seconds = 20
 const shortest_slot_seconds = 180
 
-const examples_when_stuck = 10
+pub const examples_when_stuck = 10
 
 pub data Filled { lineup: Lineup, passed_over: List<Block> }
 
@@ -28,8 +29,8 @@ pub spec fn Filled.accounts_for(self, song: Song) -> Bool {
     or @passed_over.any(block => block.wanted.song.id == song.id)
 }
 
-// No song can start at `at`, in the attempt that got furthest.
-pub data Stuck { at: Second, examples: List<Block> }
+// No song can start at `at`, in the attempt that got furthest. Under a clock, none of `slot`'s can.
+pub data Stuck { at: Second, slot: Name? = none, examples: List<Block> }
 
 // What the filler asks of the next song, from the most that it hopes for to the least it accepts.
 table Standard | ends_well: Bool | spares_younger: Bool {
@@ -223,9 +224,13 @@ fn ends_well(seconds_left: Int) -> Bool {
 }
 
 fn explain(song: Song, position: Size, lineup: Lineup, board: Board) -> Block {
+  find_reason(song, position, lineup, board) else panic("the index holds only the board's plays")
+}
+
+// Returns a choice that kept this song from that position, once the tracks before it were chosen.
+pub fn find_reason(song: Song, position: Size, lineup: Lineup, board: Board) -> Block? {
   start = lineup.plays[position].start
   play = Play { song, start, end: min(start + song.seconds, lineup.hour.end()) }
   board.find_block(play, lineup.station, lineup.plays[..position])
     else board.find_younger_hold(play)
-    else panic("the index holds only the board's plays")
 }

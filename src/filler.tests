@@ -54,7 +54,7 @@ test "a long fade is better than no hour" {
 }
 
 test "a library that's too small says where it ran out, and why" {
-  expect fill(empty_hour(), solos(3, 15), board_with()) fails Stuck { at: stuck_at, examples }
+  expect fill(empty_hour(), solos(3, 15), board_with()) fails Stuck { at: stuck_at, examples, .. }
     and stuck_at == at(9).start() + 45 * 60
     and examples.size == 3
   expect fill(empty_hour(), [], board_with()) fails Stuck { examples: [], .. }

@@ -96,6 +96,9 @@ pub fn Lineup.push(edit self, song: Song) {
   @plays.push(@next_play(song))
 }
 
+// Keeps at most the first `count` tracks.
+pub fn Lineup.truncate(edit self, count: Size) { @plays.truncate(count) }
+
 pub proof fn tracks_are_in_order(lineup: Lineup, earlier: Int, later: Int) {
   require 0 <= earlier < later < lineup.plays.size
   claim lineup.plays[earlier].end <= lineup.plays[later].start

@@ -136,8 +136,11 @@ fn fill_hour(group: Folder, station: Str, hour: Hour, songs: Library) -> Playlis
       fail Refused { station, hour, reason: report.stuck(dead_end, hour) }
     }
 
-    // An older session may have taken some of the songs in between.
-    return work.commit() catch Problem.tracks_lost(_) { continue }
+    // An older session may have taken some of the songs in between, or the clock may have changed.
+    return work.commit() catch Problem(problem) {
+      if problem is :tracks_lost(_) | :misfit(_) { continue }
+      fail problem
+    }
   }
 }
 

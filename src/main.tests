@@ -5,6 +5,10 @@ import server/scenarios {
   CommandResult, HostProcess, becomes_true, check_all_or_nothing, run_command, set_disk_fault,
   start_command, write_file,
 }
+import json
+import ./lineup { Lineup }
+import ./samples { at }
+import ./songs { Name, Song }
 
 const settings = `{"stations":["rock","pop","jazz"],"song_gap_minutes":60,"artist_gap_minutes":10}`
 
@@ -715,12 +719,13 @@ test "an older session may ask for fill's song at any moment" with scenarios {
   })
 }
 
-// More than a fill of one hour makes.
-const file_operations = 120
-
 // Suspends a fill before each of its file operations in turn. The second result is none if
-// the fill had ended by then.
-fn suspend_fill<T>(slot: Str, meanwhile: concurrent fn() -> T) -> (CommandResult, T?) {
+// the fill had ended by then. `file_operations` is more than the fill makes.
+fn suspend_fill<T>(
+  slot: Str,
+  meanwhile: concurrent fn() -> T,
+  file_operations: Int = 120,
+) -> (CommandResult, T?) {
   operation = each(1..=file_operations)
   (filled, seen) =
     sim.pause_at_file_operation(operation, 1h, () => run_command("g fill {slot}"), _ => meanwhile())
@@ -918,4 +923,156 @@ test "tracks that a new clock doesn't fit are still held, but aren't committed" 
     set_clocks(hit_and_gold)
     expect output("g playlist rock 2027-03-01T09") == committed
   })
+}
+
+test "each hour is filled by its own clock" with scenarios {
+  songs = """
+    a,One,Ada,30:00,hit
+    b,Two,Bo,30:00,gold
+    c,Six,Cy,30:00,soul
+    d,Ten,Di,30:00,blues; jazz
+    e,Sun,Ed,30:00,
+
+    """
+  with_clocks(
+    hit_and_gold + `,{"station":"rock","hours":[7,8],"slots":["JAZZ","soul"]}`,
+    songs,
+    () => {
+      expect output("g fill rock 2027-03-01T06 --hours 2") == """
+        rock 2027-03-01T06, committed
+        1  06:00:00  30:00  a  One  Ada
+        2  06:30:00  30:00  b  Two  Bo
+        rock 2027-03-01T07, committed
+        1  07:00:00  30:00  d  Ten  Di
+        2  07:30:00  30:00  c  Six  Cy
+
+        """
+    },
+  )
+}
+
+const only_hits = `{"station":"rock","slots":["hit"]}`
+
+fn four_hits(minutes: Int) -> Text {
+  ["a,One,Ada", "b,Two,Bo", "c,Six,Cy", "d,Ten,Di"].map(row => "{row},{minutes}:00,hit\n").join("")
+}
+
+// Each track is an id, a title, an artist and minutes.
+fn write_playlist(station: Str, hour: Hour, tracks: [(Str, Str, Str, Int)]) {
+  songs = tracks.map(((id, title, artist, minutes)) => {
+    Song { id, title: Name(title), artists: [Name(artist)], seconds: minutes * 60 }
+  })
+
+  playlist = Playlist { lineup: Lineup(station, hour, songs), blocked: [] }
+  write_file("g/playlists/{"{hour}"}/{station}.json", json.encode(playlist))
+}
+
+test "rotation goes by the station's own plays, under any id, despite far-off damage"
+    with scenarios {
+  with_clocks(only_hits, four_hits(20), () => {
+    renamed = each("One", "One (feat. Gus)")
+    write_playlist("rock", at(6), [
+      ("c", "Six", "Cy", 20),
+      ("b", "Two", "Bo", 20),
+      ("x", renamed, "Ada", 20),
+    ])
+    write_playlist("pop", at(7), [("y", "Sky", "Flo", 40), ("d", "Ten", "Di", 20)])
+    write_file("g/playlists/2027-03-01T02/rock.json", "\{")
+    expect output("g fill rock 2027-03-01T09") == """
+      rock 2027-03-01T09, committed
+      1  09:00:00  20:00  d  Ten  Di
+      2  09:20:00  20:00  c  Six  Cy
+      3  09:40:00  20:00  b  Two  Bo
+
+      """
+
+    write_file("g/playlists/2027-03-01T14/rock.json", "\{")
+    expect run_command("g fill rock 2027-03-01T15").exit_code == 2
+  })
+}
+
+test "rotation remembers 24 hours, and no more" with scenarios {
+  with_clocks(only_hits, "a,One,Ada,60:00,hit\nb,Two,Bo,60:00,hit\n", () => {
+    tracks: [(Str, Str, Str, Int)] = [("a", "One", "Ada", 60), ("b", "Two", "Bo", 60)]
+    fill_after = each(24, 25)
+
+    // Whichever song comes first when neither was played, it's the one that's played here.
+    _ = output("g fill rock 2027-03-02T09")
+    favorite = if output("g playlist rock 2027-03-02T09").contains("Ada") { 0 } else { 1 }
+    scenarios.main_host().edit_disk(disk => {
+      _ = disk.files.swap_remove("g/playlists/2027-03-02T09/rock.json")
+    })
+
+    write_playlist("rock", at(33 - fill_after), [tracks[favorite]])
+    expect output("g fill rock 2027-03-02T09").contains(tracks[favorite].2) == (fill_after == 25)
+  })
+}
+
+test "a longer rested song that fitted and was blocked is passed over" with scenarios {
+  songs = "a,One,Ada,60:00,hit\nb,Two,Bo,60:00,hit\nc,Six,Cy,60:00,hit\nd,Ten,Di,60:00,gold\n"
+  with_clocks(only_hits, songs, () => {
+    write_playlist("rock", at(4), [("c", "Six", "Cy", 60)])
+    write_playlist("rock", at(5), [("b", "Two", "Bo", 60)])
+    write_playlist("pop", at(9), [("a", "One", "Ada", 60)])
+    write_playlist("pop", at(10), [("d", "Ten", "Di", 60)])
+    expect output("g fill rock 2027-03-01T09") == """
+      rock 2027-03-01T09, committed
+      1  09:00:00  60:00  c  Six  Cy
+      Passed over:
+        a "One" by Ada at 09:00:00: pop plays it at 09:00:00-10:00:00 (committed)
+
+      """
+  })
+}
+
+test "a fill that the clock refuses says which slot, and changes nothing" with scenarios {
+  with_clocks(
+    hit_and_gold,
+    "a,One,Ada,30:00,hit\nb,Two,Ada,30:00,gold\nc,Six,Cy,30:00,jazz\n",
+    () => {
+      reason = """
+        no gold song was free at 09:30:00
+        For example:
+          b "Two" by Ada at 09:30:00: rock plays Ada in a "One" at 09:00:00-09:30:00 (in this hour)
+
+        """
+      expect run_command("g fill rock 2027-03-01T09")
+        == CommandResult { exit_code: 1, stderr: "sisters: rock 2027-03-01T09: {reason}" }
+
+      rock = open_session("rock")
+      if each(false, true) { add_all(rock, "a") }
+      (hour, holds) = (say(rock, "show"), output("g holds"))
+      expect say(rock, "fill") == "Not done: {reason}"
+      expect say(rock, "show") == hour and output("g holds") == holds
+    },
+  )
+}
+
+test "fill chooses again if the clock changes once it has chosen" with scenarios {
+  with_clocks(only_hits, "a,One,Ada,60:00,hit\nb,Two,Bo,60:00,gold\n", () => {
+    (filled, had_posted) = suspend_fill("rock 2027-03-01T09", () => {
+      set_clocks(`{"station":"rock","slots":["gold"]}`)
+      scenarios.read_file("g/sessions/1/holds.json") is some(holds) and holds.contains("Ada")
+    }, file_operations: 160)
+
+    expect filled.exit_code == 0
+    if had_posted == false { expect committed_ids("rock", "09") == ["b"] }
+  })
+}
+
+test "stations that share a category never share a song, when they fill at once" with scenarios {
+  with_clocks(
+    only_hits + `,{"station":"pop","slots":["hit"]}`,
+    four_hits(30) + "e,Sun,Ed,30:00,\n",
+    () => {
+      stations: [Str] = ["rock", "pop"]
+      results = simulate(only: [], () => {
+        tasks.map_index(2, i => run_command("g fill {stations[i]} 2027-03-01T09"))
+      })
+
+      expect results.all(result => result.exit_code == 0)
+      expect stations.flat_map(station => committed_ids(station, "09")).sorted()
+        == ["a", "b", "c", "d"]
+    },
+  )
 }

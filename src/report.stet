@@ -190,7 +190,8 @@ fn standing(of: Standing) -> Text {
 }
 
 pub fn stuck(dead_end: Stuck, hour: Hour) -> Text {
-  line("no song in the library was free at {hour.show_time(dead_end.at)}")
+  wanted = if dead_end.slot is some(category) { "{category} song" } else { "song in the library" }
+  line("no {wanted} was free at {hour.show_time(dead_end.at)}")
     + blocks("For example:", dead_end.examples, hour)
 }
 

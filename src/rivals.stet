@@ -38,10 +38,12 @@ pub fn Rivals.new(board: Board) -> Rivals {
 
 pub fn Rivals.has_younger(self) -> Bool { not @younger.plays.is_empty() }
 
+pub fn Rivals.overrides(self, play: Play) -> Bool { @younger.has_clash(play, @gaps) }
+
 pub fn Rivals.leave_free(self, play: Play, own: Lineup, spares_younger: Bool) -> Bool {
   not own.plays.any(other => clash(play, other, @gaps))
     and not @blocking.has_clash(play, @gaps)
-    and not (spares_younger and @younger.has_clash(play, @gaps))
+    and not (spares_younger and @overrides(play))
 }
 
 // Plays that clash share an id or an artist, so those are all that a song is compared with.

@@ -53,6 +53,12 @@ fn order_of(last_start: Second?) -> Int {
   if last_start is some(at) { at } else { -1 }
 }
 
+// Counts these tracks as the hour's own, in place of any before.
+pub fn Rotation.start_from(edit self, lineup: Lineup) {
+  @this_hour = Airplay {}
+  for play in lineup.plays { @add(play) }
+}
+
 // Counts the hour's next track.
 pub fn Rotation.add(edit self, play: Play) { @this_hour.add(play) }
 

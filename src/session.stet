@@ -1,15 +1,17 @@
 // One scheduler's work on one hour of one station. Each step takes a turn, looks at the rest of the
 // group afresh, decides, and posts its holds or its playlist before the turn ends.
 import ./board { Block, Board, Holds, SessionNumber, is_clear_of }
+import ./clock_filler
 import ./clocks { Misfit }
 import ./credits
 import ./edits { Edit }
-import ./filler
+import ./filler { Filled }
 import ./folder { Folder, Playlist, Seat, Turn }
 import ./hours { Hour }
 import ./library { Library }
 import ./lineup { Lineup, tracks_are_in_order }
 import ./plays { Gaps, Play, clash }
+import ./rotation { hours_remembered }
 import ./songs { shares_artist }
 
 pub type Session {
@@ -78,11 +80,20 @@ pub fn Session.fill(edit self, library: Library) -> Board {
 
   turn = @folder.take_turn()
   board = @read_board(turn)
-  filled = filler.fill(@lineup, library.songs, board)
+  filled = @choose_songs(library, board, turn)
   turn.post_holds(@seat, filled.lineup)
   @lineup = filled.lineup
   @remember(filled.passed_over)
   board
+}
+
+fn Session.choose_songs(self, library: Library, board: Board, turn: Turn) -> Filled {
+  clock = board.clock else return filler.fill(@lineup, library.songs, board)
+
+  // A damaged playlist that could clash has already stopped the board from being read.
+  var history = turn.read_history(@lineup.station, @lineup.hour, hours_remembered)
+  for edit lineup in history { lineup.find_guests() }
+  clock_filler.fill(@lineup, clock, library.songs, history, board)
 }
 
 // Makes the edit if every track that it moves is still allowed. Returns the board that it went by.

@@ -1,0 +1,96 @@
+import ./board { Holds }
+import ./plays { Gaps }
+import ./samples { at, board_with, clock_of, song, tagged }
+
+// Songs that each have an artist of their own, and are named for their category.
+fn category(name: Str, count: Int, minutes: Int) -> List<Song> {
+  List.filled_by(count, i => tagged("{name}{i}", "Artist {name}{i}", minutes, name))
+}
+
+fn ids(filled: Filled) -> Text { filled.lineup.plays.map(play => play.song.id).join(" ") }
+
+fn reasons(filled: Filled) -> Text {
+  filled.passed_over.map(block => "{block.wanted.song.id}:{block.station}").join(" ")
+}
+
+// Fills rock's 09:00 as if each song has rested longer than those after it in the library.
+fn fill_in_order(
+  slots: Str,
+  songs: [Song],
+  board: Board = board_with(),
+  draft: [Song] = [],
+) -> Filled {
+  clock = clock_of(slots)
+  history = [Lineup("rock", at(0), songs.map(one => Song { ..one, seconds: 1 }))]
+  fill(Lineup("rock", at(9), draft), clock, songs, history, Board { ..board, clock })
+}
+
+fn held(session: Int, hour: Int, songs: [Song]) -> Board {
+  board_with(others: [Holds { session, lineup: Lineup("pop", at(hour), songs) }])
+}
+
+test "each slot takes its longest rested song, and borrows from no other category" {
+  songs = category("soul", 9, 12) + category("gold", 3, 12) + category("hit", 4, 12)
+  filled = fill_in_order("hit gold", songs)
+  expect ids(filled) == "hit0 gold0 hit1 gold1 hit2" and reasons(filled) == ""
+}
+
+test "with no gaps, a small category goes round within the hour" {
+  board = Board { ..board_with(), gaps: Gaps { song: 0, artist: 0 } }
+  expect ids(fill_in_order("hit", category("hit", 2, 12), board)) == "hit0 hit1 hit0 hit1 hit0"
+}
+
+test "only longer rested songs that fit and were blocked are passed over" {
+  songs = category("soul", 1, 10) + category("hit", 5, 30)
+  taken = [Song { ..songs[1], seconds: 60 }, songs[0], songs[3], songs[5]]
+  filled = fill_in_order("hit", songs, each(held(1, 9, taken), held(9, 9, taken)))
+  expect ids(filled) == "hit1 hit3" and reasons(filled) == "hit0:pop hit2:pop"
+}
+
+test "a younger session's song is only taken where nothing else will do" {
+  songs = category("hit", 3, 20) + category("gold", 1, 20)
+  expect ids(fill_in_order("hit gold", songs, held(9, 9, [songs[0], songs[3]])))
+    == "hit1 gold0 hit2"
+}
+
+test "an earlier track gives way, if that spares a younger session's song" {
+  songs = [
+    tagged("h0", "Ada", 30, "hit"),
+    tagged("h1", "Bo", 30, "hit"),
+    tagged("g0", "Cy", 30, "gold"),
+    tagged("g1", "Ada", 30, "gold"),
+  ]
+  expect ids(fill_in_order("hit gold", songs, held(9, 9, [songs[2]]))) == "h1 g1"
+}
+
+test "a dead end is escaped though its causes lie far back, and nothing else changes" {
+  board = Board { ..board_with(), gaps: Gaps { song: 7200, artist: 7200 } }
+  (by_ada, by_bo) = each((1, 0), (100, 0), (2, 1))
+  songs = List.filled_by(by_ada, i => tagged("ada{i}", "Ada", 6, "hit"))
+    + List.filled_by(by_bo, i => tagged("bo{i}", "Bo", 6, "new"))
+    + category("hit", 9, 6)
+    + category("new", 9, 6)
+    + category("gold", 300, 6)
+    + [tagged("duet", "Ada;Bo", 6, "soul")]
+  filled = fill_in_order("hit gold new gold gold gold gold gold gold soul", songs, board)
+  expect ids(filled) == "hit0 gold0 new0 gold1 gold2 gold3 gold4 gold5 gold6 duet"
+  expect reasons(filled) == ""
+}
+
+test "longer songs are chosen if the hour has to end before an empty slot" {
+  songs = List.filled_by(400, i => {
+    Song { ..tagged("s{i}", "Artist {i}", 3, "gold"), seconds: 150 + i * 7 % 171 }
+  })
+
+  expect fill_in_order("{"gold ".repeat(12)}soul", songs).lineup.plays.size == 12
+}
+
+test "a fill that's stuck names the slot, and only that category's songs" {
+  songs = category("hit", 30, 30) + List.filled_by(12, i => tagged("g{i}", "Ada", 30, "gold"))
+  board = board_with(committed: [Lineup("pop", at(9), [song("x", "Ada", 60)])])
+  expect fill_in_order("hit Gold", songs, board) fails Stuck { at: stuck_at, slot, examples }
+    and stuck_at == at(9).start() + 1800
+    and slot?.as_typed() == "Gold"
+    and examples.map(block => block.wanted.song) == songs[30..40]
+  expect fill_in_order("soul", songs) fails Stuck { examples: [], .. }
+}

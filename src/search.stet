@@ -1,0 +1,131 @@
+// Looks for an hour under a clock. Each slot takes the longest rested song that's free, and only
+// takes the next if that leads to no hour.
+import ./board { Board }
+import ./clocks { HourClock }
+import ./lineup { Lineup }
+import ./rivals { Rivals }
+import ./rotation { Rotation, Walk }
+import ./songs { Song }
+
+// What stays the same throughout a search.
+pub data Rules { clock: HourClock, songs: [Song], rivals: Rivals }
+
+pub data Goal { spares_younger: Bool }
+
+// Work is counted in units of about one comparison of two plays.
+const work_per_glance = 5
+const work_per_check = 50
+
+const unlimited = 1 << 48
+
+// The first sweep tries every hour, if there are few. If it runs out of work near the dead end, the
+// next two reach a cause that lies further back, and the last reaches each time that a track could
+// start at. The others wait meanwhile, so each stops turning back once it has done its work.
+table Sweep | departures: Size | songs_per_slot: Size | repeats_times: Bool | work: Int {
+  whole     | unlimited        | unlimited            | true                | 5_000_000
+  one_slot  | 1                | 500                  | true                | 5_000_000
+  few_slots | 4                | 3                    | true                | 5_000_000
+  by_time   | unlimited        | unlimited            | false               | 50_000_000
+}
+
+pub type Search {
+  pub rotation: Rotation,
+  pub readonly furthest: Lineup,  // the latest dead end on the way to the last goal
+  sweep: Sweep = :whole,
+  work_left: Int = 0,
+  ends_tried: Set<(Size, Int)> = Set(),  // a position, and when the track there ended
+}
+
+pub fn Search.new(take rotation: Rotation, start: Lineup) -> Search {
+  Search { rotation, furthest: start }
+}
+
+// Returns a full hour that begins with `start`.
+pub fn Search.find(edit self, start: Lineup, rules: Rules, goal: Goal) -> Lineup? {
+  @furthest = start
+  for sweep in Sweep.all {
+    if @run(sweep, start, rules, goal) is some(found) { return found }
+    if sweep is :whole and @work_left > 0 { break }
+  }
+
+  none
+}
+
+fn Search.run(edit self, sweep: Sweep, start: Lineup, rules: Rules, goal: Goal) -> Lineup? {
+  @sweep = sweep
+
+  // Busy stations often can't spare each other, and that costs nobody an hour.
+  @work_left = if goal.spares_younger { sweep.work / 20 } else { sweep.work }
+  @ends_tried = Set()
+  @rotation.start_from(start)
+
+  var lineup = copy start
+  if @complete(edit lineup, rules, goal, sweep.departures) { lineup } else { none }
+}
+
+// Fills the rest of the hour, or else leaves it as it was and returns false.
+fn Search.complete(
+  edit self,
+  edit lineup: Lineup,
+  rules: Rules,
+  goal: Goal,
+  departures: Size,
+) -> Bool {
+  if lineup.is_full() { return true }
+
+  position = lineup.plays.size
+  var tried = 0
+  for overrides in [false, true] {
+    if overrides and (goal.spares_younger or not rules.rivals.has_younger()) { break }
+
+    var walk = Walk(rules.clock.slot(position))
+    while @rotation.next(edit walk) is some(index) {
+      if tried > 0 and not @may_depart(tried, departures) { return false }
+
+      song = rules.songs[index]
+      ending = (position, lineup.end() + song.seconds)
+      @work_left -= work_per_glance
+      if @ends_tried.has(ending) { continue }
+
+      @work_left -= work_per_check + position
+      if not rules.may_add(song, lineup, overrides) { continue }
+      if not @sweep.repeats_times { @ends_tried.add(ending) }
+
+      left = if tried > 0 { departures - 1 } else { departures }
+      if @complete_after(song, edit lineup, rules, goal, left) { return true }
+      tried += 1
+    }
+  }
+
+  if lineup.end() > @furthest.end() { @furthest = lineup }
+  false
+}
+
+fn Search.complete_after(
+  edit self,
+  song: Song,
+  edit lineup: Lineup,
+  rules: Rules,
+  goal: Goal,
+  departures: Size,
+) -> Bool {
+  @rotation.add(lineup.next_play(song))
+  lineup.push(song)
+  if @complete(edit lineup, rules, goal, departures) { return true }
+
+  lineup.truncate(lineup.plays.size - 1)
+  @rotation.take_back(song)
+  false
+}
+
+fn Search.may_depart(self, tried: Int, departures: Size) -> Bool {
+  departures > 0 and tried < @sweep.songs_per_slot and @work_left > 0
+}
+
+// Whether the song may come next, and does or doesn't override a younger session's hold.
+fn Rules.may_add(self, song: Song, lineup: Lineup, overrides: Bool) -> Bool {
+  play = lineup.next_play(song)
+  @clock.fits(song, lineup.plays.size)
+    and @rivals.leave_free(play, lineup, spares_younger: false)
+    and @rivals.overrides(play) == overrides
+}
