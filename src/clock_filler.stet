@@ -3,12 +3,13 @@ import ./board { Block, Board }
 import ./clocks { HourClock }
 import ./filler { Filled, Stuck, examples_when_stuck }
 import ./lineup { Lineup }
+import ./plays { Play }
 import ./rivals { Rivals }
 import ./rotation { Rotation, Walk }
-import ./search { Goal, Rules, Search }
+import ./search { Goal, Keeper, Rules, Search }
 import ./songs { Song }
 
-// Keeps the tracks of `draft` up to the first that has to change, and chooses the rest by rotation.
+// Keeps the tracks of `draft` that can stay in their slots, and fills the others by rotation.
 // `history` is the station's earlier hours, oldest first.
 pub fn fill(
   draft: Lineup,
@@ -18,13 +19,14 @@ pub fn fill(
   board: Board,
 ) -> Filled {
   start = intact_part(draft, clock, board)
-  rules = Rules { clock, songs, rivals: Rivals(board) }
+  rules = Rules { clock, songs, rivals: Rivals(board), keepers: find_keepers(draft, clock, board) }
   var search = Search(Rotation(draft.station, draft.hour, clock, songs, history), start)
   lineup = find_hour(edit search, start, rules)
     else fail dead_end(copy search.furthest, edit search.rotation, rules, board)
-  Filled { passed_over: explain(lineup, start, edit search.rotation, rules, board), lineup }
+  Filled { passed_over: explain(lineup, edit search.rotation, rules, board), lineup }
 }
 
+// Returns the tracks before the first that has to change.
 fn intact_part(draft: Lineup, clock: HourClock, board: Board) -> Lineup {
   var lineup = Lineup(draft.station, draft.hour)
   for position, play in draft.plays {
@@ -36,38 +38,78 @@ fn intact_part(draft: Lineup, clock: HourClock, board: Board) -> Lineup {
   lineup
 }
 
-// Younger sessions' holds are spared if they can be, but never cost this one its hour.
-fn find_hour(edit search: Search, start: Lineup, rules: Rules) -> Lineup? {
-  if rules.rivals.has_younger() {
-    if search.find(start, rules, Goal { spares_younger: true }) is some(found) { return found }
+fn find_keepers(draft: Lineup, clock: HourClock, board: Board) -> List<Keeper> {
+  var keepers = List<Keeper>(), staying = List<Play>()
+  for position, play in draft.plays {
+    if clock.fits(play.song, position) and board.find_block(play, draft.station, staying) is none {
+      keepers.push(Keeper { position, song: play.song })
+      staying.push(play)
+    }
   }
 
-  search.find(start, rules, Goal { spares_younger: false })
+  keepers
 }
 
-// Returns the first reason for each song that was ahead of a chosen one, and was blocked.
-fn explain(
-  lineup: Lineup,
+// Returns an hour that drops as few keepers as it can.
+fn find_hour(edit search: Search, start: Lineup, rules: Rules) -> Lineup? {
+  if rules.keepers.size > start.plays.size {
+    if find_dropping(0, edit search, start, rules) is some(found) { return found }
+  }
+
+  var best = try find_dropping(rules.keepers.size, edit search, start, rules)
+  while rules.count_dropped(best) > 1 {
+    best = find_dropping(rules.count_dropped(best) - 1, edit search, start, rules) else break
+  }
+
+  best
+}
+
+// Younger sessions' holds are spared if they can be, but never cost this one a track.
+fn find_dropping(
+  keepers_to_drop: Size,
+  edit search: Search,
   start: Lineup,
-  edit rotation: Rotation,
   rules: Rules,
-  board: Board,
-) -> List<Block> {
-  var blocks = List<Block>(), explained = Set<Size>()
-  rotation.start_from(start)
-  for position in start.plays.size..lineup.plays.size {
-    chosen = lineup.plays[position]
-    var walk = Walk(rules.clock.slot(position))
-    while rotation.next(edit walk) is some(index) and rules.songs[index].id != chosen.song.id {
-      if explained.has(index) { continue }
-      blocks.push(filler.find_reason(rules.songs[index], position, lineup, board) else continue)
-      explained.add(index)
+) -> Lineup? {
+  if rules.rivals.has_younger() {
+    if search.find(start, rules, Goal { keepers_to_drop, spares_younger: true }) is some(found) {
+      return found
+    }
+  }
+
+  search.find(start, rules, Goal { keepers_to_drop, spares_younger: false })
+}
+
+// Returns a reason for each keeper that was replaced, and the first for each song that was ahead of
+// a chosen one and was blocked.
+fn explain(lineup: Lineup, edit rotation: Rotation, rules: Rules, board: Board) -> List<Block> {
+  kept = rules.keepers
+    .filter(keeper => lineup.has_at(keeper.position, keeper.song))
+    .map(keeper => lineup.plays[keeper.position])
+  var blocks = List<Block>(), displaced = List<Block>(), explained = Set<Size>()
+  rotation.start_from(Lineup(lineup.station, lineup.hour))
+  for position, chosen in lineup.plays {
+    if not kept.has(chosen) {
+      if rules.keeper_at(position) is some(keeper)
+          and filler.find_reason(keeper.song, position, lineup, kept, board) is some(block) {
+        displaced.push(block)
+      }
+
+      var walk = Walk(rules.clock.slot(position))
+      while rotation.next(edit walk) is some(index) and rules.songs[index].id != chosen.song.id {
+        if explained.has(index) { continue }
+        blocks.push(
+          filler.find_reason(rules.songs[index], position, lineup, kept, board) else continue
+        )
+        explained.add(index)
+      }
     }
 
     rotation.add(chosen)
   }
 
-  blocks
+  // A session keeps each song's last reason, which for a keeper should be about its own slot.
+  blocks + displaced
 }
 
 fn dead_end(furthest: Lineup, edit rotation: Rotation, rules: Rules, board: Board) -> Stuck {

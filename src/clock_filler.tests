@@ -94,3 +94,66 @@ test "a fill that's stuck names the slot, and only that category's songs" {
     and examples.map(block => block.wanted.song) == songs[30..40]
   expect fill_in_order("soul", songs) fails Stuck { examples: [], .. }
 }
+
+test "a lost or misfitting track is replaced in its slot, by a song that isn't a later track" {
+  songs = category("hit", 5, 12) + category("gold", 2, 12)
+  (first, board) =
+    each((songs[0], held(1, 9, [songs[0]])), (song("x", "Xi", 12), held(9, 9, [songs[0]])))
+  filled = fill_in_order("hit gold", songs, board, [first, songs[6], songs[1], songs[5], songs[2]])
+  expect ids(filled) == "hit3 gold1 hit1 gold0 hit2"
+  expect reasons(filled) == "hit0:pop hit1:rock hit2:rock"
+}
+
+// Pop has Cy until 09:10 and from 09:50, so c can only be on from 09:20 to 09:40.
+fn cy_at_both_ends() -> Board {
+  held(1, 9, [song("x", "Cy", 10), song("y", "Yo", 40), song("z", "Cy", 10)])
+}
+
+test "a replacement lets the later tracks stay, though it's the last of its category" {
+  (c, d) = (tagged("c", "Cy", 20, "gold"), tagged("d", "Di", 20, "soul"))
+  songs = category("hit", 300, each(19, 21, 45, 60))
+    + [tagged("fits", "Ed", 20, "hit"), c, d]
+    + category("gold", 2, 20)
+  draft = [song("old", "Ada", 20), c, d]
+  expect ids(fill_in_order("hit gold soul", songs, cy_at_both_ends(), draft)) == "fits c d"
+}
+
+test "a track that can't stay is replaced too, and as many as possible are kept" {
+  (c, d) = (tagged("c", "Cy", 20, "gold"), tagged("d", "Di", 20, "soul"))
+  songs = [tagged("long", "Ed", 45, "hit"), tagged("short", "Flo", 25, "hit"), c, d][..]
+    + category("gold", 1, 20)
+  filled = fill_in_order("hit gold soul", songs, cy_at_both_ends(), [song("old", "Ada", 20), c, d])
+  expect ids(filled) == "short gold0 d"
+  expect filled.passed_over.last() is some(block)
+    and block.wanted.song == c
+    and block.wanted.start == at(9).start() + 25 * 60
+}
+
+test "a track that's pushed past the hour is dropped" {
+  songs = category("hit", 1, 45) + category("gold", 2, 20)
+  filled =
+    fill_in_order("hit gold gold", songs, draft: [song("old", "Ada", 20), songs[2], songs[1]])
+  expect ids(filled) == "hit0 gold1" and reasons(filled) == ""
+}
+
+test "a younger session's song is taken if only that lets a later track stay" {
+  songs = [
+    tagged("long", "Ed", 60, "hit"),
+    tagged("theirs", "Flo", 30, "hit"),
+    tagged("g", "Gus", 30, "gold"),
+  ]
+  draft = [song("old", "Ada", 30), songs[2]]
+  expect ids(fill_in_order("hit gold", songs, held(9, 9, [songs[1]]), draft)) == "theirs g"
+}
+
+test "every other track is replaced, when the longest rested songs are those that stay" {
+  songs = category("hit", 60, 4)
+  draft = List.filled_by(15, i => if i % 2 == 0 {
+    song("old{i}", "Old {i}", 4)
+  } else {
+    songs[7 - i / 2]
+  })
+
+  expect ids(fill_in_order("hit", songs, draft: draft))
+    == "hit0 hit7 hit8 hit6 hit9 hit5 hit10 hit4 hit11 hit3 hit12 hit2 hit13 hit1 hit14"
+}

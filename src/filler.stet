@@ -224,13 +224,22 @@ fn ends_well(seconds_left: Int) -> Bool {
 }
 
 fn explain(song: Song, position: Size, lineup: Lineup, board: Board) -> Block {
-  find_reason(song, position, lineup, board) else panic("the index holds only the board's plays")
+  find_reason(song, position, lineup, [], board)
+    else panic("the index holds only the board's plays")
 }
 
 // Returns a choice that kept this song from that position, once the tracks before it were chosen.
-pub fn find_reason(song: Song, position: Size, lineup: Lineup, board: Board) -> Block? {
+// `kept` are the hour's tracks that were there from the start.
+pub fn find_reason(
+  song: Song,
+  position: Size,
+  lineup: Lineup,
+  kept: [Play],
+  board: Board,
+) -> Block? {
   start = lineup.plays[position].start
   play = Play { song, start, end: min(start + song.seconds, lineup.hour.end()) }
   board.find_block(play, lineup.station, lineup.plays[..position])
     else board.find_younger_hold(play)
+    else board.find_block(play, lineup.station, kept)
 }

@@ -1076,3 +1076,27 @@ test "stations that share a category never share a song, when they fill at once"
     },
   )
 }
+
+test "fill replaces a lost track and a misfit in their slots, and only explains the lost one"
+    with scenarios {
+  songs = hits_and_golds + "e,Sun,Ed,20:00,hit\nf,Sky,Flo,20:00,soul\n"
+  with_clocks(hit_and_gold, songs, () => {
+    (pop, rock) = (open_session("pop"), open_session("rock"))
+    add_all(rock, "a b c")
+    add_all(pop, "a")
+    set_clocks(`{"station":"rock","slots":["hit","soul"]}`)
+    expect say(rock, "fill") == """
+      1  09:00:00  20:00  e  Sun  Ed   [hit]
+      2  09:20:00  20:00  f  Sky  Flo  [soul]
+      3  09:40:00  20:00  c  Six  Cy   [hit]   (faded from 25:00)
+
+      """
+    expect say(rock, "commit").ends_with("""
+      (faded from 25:00)
+      Passed over:
+        a "One" by Ada at 09:00:00: pop plays it at 09:00:00-09:20:00 (held by older session 1)
+      A hold is provisional, so its station may have chosen another song since.
+
+      """)
+  })
+}

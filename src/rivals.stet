@@ -5,7 +5,7 @@ import ./plays { Gaps, Play, clash }
 
 // The rest of the group's plays: those that block this session, and those that it may override.
 pub type Rivals {
-  gaps: Gaps,
+  pub readonly gaps: Gaps,
   blocking: PlayIndex = PlayIndex {},
   younger: PlayIndex = PlayIndex {},
 }

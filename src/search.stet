@@ -1,5 +1,5 @@
-// Looks for an hour under a clock. Each slot takes the longest rested song that's free, and only
-// takes the next if that leads to no hour.
+// Looks for an hour under a clock. Each slot keeps its track if it can. Otherwise it takes the
+// longest rested song that's free, and only takes the next if that doesn't lead to the goal.
 import ./board { Board }
 import ./clocks { HourClock }
 import ./lineup { Lineup }
@@ -8,9 +8,12 @@ import ./rotation { Rotation, Walk }
 import ./songs { Song }
 
 // What stays the same throughout a search.
-pub data Rules { clock: HourClock, songs: [Song], rivals: Rivals }
+pub data Rules { clock: HourClock, songs: [Song], rivals: Rivals, keepers: List<Keeper> }
 
-pub data Goal { spares_younger: Bool }
+// A track of the draft that could stay, were it not for the tracks before it that have to change.
+pub data Keeper { position: Size, song: Song }
+
+pub data Goal { keepers_to_drop: Size, spares_younger: Bool }
 
 // Work is counted in units of about one comparison of two plays.
 const work_per_glance = 5
@@ -71,9 +74,16 @@ fn Search.complete(
   goal: Goal,
   departures: Size,
 ) -> Bool {
+  spare_drops = goal.keepers_to_drop - rules.count_dropped(lineup)
+  @work_left -= rules.keepers.size
+  if spare_drops < 0 { return false }
   if lineup.is_full() { return true }
 
   position = lineup.plays.size
+  if rules.keeper_at(position) is some(kept) and rules.may_add(kept.song, lineup) {
+    return @complete_after(kept.song, edit lineup, rules, goal, departures)
+  }
+
   var tried = 0
   for overrides in [false, true] {
     if overrides and (goal.spares_younger or not rules.rivals.has_younger()) { break }
@@ -87,8 +97,10 @@ fn Search.complete(
       @work_left -= work_per_glance
       if @ends_tried.has(ending) { continue }
 
-      @work_left -= work_per_check + position
-      if not rules.may_add(song, lineup, overrides) { continue }
+      @work_left -= work_per_check + position + rules.keepers.size
+      if not rules.may_add(song, lineup) { continue }
+      if rules.rivals.overrides(lineup.next_play(song)) != overrides { continue }
+      if rules.count_doomed(song, lineup) > spare_drops { continue }
       if not @sweep.repeats_times { @ends_tried.add(ending) }
 
       left = if tried > 0 { departures - 1 } else { departures }
@@ -122,10 +134,31 @@ fn Search.may_depart(self, tried: Int, departures: Size) -> Bool {
   departures > 0 and tried < @sweep.songs_per_slot and @work_left > 0
 }
 
-// Whether the song may come next, and does or doesn't override a younger session's hold.
-fn Rules.may_add(self, song: Song, lineup: Lineup, overrides: Bool) -> Bool {
-  play = lineup.next_play(song)
+fn Rules.may_add(self, song: Song, lineup: Lineup) -> Bool {
   @clock.fits(song, lineup.plays.size)
-    and @rivals.leave_free(play, lineup, spares_younger: false)
-    and @rivals.overrides(play) == overrides
+    and @rivals.leave_free(lineup.next_play(song), lineup, spares_younger: false)
+}
+
+pub fn Rules.keeper_at(self, position: Size) -> read Keeper? {
+  @keepers.first_where(keeper => keeper.position == position)
+}
+
+// Counts the keepers that have been replaced, or pushed past the end of the hour.
+pub fn Rules.count_dropped(self, lineup: Lineup) -> Size {
+  @keepers.count(keeper => {
+    if lineup.plays.get(keeper.position) is some(play) {
+      play.song.id != keeper.song.id
+    } else {
+      lineup.is_full()
+    }
+  })
+}
+
+// Counts the later keepers that couldn't start anywhere after this song. The longest rested songs
+// are often those keepers themselves, and the search would be slow to find that out.
+fn Rules.count_doomed(self, song: Song, lineup: Lineup) -> Size {
+  time_after = max(lineup.seconds_left() - song.seconds, 0)
+  @keepers.count(keeper => {
+    keeper.position > lineup.plays.size and @rivals.gaps.between(song, keeper.song) >= time_after
+  })
 }

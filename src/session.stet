@@ -82,8 +82,11 @@ pub fn Session.fill(edit self, library: Library) -> Board {
   board = @read_board(turn)
   filled = @choose_songs(library, board, turn)
   turn.post_holds(@seat, filled.lineup)
-  @lineup = filled.lineup
   @remember(filled.passed_over)
+
+  // Under a clock, a lost track isn't tried again in its slot.
+  if board.clock is not none { @remember(board.objections(@lineup)) }
+  @lineup = filled.lineup
   board
 }
 
