@@ -1,13 +1,16 @@
 // Chooses songs for an hour that has a clock. A commit checks every track again, on a newer board.
 import ./board { Block, Board }
 import ./clocks { HourClock }
-import ./filler { Filled, Stuck, examples_when_stuck }
+import ./filler { Filled, Stuck, examples_when_stuck, longest_fade_seconds }
 import ./lineup { Lineup }
 import ./plays { Play }
 import ./rivals { Rivals }
 import ./rotation { Rotation, Walk }
 import ./search { Goal, Keeper, Rules, Search }
 import ./songs { Song }
+
+// Only this many tracks at the end of the hour may leave the rotation for the sake of its ending.
+const closing_tracks = 4
 
 // Keeps the tracks of `draft` that can stay in their slots, and fills the others by rotation.
 // `history` is the station's earlier hours, oldest first.
@@ -21,8 +24,9 @@ pub fn fill(
   start = intact_part(draft, clock, board)
   rules = Rules { clock, songs, rivals: Rivals(board), keepers: find_keepers(draft, clock, board) }
   var search = Search(Rotation(draft.station, draft.hour, clock, songs, history), start)
-  lineup = find_hour(edit search, start, rules)
+  found = find_hour(edit search, start, rules)
     else fail dead_end(copy search.furthest, edit search.rotation, rules, board)
+  lineup = find_better_ending(found, edit search, start, rules) else found
   Filled { passed_over: explain(lineup, edit search.rotation, rules, board), lineup }
 }
 
@@ -78,6 +82,25 @@ fn find_dropping(
   }
 
   search.find(start, rules, Goal { keepers_to_drop, spares_younger: false })
+}
+
+// If the last track has a long fade, this chooses as few of the last tracks again as will mend
+// that.
+fn find_better_ending(found: Lineup, edit search: Search, start: Lineup, rules: Rules) -> Lineup? {
+  last = try found.plays.last()
+  if last.start + last.song.seconds - last.end <= longest_fade_seconds { return none }
+
+  keepers_to_drop = rules.count_dropped(found)
+  var opening = copy found
+  for _ in 0..closing_tracks {
+    if opening.plays.size <= start.plays.size { break }
+    opening.truncate(opening.plays.size - 1)
+    ends_well_within = opening.plays.size + closing_tracks
+    goal = Goal { keepers_to_drop, spares_younger: true, ends_well_within }
+    if search.run(:by_time, opening, rules, goal) is some(better) { return better }
+  }
+
+  none
 }
 
 // Returns a reason for each keeper that was replaced, and the first for each song that was ahead of

@@ -157,3 +157,30 @@ test "every other track is replaced, when the longest rested songs are those tha
   expect ids(fill_in_order("hit", songs, draft: draft))
     == "hit0 hit7 hit8 hit6 hit9 hit5 hit10 hit4 hit11 hit3 hit12 hit2 hit13 hit1 hit14"
 }
+
+test "the last tracks leave the rotation to end well, but no more of them than have to" {
+  (extra, ending) = each(
+    (tagged("e", "Ed", 5, "hit"), "hit3 hit4 e"),
+    (tagged("e", "Ed", 16, "hit"), "hit3 e"),
+    (tagged("e", "Ed", 27, "hit"), "e"),
+    (tagged("e", "Ed", 12, "hit"), "hit3 hit4 hit5"),
+  )
+  filled = fill_in_order("hit", category("hit", 9, 11) + [extra])
+  expect ids(filled) == "hit0 hit1 hit2 {ending}" and reasons(filled) == ""
+}
+
+test "a fade of 20 seconds is a good ending" {
+  (seconds, chosen) = each((3620, "a"), (3621, "b"))
+  songs = [Song { ..tagged("a", "Ada", 60, "hit"), seconds }, tagged("b", "Bo", 60, "hit")]
+  expect ids(fill_in_order("hit", songs)) == chosen
+}
+
+test "a good ending isn't worth an early track, one that can stay or a younger session's song" {
+  songs = category("hit", 9, 11) + [tagged("e", "Ed", 5, "hit;new"), tagged("f", "Flo", 11, "new")]
+  plain = "hit0 hit1 hit2 hit3 hit4 hit5"
+  expect ids(fill_in_order("hit", songs, held(9, 9, [songs[9]]))) == plain
+  expect ids(fill_in_order("hit", songs, draft: songs[..6])) == plain
+
+  first_slot = [songs[10], tagged("g", "Gus", 5, "new")][..] + category("hit", 9, 11)
+  expect ids(fill_in_order("new hit hit hit hit hit", first_slot)) == "f hit0 hit1 hit2 hit3 hit4"
+}

@@ -16,7 +16,7 @@ const attempts = 30
 
 // A good ending fades no more than this from its last track, and doesn't leave that track less
 // than the shortest slot.
-const longest_fade_seconds = 20
+pub const longest_fade_seconds = 20
 const shortest_slot_seconds = 180
 
 pub const examples_when_stuck = 10

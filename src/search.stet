@@ -2,6 +2,7 @@
 // longest rested song that's free, and only takes the next if that doesn't lead to the goal.
 import ./board { Board }
 import ./clocks { HourClock }
+import ./filler { longest_fade_seconds }
 import ./lineup { Lineup }
 import ./rivals { Rivals }
 import ./rotation { Rotation, Walk }
@@ -13,7 +14,18 @@ pub data Rules { clock: HourClock, songs: [Song], rivals: Rivals, keepers: List<
 // A track of the draft that could stay, were it not for the tracks before it that have to change.
 pub data Keeper { position: Size, song: Song }
 
-pub data Goal { keepers_to_drop: Size, spares_younger: Bool }
+pub data Goal {
+  keepers_to_drop: Size,
+  spares_younger: Bool,
+  ends_well_within: Size? = none,  // this many tracks in all
+}
+
+// Whether the goal can still be met if this song comes next, as far as its length goes.
+fn Goal.has_time_for(self, song: Song, lineup: Lineup) -> Bool {
+  tracks = @ends_well_within else return true
+  left = lineup.seconds_left() - song.seconds
+  if left > 0 { lineup.plays.size + 1 < tracks } else { -left <= longest_fade_seconds }
+}
 
 // Work is counted in units of about one comparison of two plays.
 const work_per_glance = 5
@@ -24,11 +36,11 @@ const unlimited = 1 << 48
 // The first sweep tries every hour, if there are few. If it runs out of work near the dead end, the
 // next two reach a cause that lies further back, and the last reaches each time that a track could
 // start at. The others wait meanwhile, so each stops turning back once it has done its work.
-table Sweep | departures: Size | songs_per_slot: Size | repeats_times: Bool | work: Int {
-  whole     | unlimited        | unlimited            | true                | 5_000_000
-  one_slot  | 1                | 500                  | true                | 5_000_000
-  few_slots | 4                | 3                    | true                | 5_000_000
-  by_time   | unlimited        | unlimited            | false               | 50_000_000
+pub table Sweep | departures: Size | songs_per_slot: Size | repeats_times: Bool | work: Int {
+  whole         | unlimited        | unlimited            | true                | 5_000_000
+  one_slot      | 1                | 500                  | true                | 5_000_000
+  few_slots     | 4                | 3                    | true                | 5_000_000
+  by_time       | unlimited        | unlimited            | false               | 50_000_000
 }
 
 pub type Search {
@@ -54,7 +66,7 @@ pub fn Search.find(edit self, start: Lineup, rules: Rules, goal: Goal) -> Lineup
   none
 }
 
-fn Search.run(edit self, sweep: Sweep, start: Lineup, rules: Rules, goal: Goal) -> Lineup? {
+pub fn Search.run(edit self, sweep: Sweep, start: Lineup, rules: Rules, goal: Goal) -> Lineup? {
   @sweep = sweep
 
   // Busy stations often can't spare each other, and that costs nobody an hour.
@@ -81,7 +93,8 @@ fn Search.complete(
 
   position = lineup.plays.size
   if rules.keeper_at(position) is some(kept) and rules.may_add(kept.song, lineup) {
-    return @complete_after(kept.song, edit lineup, rules, goal, departures)
+    return goal.has_time_for(kept.song, lineup)
+      and @complete_after(kept.song, edit lineup, rules, goal, departures)
   }
 
   var tried = 0
@@ -95,7 +108,7 @@ fn Search.complete(
       song = rules.songs[index]
       ending = (position, lineup.end() + song.seconds)
       @work_left -= work_per_glance
-      if @ends_tried.has(ending) { continue }
+      if not goal.has_time_for(song, lineup) or @ends_tried.has(ending) { continue }
 
       @work_left -= work_per_check + position + rules.keepers.size
       if not rules.may_add(song, lineup) { continue }
