@@ -8,7 +8,7 @@ import ./filler { Stuck }
 import ./folder { Folder, Playlist }
 import ./library { Library }
 import ./plays { Play }
-import ./samples { at }
+import ./samples { at, positions }
 import ./session { Problem, Session }
 import ./songs { Song }
 
@@ -17,17 +17,17 @@ with Fs, Disk, FileInfo, FileControl = FakeDisk.new()
 const song_gap = 50
 const artist_gap = 10
 
-table Tune   | title: Str | artists: Str | minutes: Int {
-  rain       | "Rain"     | "Ada"        | 20
-  rain_live  | "Rain"     | "Ada"        | 30
-  rain_cover | "Rain"     | "Bo"         | 10
-  sun        | "Sun"      | "Ada"        | 10
-  duet       | "Duet"     | "Bo;Cy"      | 25
-  wind       | "Wind"     | "Cy"         | 40
-  snow       | "Snow"     | "Di"         | 35
-  hail       | "Hail"     | "Ed"         | 9
-  fog        | "Fog"      | "Flo;Di"     | 31
-  mist       | "Mist"     | "Gus"        | 61
+table Tune   | title: Str | artists: Str | minutes: Int | categories: Str {
+  rain       | "Rain"     | "Ada"        | 20           | "hit"
+  rain_live  | "Rain"     | "Ada"        | 30           | "gold"
+  rain_cover | "Rain"     | "Bo"         | 10           | "hit;gold"
+  sun        | "Sun"      | "Ada"        | 10           | "gold"
+  duet       | "Duet"     | "Bo;Cy"      | 25           | "hit"
+  wind       | "Wind"     | "Cy"         | 40           | "hit;gold"
+  snow       | "Snow"     | "Di"         | 35           | "gold"
+  hail       | "Hail"     | "Ed"         | 9            | "hit"
+  fog        | "Fog"      | "Flo;Di"     | 31           | "hit;gold"
+  mist       | "Mist"     | "Gus"        | 61           | ""
 }
 
 table Slot | station: Str | hour: Int {
@@ -37,8 +37,15 @@ table Slot | station: Str | hour: Int {
   rock_11  | "rock"       | 11
 }
 
+// A station's clock, for all of its hours.
+table Format | slots: Str {
+  no_clock   | ""
+  hits       | "hit"
+  gold_first | "gold hit"
+}
+
 type Track = Int where 0 <= it <= 2
-type Action = add(Tune) | swap(Track, Tune) | drop(Track) | fill | commit | die
+type Action = add(Tune) | swap(Track, Tune) | drop(Track) | fill | commit | die | set_clock(Format)
 
 // A song, and each minute of the day that it's on the air.
 data Airing { tune: Tune, minutes: List<Int> }
@@ -46,7 +53,17 @@ data Airing { tune: Tune, minutes: List<Int> }
 data Draft { slot: Slot, tunes: List<Tune> }
 
 // `live` is in order of age, oldest first.
-data Model { live: List<Draft> = [], committed: List<Draft> = [] }
+data Model {
+  live: List<Draft> = [],
+  committed: List<Draft> = [],
+  formats: Map<Text, Format> = Map(),
+}
+
+fn Model.fits(self, draft: Draft, track: Int) -> Bool {
+  format = @formats.get(draft.slot.station) else :no_clock
+  slots = format.slots.words().list()
+  slots.is_empty() or draft.tunes[track].categories.split(';').has(slots[track % slots.size])
+}
 
 fn airings(draft: Draft) -> List<Airing> {
   var found = List<Airing>(), minute = 0
@@ -77,6 +94,7 @@ fn Model.is_free(self, airing: Airing, draft: Draft, older: Int) -> Bool {
 fn Model.may_commit(self, index: Int) -> Bool {
   draft = @live[index]
   draft.tunes.sum(tune => tune.minutes) >= 60
+    and positions(draft.tunes.size).all(track => @fits(draft, track))
     and airings(draft).all(airing => @is_free(airing, draft, index))
 }
 
@@ -106,17 +124,38 @@ fn Model.change(edit self, index: Int, action: Action) -> Bool {
   }
 
   after = airings(draft)
+  for track, airing in after {
+    if before.get(track)?.tune != airing.tune and not @fits(draft, track) { return false }
+  }
+
   if not after.all(airing => before.has(airing) or @is_free(airing, draft, index)) { return false }
   @live[index].tunes = after.map(airing => airing.tune)
   true
 }
 
+fn save_group(formats: Map<Text, Format>) {
+  var clocks = List<Text>()
+  for station, format in formats {
+    slots = format.slots.words().map(slot => "\"{slot}\"").join(",")
+    if format is not :no_clock {
+      clocks.push("\{\"station\":\"{station}\",\"slots\":[{slots}]}")
+    }
+  }
+
+  gaps = "\"song_gap_minutes\":{song_gap},\"artist_gap_minutes\":{artist_gap}"
+  io.save(
+    "g/group.json",
+    `{"stations":["rock","pop"],"clocks":[` + clocks.join(",") + "]," + gaps + "}",
+  )
+}
+
 fn new_folder() -> Folder {
   io.make_folders("g")
-  gaps = "\"song_gap_minutes\":{song_gap},\"artist_gap_minutes\":{artist_gap}"
-  io.save("g/group.json", `{"stations":["rock","pop"],` + gaps + "}")
-  rows = Tune.all.map(tune => "{tune.name},{tune.title},{tune.artists},{tune.minutes}:00\n")
-  io.save("g/library.csv", "id,title,artists,length\n" + rows.join(""))
+  save_group(Map())
+  rows = Tune.all.map(
+    tune => "{tune.name},{tune.title},{tune.artists},{tune.minutes}:00,{tune.categories}\n"
+  )
+  io.save("g/library.csv", "id,title,artists,length,categories\n" + rows.join(""))
   Folder("g")
 }
 
@@ -170,6 +209,10 @@ test "sessions agree with the model" (steps: List<(Slot, Action)>) {
     var has_ended = action is :die
     match action {
       :die => {}
+      :set_clock(format) => {
+        model.formats[slot.station] = format
+        save_group(model.formats)
+      }
       :fill => if try_fill(edit sessions[index], library) {
         // The model doesn't say which songs are chosen, only that they have to be fit to commit.
         model.live[index].tunes = tunes_of(sessions[index].lineup.songs())

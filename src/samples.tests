@@ -28,3 +28,5 @@ pub fn clock_of(slots: Str) -> HourClock { HourClock { slots: slots.words().map(
 pub fn board_with(committed: [Lineup] = [], others: [Holds] = []) -> Board {
   Board { session: 5, gaps: Gaps { song: 7200, artist: 600 }, committed, others }
 }
+
+pub fn positions(count: Size) -> List<Size> { List.filled_by(count, i => i) }
