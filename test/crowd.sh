@@ -1,21 +1,24 @@
 #!/bin/sh
 # Twelve stations fill twelve hours across midnight, all at once, from 100,000 songs. The first runs
-# are killed partway. Then awk checks the playlists' gaps, with none of the program's code.
+# are killed partway. Four of the stations have clocks. Then awk checks the playlists' gaps and slots,
+# with none of the program's code.
 set -eu
 
 stations=$(seq -f 'st%g' 12)
 mkdir group
 names=$(printf '"%s",' $stations)
-echo "{\"stations\":[${names%,}],\"song_gap_minutes\":480,\"artist_gap_minutes\":45}" > group/group.json
+clocks=$(printf '{"station":"st%s","slots":["c0","c1","c2"]},' 1 2 3 4)
+echo "{\"stations\":[${names%,}],\"song_gap_minutes\":480,\"artist_gap_minutes\":45,
+  \"clocks\":[${clocks%,}]}" > group/group.json
 
 # Few artists, and a duet in every five songs, so that many choices clash.
 awk 'BEGIN {
   srand(1)
-  print "id,title,artists,length"
+  print "id,title,artists,length,categories"
   for (i = 0; i < 100000; i++) {
     artist = int(rand() * 600)
     guest = i % 5 ? "" : ";A" (artist + 1 + int(rand() * 599)) % 600
-    printf "s%d,T%d,A%d%s,%d:%02d\n", i, i, artist, guest, 2 + rand() * 4, rand() * 60
+    printf "s%d,T%d,A%d%s,%d:%02d,c%d\n", i, i, artist, guest, 2 + rand() * 4, rand() * 60, i % 3
   }
 }' > group/library.csv
 
@@ -51,6 +54,8 @@ done | sort -t, -k2,2 | awk -F, '
 
   {
     start = seconds($2); end = seconds($3); total += end - start
+    track = tracks[$1, substr($2, 1, 13)]++
+    if ($1 ~ /^st[1-4]$/ && substr($4, 2) % 3 != track % 3) { print "wrong slot: " $0; bad = 1 }
     check($4, 480 * 60)
     count = split($6, artists, "; ")
     for (i = 1; i <= count; i++) check(artists[i], 45 * 60)
