@@ -5,15 +5,19 @@ import ./clocks { HourClock }
 import ./hours { Hour, Second }
 import ./lineup { Lineup }
 import ./plays { Play }
-import ./songs { Name, Song, shares_artist }
+import ./songs { Length, Name, Song, shares_artist }
 
 // A song's rest is counted over this many hours before its own.
 pub const hours_remembered = 24
 
+// A song of the library. Its length is repeated here, since a search may go through a whole
+// category for a length, and reading that many songs out of order is slow.
+data Entry { index: Size, seconds: Length, last_start: Second? }
+
 pub type Rotation {
   songs: [Song],
   // each slot's songs, in the order that they have as the hour starts
-  queues: Map<Text, List<Size>>,
+  queues: Map<Text, List<Entry>>,
   this_hour: Airplay = Airplay {},
 }
 
@@ -30,27 +34,23 @@ pub fn Rotation.new(
     for play in lineup.plays { earlier.add(play) }
   }
 
-  var queues = Map.of(clock.slots, slot => (copy slot.match_key, List<Size>()))
+  var queues = Map.of(clock.slots, slot => (copy slot.match_key, List<Entry>()))
   for index, song in songs {
     for category in song.categories {
       edit queue = queues.get(category.match_key) else continue
-      if queue.last() != index { queue.push(index) }
+      if queue.last()?.index == index { continue }
+      queue.push(Entry { index, seconds: song.seconds, last_start: earlier.last_start(song) })
     }
   }
 
   // The seed gives each hour of each station its own order of unplayed songs.
   var rng = random.new(fnv.hash_64("{station} {hour}"))
-  last_starts = songs.map(song => earlier.last_start(song))
   for _, edit queue in queues {
     rng.shuffle(edit queue)
-    queue.sort_by_int(index => order_of(last_starts[index]))
+    queue.sort_by_int(entry => if entry.last_start is some(at) { at } else { -1 })
   }
 
   Rotation { songs, queues }
-}
-
-fn order_of(last_start: Second?) -> Int {
-  if last_start is some(at) { at } else { -1 }
 }
 
 // Counts these tracks as the hour's own, in place of any before.
@@ -70,19 +70,28 @@ pub type Walk { slot: Text, step: Size = 0, replays: List<Size>? = none }
 
 pub fn Walk.new(slot: Name) -> Walk { Walk { slot: slot.match_key } }
 
-// Returns the next longest rested song, as its index in the library. A category can be large, and
-// one of its first few is usually taken, so this doesn't sort it for each track.
-pub fn Rotation.next(self, edit walk: Walk) -> Size? {
+// Returns the next longest rested song, as its index in the library.
+pub fn Rotation.next(self, edit walk: Walk) -> Size? { @next_where(edit walk, _ => true) }
+
+// The same, of the songs whose length passes a test. A category can be large, and one of its first
+// few is usually taken, so this doesn't sort it for each track.
+pub fn Rotation.next_where(self, edit walk: Walk, is_wanted: fn(Length) -> Bool) -> Size? {
   queue = @queues.get(walk.slot) else panic("each of the clock's slots has a queue")
-  while queue.get(walk.step) is some(index) {
+  while queue.get(walk.step) is some(entry) {
     walk.step += 1
-    if @this_hour.last_start(@songs[index]) is none { return index }
+    if is_wanted(entry.seconds) and @this_hour.last_start(@songs[entry.index]) is none {
+      return entry.index
+    }
   }
 
   if walk.replays is none {
-    var played = queue.filter_map(index => (try @this_hour.last_start(@songs[index]), index))
-    played.sort_by_int(((start, _)) => start)
-    walk.replays = played.reversed().map(((_, index)) => index)
+    var played = List<(Second, Size)>()
+    for entry in queue {
+      if not is_wanted(entry.seconds) { continue }
+      played.push((@this_hour.last_start(@songs[entry.index]) else continue, entry.index))
+    }
+
+    walk.replays = played.sorted().reversed().map(((_, index)) => index)
   }
 
   edit replays = walk.replays else return none

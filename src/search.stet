@@ -6,7 +6,7 @@ import ./filler { longest_fade_seconds }
 import ./lineup { Lineup }
 import ./rivals { Rivals }
 import ./rotation { Rotation, Walk }
-import ./songs { Song }
+import ./songs { Length, Song }
 
 // What stays the same throughout a search.
 pub data Rules { clock: HourClock, songs: [Song], rivals: Rivals, keepers: List<Keeper> }
@@ -20,15 +20,15 @@ pub data Goal {
   ends_well_within: Size? = none,  // this many tracks in all
 }
 
-// Whether the goal can still be met if this song comes next, as far as its length goes.
-fn Goal.has_time_for(self, song: Song, lineup: Lineup) -> Bool {
+// Whether the goal can still be met if a song of this length comes next.
+fn Goal.has_time_for(self, seconds: Length, lineup: Lineup) -> Bool {
   tracks = @ends_well_within else return true
-  left = lineup.seconds_left() - song.seconds
+  left = lineup.seconds_left() - seconds
   if left > 0 { lineup.plays.size + 1 < tracks } else { -left <= longest_fade_seconds }
 }
 
 // Work is counted in units of about one comparison of two plays.
-const work_per_glance = 5
+const work_per_glance = 2
 const work_per_check = 50
 
 const unlimited = 1 << 48
@@ -93,7 +93,7 @@ fn Search.complete(
 
   position = lineup.plays.size
   if rules.keeper_at(position) is some(kept) and rules.may_add(kept.song, lineup) {
-    return goal.has_time_for(kept.song, lineup)
+    return goal.has_time_for(kept.song.seconds, lineup)
       and @complete_after(kept.song, edit lineup, rules, goal, departures)
   }
 
@@ -102,19 +102,15 @@ fn Search.complete(
     if overrides and (goal.spares_younger or not rules.rivals.has_younger()) { break }
 
     var walk = Walk(rules.clock.slot(position))
-    while @rotation.next(edit walk) is some(index) {
+    while @next_song(edit walk, lineup, goal) is some(index) {
       if tried > 0 and not @may_depart(tried, departures) { return false }
 
       song = rules.songs[index]
-      ending = (position, lineup.end() + song.seconds)
-      @work_left -= work_per_glance
-      if not goal.has_time_for(song, lineup) or @ends_tried.has(ending) { continue }
-
       @work_left -= work_per_check + position + rules.keepers.size
       if not rules.may_add(song, lineup) { continue }
       if rules.rivals.overrides(lineup.next_play(song)) != overrides { continue }
       if rules.count_doomed(song, lineup) > spare_drops { continue }
-      if not @sweep.repeats_times { @ends_tried.add(ending) }
+      if not @sweep.repeats_times { @ends_tried.add((position, lineup.end() + song.seconds)) }
 
       left = if tried > 0 { departures - 1 } else { departures }
       if @complete_after(song, edit lineup, rules, goal, left) { return true }
@@ -141,6 +137,14 @@ fn Search.complete_after(
   lineup.truncate(lineup.plays.size - 1)
   @rotation.take_back(song)
   false
+}
+
+fn Search.next_song(edit self, edit walk: Walk, lineup: Lineup, goal: Goal) -> Size? {
+  @rotation.next_where(edit walk, seconds => {
+    @work_left -= work_per_glance
+    goal.has_time_for(seconds, lineup)
+      and not @ends_tried.has((lineup.plays.size, lineup.end() + seconds))
+  })
 }
 
 fn Search.may_depart(self, tried: Int, departures: Size) -> Bool {
