@@ -1,6 +1,7 @@
 // Chooses songs for an hour that has a clock. A commit checks every track again, on a newer board.
 import ./board { Block, Board }
 import ./clocks { HourClock }
+import ./credits { has_one_reading }
 import ./filler { Filled, Stuck, examples_when_stuck, longest_fade_seconds }
 import ./lineup { Lineup }
 import ./plays { Play }
@@ -21,6 +22,35 @@ pub fn fill(
   history: [Lineup],
   board: Board,
 ) -> Filled {
+  proved require board.clock == clock
+  claim if succeeds {
+    result.lineup.is_full()
+      and result.lineup.station == draft.station
+      and result.lineup.hour == draft.hour
+      and board.allows_all(result.lineup)
+      and board.fits_all(result.lineup)
+  }
+
+  claim if succeeds and draft.has_one_reading() and every song in songs { has_one_reading(song) } {
+    result.lineup.has_one_reading()
+  }
+
+  // Each reason names a real choice, which really clashes.
+  claim if succeeds {
+    every block in result.passed_over { board.bears_out(block, draft.station, result.lineup.plays) }
+  }
+
+  claim if fails Stuck { examples, .. } {
+    any tried: Lineup {
+      every block in examples { board.bears_out(block, tried.station, tried.plays) }
+    }
+  }
+
+  // A draft that still fits and is allowed keeps all of its tracks, whatever younger sessions hold.
+  claim if succeeds and board.allows_all(draft) and board.fits_all(draft) {
+    draft.plays.is_prefix_of(result.lineup.plays)
+  }
+
   start = intact_part(draft, clock, board)
   rules = Rules { clock, songs, rivals: Rivals(board), keepers: find_keepers(draft, clock, board) }
   var search = Search(Rotation(draft.station, draft.hour, clock, songs, history), start)
@@ -32,6 +62,14 @@ pub fn fill(
 
 // Returns the tracks before the first that has to change.
 fn intact_part(draft: Lineup, clock: HourClock, board: Board) -> Lineup {
+  claim result.station == draft.station and result.hour == draft.hour
+  claim result.plays.is_prefix_of(draft.plays)
+  claim board.allows_all(result)
+  claim every position, play in result.plays { clock.fits(play.song, position) }
+  claim if board.clock == clock and board.allows_all(draft) and board.fits_all(draft) {
+    result.plays == draft.plays
+  }
+
   var lineup = Lineup(draft.station, draft.hour)
   for position, play in draft.plays {
     if not clock.fits(play.song, position) { break }
@@ -43,6 +81,10 @@ fn intact_part(draft: Lineup, clock: HourClock, board: Board) -> Lineup {
 }
 
 fn find_keepers(draft: Lineup, clock: HourClock, board: Board) -> List<Keeper> {
+  claim if draft.has_one_reading() {
+    every keeper in result { has_one_reading(keeper.song) }
+  }
+
   var keepers = List<Keeper>(), staying = List<Play>()
   for position, play in draft.plays {
     if clock.fits(play.song, position) and board.find_block(play, draft.station, staying) is none {
@@ -56,6 +98,8 @@ fn find_keepers(draft: Lineup, clock: HourClock, board: Board) -> List<Keeper> {
 
 // Returns an hour that drops as few keepers as it can.
 fn find_hour(edit search: Search, start: Lineup, rules: Rules) -> Lineup? {
+  claim if result is some(found) { found.is_full() and rules.lead_to(start, found) }
+
   if rules.keepers.size > start.plays.size {
     if find_dropping(0, edit search, start, rules) is some(found) { return found }
   }
@@ -87,6 +131,9 @@ fn find_dropping(
 // If the last track has a long fade, this chooses as few of the last tracks again as will mend
 // that.
 fn find_better_ending(found: Lineup, edit search: Search, start: Lineup, rules: Rules) -> Lineup? {
+  proved require rules.lead_to(start, found)
+  claim if result is some(better) { better.is_full() and rules.lead_to(start, better) }
+
   last = try found.plays.last()
   if last.start + last.song.seconds - last.end <= longest_fade_seconds { return none }
 
@@ -106,6 +153,8 @@ fn find_better_ending(found: Lineup, edit search: Search, start: Lineup, rules: 
 // Returns a reason for each keeper that was replaced, and the first for each song that was ahead of
 // a chosen one and was blocked.
 fn explain(lineup: Lineup, edit rotation: Rotation, rules: Rules, board: Board) -> List<Block> {
+  claim every block in result { board.bears_out(block, lineup.station, lineup.plays) }
+
   kept = rules.keepers
     .filter(keeper => lineup.has_at(keeper.position, keeper.song))
     .map(keeper => lineup.plays[keeper.position])
@@ -136,6 +185,8 @@ fn explain(lineup: Lineup, edit rotation: Rotation, rules: Rules, board: Board) 
 }
 
 fn dead_end(furthest: Lineup, edit rotation: Rotation, rules: Rules, board: Board) -> Stuck {
+  claim every block in result.examples { board.bears_out(block, furthest.station, furthest.plays) }
+
   slot = rules.clock.slot(furthest.plays.size)
   rotation.start_from(furthest)
 

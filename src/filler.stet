@@ -237,6 +237,10 @@ pub fn find_reason(
   kept: [Play],
   board: Board,
 ) -> Block? {
+  claim if result is some(block) and every play in kept { lineup.plays.has(play) } {
+    board.bears_out(block, lineup.station, lineup.plays)
+  }
+
   start = lineup.plays[position].start
   play = Play { song, start, end: min(start + song.seconds, lineup.hour.end()) }
   board.find_block(play, lineup.station, lineup.plays[..position])

@@ -54,7 +54,27 @@ fn Group.check_clocks(self) {
   }
 }
 
+spec fn ClockEntry.lists(self, station: Str, hour: Hour) -> Bool {
+  @station == station
+    and @hours is some(hours)
+    and any listed in hours { listed * 3600 == hour.start() % 86_400 }
+}
+
+spec fn Group.is_in_force(self, entry: ClockEntry, station: Str, hour: Hour) -> Bool {
+  entry.lists(station, hour)
+    or (entry.station == station
+      and entry.hours is none
+      and not any other in @clocks { other.lists(station, hour) })
+}
+
 pub fn Group.clock(self, station: Str, hour: Hour) -> HourClock? {
+  claim (result is none) == not any entry in @clocks { @is_in_force(entry, station, hour) }
+  claim if result is some(found) {
+    any entry in @clocks {
+      @is_in_force(entry, station, hour) and entry.slots == found.slots
+    }
+  }
+
   own = @clocks.filter(clock => clock.station == station)
   entry = own.first_where(clock => clock.hours is some(hours) and hours.has(hour.of_day()))
     else try own.first_where(clock => clock.hours is none)

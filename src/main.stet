@@ -34,6 +34,18 @@ claim before folder.Turn.save_playlist(_, playlist) inside Session.commit {
     }
 }
 
+// Each of its tracks has the category of its slot, in the clock that group.json has at that moment.
+claim before folder.Turn.save_playlist(_, playlist) inside Session.commit {
+  last Folder.read_group returned settings
+    and if settings.clock(playlist.lineup.station, playlist.lineup.hour) is some(clock) {
+      every position, play in playlist.lineup.plays {
+        any category in play.song.categories {
+          category.match_key == clock.slots[position % clock.slots.size].match_key
+        }
+      }
+    }
+}
+
 // Each reason that's saved names a choice that's on that board or in that hour, and really clashes.
 claim before folder.Turn.save_playlist(_, playlist) inside Session.commit {
   last Session.read_board returned board and every block in playlist.blocked {
@@ -42,7 +54,8 @@ claim before folder.Turn.save_playlist(_, playlist) inside Session.commit {
 }
 
 // A session posts holds only under its own number and for its own hour. Each one that's new is
-// clear of the board that the same command has just read, in the only turn that it takes.
+// clear of the board that the same command has just read, in the only turn that it takes, and fits
+// its clock.
 claim before folder.Turn.post_holds(_, seat, posted) inside Session.fill, Session.change {
   Folder.take_turn.calls.size == 1
     and last Session.read_board(work, _) returned board
@@ -51,6 +64,9 @@ claim before folder.Turn.post_holds(_, seat, posted) inside Session.fill, Sessio
     and posted.hour == work.lineup.hour
     and every play in posted.plays {
       work.lineup.plays.has(play) or board.allows(play, posted.plays)
+    }
+    and every position, play in posted.plays {
+      work.lineup.has_at(position, play.song) or board.fits(play.song, position)
     }
 }
 

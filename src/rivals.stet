@@ -20,7 +20,11 @@ pub spec fn Rivals.covers(self, board: Board) -> Bool {
 }
 
 pub spec fn Rivals.allow(self, play: Play, own: Lineup) -> Bool {
-  is_clear_of(play, own, @gaps) and every other in @blocking.plays { not clash(play, other, @gaps) }
+  is_clear_of(play, own, @gaps) and @leave_clear(play)
+}
+
+pub spec fn Rivals.leave_clear(self, play: Play) -> Bool {
+  every other in @blocking.plays { not clash(play, other, @gaps) }
 }
 
 pub fn Rivals.new(board: Board) -> Rivals {

@@ -1,9 +1,10 @@
 // Looks for an hour under a clock. Each slot keeps its track if it can. Otherwise it takes the
 // longest rested song that's free, and only takes the next if that doesn't lead to the goal.
-import ./board { Board }
 import ./clocks { HourClock }
+import ./credits { has_one_reading }
 import ./filler { longest_fade_seconds }
 import ./lineup { Lineup }
+import ./plays { clash }
 import ./rivals { Rivals }
 import ./rotation { Rotation, Walk }
 import ./songs { Length, Song }
@@ -13,6 +14,25 @@ pub data Rules { clock: HourClock, songs: [Song], rivals: Rivals, keepers: List<
 
 // A track of the draft that could stay, were it not for the tracks before it that have to change.
 pub data Keeper { position: Size, song: Song }
+
+pub spec fn Rules.have_one_reading(self) -> Bool {
+  (every song in @songs { has_one_reading(song) })
+    and every keeper in @keepers { has_one_reading(keeper.song) }
+}
+
+// Whether `longer` is `start` and then only tracks that fit and are free.
+pub spec fn Rules.lead_to(self, start: Lineup, longer: Lineup) -> Bool {
+  longer.station == start.station
+    and longer.hour == start.hour
+    and start.plays.is_prefix_of(longer.plays)
+    and every position in start.plays.size..longer.plays.size {
+      play = longer.plays[position]
+      @clock.fits(play.song, position)
+        and @rivals.leave_clear(play)
+        and (every earlier in 0..position { not clash(play, longer.plays[earlier], @rivals.gaps) })
+        and if @have_one_reading() { has_one_reading(play.song) }
+    }
+}
 
 pub data Goal {
   keepers_to_drop: Size,
@@ -57,6 +77,8 @@ pub fn Search.new(take rotation: Rotation, start: Lineup) -> Search {
 
 // Returns a full hour that begins with `start`.
 pub fn Search.find(edit self, start: Lineup, rules: Rules, goal: Goal) -> Lineup? {
+  claim if result is some(found) { found.is_full() and rules.lead_to(start, found) }
+
   @furthest = start
   for sweep in Sweep.all {
     if @run(sweep, start, rules, goal) is some(found) { return found }
@@ -67,6 +89,8 @@ pub fn Search.find(edit self, start: Lineup, rules: Rules, goal: Goal) -> Lineup
 }
 
 pub fn Search.run(edit self, sweep: Sweep, start: Lineup, rules: Rules, goal: Goal) -> Lineup? {
+  claim if result is some(found) { found.is_full() and rules.lead_to(start, found) }
+
   @sweep = sweep
 
   // Busy stations often can't spare each other, and that costs nobody an hour.
@@ -86,6 +110,12 @@ fn Search.complete(
   goal: Goal,
   departures: Size,
 ) -> Bool {
+  claim if result {
+    lineup.is_full() and rules.lead_to(old lineup, lineup)
+  } else {
+    lineup == old lineup
+  }
+
   spare_drops = goal.keepers_to_drop - rules.count_dropped(lineup)
   @work_left -= rules.keepers.size
   if spare_drops < 0 { return false }
@@ -130,6 +160,16 @@ fn Search.complete_after(
   goal: Goal,
   departures: Size,
 ) -> Bool {
+  proved require not lineup.is_full()
+    and rules.clock.fits(song, lineup.plays.size)
+    and rules.rivals.allow(lineup.next_play(song), lineup)
+    and if rules.have_one_reading() { has_one_reading(song) }
+  claim if result {
+    lineup.is_full() and rules.lead_to(old lineup, lineup)
+  } else {
+    lineup == old lineup
+  }
+
   @rotation.add(lineup.next_play(song))
   lineup.push(song)
   if @complete(edit lineup, rules, goal, departures) { return true }

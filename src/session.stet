@@ -65,12 +65,19 @@ pub fn Session.fill(edit self, library: Library) -> Board {
     Turn.post_holds(_, _, @lineup) returned _ and may_commit(@lineup, result)
   }
 
-  claim if succeeds and result.allows_all(old @lineup) {
+  claim if succeeds and result.allows_all(old @lineup) and result.fits_all(old @lineup) {
     (old @lineup).plays.is_prefix_of(@lineup.plays)
   }
 
-  // Each track stays or gets a reason, and no song's reason is forgotten.
-  claim if succeeds {
+  // Each track stays or gets a reason, and no song's reason is forgotten. A clock can also remove a
+  // track that clashed with nothing, so there only a lost track is sure to get one.
+  claim if succeeds and result.clock is not none {
+    every play in (old @lineup).plays {
+      result.allows(play, (old @lineup).plays) or @blocked.has(play.song.id)
+    }
+  }
+
+  claim if succeeds and result.clock is none {
     every play in (old @lineup).plays {
       @lineup.plays.any(kept => kept.song == play.song) or @blocked.has(play.song.id)
     }
@@ -91,6 +98,18 @@ pub fn Session.fill(edit self, library: Library) -> Board {
 }
 
 fn Session.choose_songs(self, library: Library, board: Board, turn: Turn) -> Filled {
+  claim if succeeds {
+    may_commit(result.lineup, board) and is_same_slot(result.lineup, @lineup)
+  }
+
+  claim if succeeds and board.allows_all(@lineup) and board.fits_all(@lineup) {
+    @lineup.plays.is_prefix_of(result.lineup.plays)
+  }
+
+  claim if succeeds and board.clock is none {
+    every play in @lineup.plays { result.accounts_for(play.song) }
+  }
+
   clock = board.clock else return filler.fill(@lineup, library.songs, board)
 
   // A damaged playlist that could clash has already stopped the board from being read.
@@ -235,6 +254,10 @@ pub fn Session.commit(self) -> Playlist {
   claim if fails Problem.tracks_lost(lost) {
     last Session.read_board returned board
       and every block in lost { board.bears_out(block, @lineup.station, @lineup.plays) }
+  }
+
+  claim if fails Problem.misfit(_) {
+    last Session.read_board returned board and not board.fits_all(@lineup)
   }
 
   // A song that's left out keeps its reason, if that's still true.
