@@ -97,8 +97,8 @@ None.
   keep as many later tracks in their slots as it can, to spare younger holds, and to end well.
 - It only changes the last four tracks to end well, and only if that brings the fade down to 20 seconds.
   It never gives up a track that can stay, or takes a younger session's choice, for that.
-- A track that fits and can stay where it is is never replaced, even to escape a dead end. If two of the
-  hour's own tracks clash, the earlier one stays.
+- Under a clock, a track that fits and wasn't lost stays in its slot if it's free once the earlier ones
+  are chosen, even at a dead end. If two of the hour's own tracks clash, the earlier one stays.
 - Under a clock, "Passed over" has the songs that were ahead in the rotation and were blocked, which
   may be by a later track that was kept. Not fitting is never a reason there.
 - A symbolic link that leads out of the group's folder is refused, even for library.csv.
