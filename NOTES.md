@@ -1,7 +1,9 @@
 # Notes
 
 ## Open questions about the spec
-None.
+- Should a repeat be let off the clock of the hour that it goes into? Its ticket names neither clocks nor
+  gaps, so rules 1, 2 and 10 stand, and a repeat that would break one is refused. Playlists don't save
+  categories, so under a clock that includes any repeat of a track whose library row has gone.
 
 ## Rules that must always hold
 1. A listener who flips between committed playlists never hears a song again within the song gap, or
@@ -22,6 +24,9 @@ None.
 10. Every track of a committed hour fits the clock as it stood at that commit.
 11. No clock or rotation gets a song past the gaps, or past an older session's hold.
 12. An edit or a `fill` that the clock refuses leaves my hour and its holds exactly as they were.
+13. A repeat has exactly the tracks of its original, in the same order, and at the same times past the hour.
+14. Repeating an hour never changes the original.
+15. A repeat that fails prints no playlist, saves none, and leaves nothing held.
 
 ## Other rules
 - A gap runs from the end of one play to the start of the next, on any station, including the same
@@ -101,4 +106,12 @@ None.
   are chosen, even at a dead end. If two of the hour's own tracks clash, the earlier one stays.
 - Under a clock, "Passed over" has the songs that were ahead in the rotation and were blocked, which
   may be by a later track that was kept. Not fitting is never a reason there.
+- A repeat is a new session that holds nothing, so it gives way to every session that's already open.
+- A repeat is checked as a commit is, by today's gaps and TO's clock, and is refused with exit code 1 and a
+  line that names TO. So is one whose original was cut short by hand, and ends in silence.
+- A repeated track has the categories that the library has for its id now, or none if that row has gone.
+  With or without a clock, a library that can't be read stops a repeat, as it does a `fill`.
+- A repeat saves a credit in a title or a name as its original did, and is kept apart from each artist in
+  that credit. A clash that refuses it lists all those artists.
+- As with `fill`, an hour that was repeated stays committed if its playlist then can't be printed.
 - A symbolic link that leads out of the group's folder is refused, even for library.csv.
