@@ -2,6 +2,7 @@
 import json { Json }
 import ./credits
 import ./hours { Hour, Second }
+import ./library { Library }
 import ./plays { Play }
 import ./songs { Song }
 
@@ -81,6 +82,23 @@ pub fn Lineup.without_categories(self) -> Lineup {
   var saved = copy self
   for edit play in saved.plays { play.song.categories = [] }
   saved
+}
+
+// A saved hour, with the categories that the library has for its ids now.
+pub fn Lineup.with_categories(self, library: Library) -> Lineup {
+  var tagged = copy self
+  for edit play in tagged.plays {
+    play.song.categories = library.find(play.song.id)?.categories else []
+  }
+
+  tagged
+}
+
+// The same tracks, at the same times past another hour.
+pub fn Lineup.moved_to(self, hour: Hour) -> Lineup {
+  shift = hour.start() - @hour.start()
+  plays = @plays.map(play => Play { ..play, start: play.start + shift, end: play.end + shift })
+  Lineup { station: @station, hour, plays }
 }
 
 // How this song would be played if it came next.

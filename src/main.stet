@@ -102,6 +102,7 @@ data Options {
 type Command =
   | fill(station: Text, hour: Hour, Fill)  // fill and commit an hour, such as 2027-03-01T09 (UTC)
   | schedule(station: Text, hour: Hour)  // work on an hour by hand, with commands on standard input
+  | repeat(station: Text, from: Hour, to: Hour)  // commit hour TO with the tracks of hour FROM
   | playlist(station: Text, hour: Hour, Show)  // print a committed hour
   | holds  // list the live sessions, and what they hold
   | library  // list the songs
@@ -171,12 +172,28 @@ fn schedule(group: Folder, station: Str, hour: Hour) {
   }
 }
 
+fn repeat_hour(group: Folder, station: Str, from: Hour, to: Hour) {
+  playlist = {
+    session.check_station(group, station)
+    original = committed_playlist(group, station, from)
+    session.repeat(group, original.lineup, to)
+  } catch Problem(problem) {
+    fail Refused { station, hour: to, reason: report.repeat_problem(problem, to) }
+  }
+
+  io.write_stdout(report.playlist(playlist))
+}
+
+fn committed_playlist(group: Folder, station: Str, hour: Hour) -> Playlist {
+  group.find_playlist(station, hour)
+    else fail Refused { station, hour, reason: report.line("the hour isn't committed") }
+}
+
 fn print_playlist(group: Folder, station: Str, hour: Hour, options: Show) {
   // Playout depends on this, and a suspended scheduler can keep the turn for ever.
   claim Folder.take_turn never called
 
-  playlist = group.find_playlist(station, hour)
-    else fail Refused { station, hour, reason: report.line("the hour isn't committed") }
+  playlist = committed_playlist(group, station, hour)
   io.write_stdout(
     if options.csv { report.playlist_csv(playlist.lineup) } else { report.playlist(playlist) }
   )
@@ -191,6 +208,7 @@ fn run(group: Folder, command: Command) {
   match command {
     :fill(station, hour, options) => fill_hours(group, station, hour, options.hours)
     :schedule(station, hour) => schedule(group, station, hour)
+    :repeat(station, from, to) => repeat_hour(group, station, from, to)
     :playlist(station, hour, options) => print_playlist(group, station, hour, options)
     :holds => print_holds(group)
     :library => io.write_stdout(report.library(group.read_library().songs))

@@ -207,6 +207,11 @@ pub fn problem(what: Problem, hour: Hour) -> Text {
   }
 }
 
+// A repeat's tracks can't be changed, so a clash isn't worded as it is for a session's commit.
+pub fn repeat_problem(what: Problem, hour: Hour) -> Text {
+  if what is :tracks_lost(found) { refusal(:blocked(found), hour) } else { problem(what, hour) }
+}
+
 pub fn refusal(why: Refusal, hour: Hour) -> Text {
   match why {
     :hour_is_full => line("the hour is full")

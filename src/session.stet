@@ -32,6 +32,10 @@ pub type Problem =
   | misfit(List<Misfit>)
   | tracks_lost(List<Block>)
 
+pub fn check_station(folder: Folder, station: Str) {
+  if not folder.read_group().stations.any(name => name == station) { fail Problem.unknown_station }
+}
+
 pub fn Session.open(folder: Folder, station: Str, hour: Hour) -> Session {
   claim if succeeds {
     result.lineup.station == station
@@ -40,7 +44,7 @@ pub fn Session.open(folder: Folder, station: Str, hour: Hour) -> Session {
       and every other in earlier { other < result.seat.session }
   }
 
-  if not folder.read_group().stations.any(name => name == station) { fail Problem.unknown_station }
+  check_station(folder, station)
 
   lineup = Lineup(station, hour)
   turn = folder.take_turn()
@@ -271,11 +275,7 @@ pub fn Session.commit(self) -> Playlist {
 
   turn = @folder.take_turn()
   board = @read_board(turn)
-  misfits = board.misfits(@lineup)
-  if not misfits.is_empty() { fail Problem.misfit(misfits) }
-  objections = board.objections(@lineup)
-  if not objections.is_empty() { fail Problem.tracks_lost(objections) }
-  if not @lineup.is_full() { fail Problem.not_full(@lineup.seconds_left()) }
+  check_commit(@lineup, board)
 
   // main's rule about older sessions follows from this, by `clear_means_apart`.
   prove every holds in board.others {
@@ -292,6 +292,32 @@ pub fn Session.commit(self) -> Playlist {
   playlist = Playlist { lineup: @lineup, blocked }
   turn.save_playlist(playlist)
   playlist
+}
+
+// Commits another of the station's hours with the tracks of a saved one, in a session that holds
+// nothing.
+pub fn repeat(folder: Folder, original: Lineup, hour: Hour) -> Playlist {
+  work = Session.open(folder, original.station, hour)
+  lineup = original.moved_to(hour).with_categories(folder.read_library())
+
+  // An earlier release may have left a credit in a title or a name. That's saved again as it was,
+  // but is checked as the others will read it.
+  var with_guests = copy lineup
+  with_guests.find_guests()
+
+  turn = folder.take_turn()
+  check_commit(with_guests, work.read_board(turn))
+  playlist = Playlist { lineup, blocked: [] }
+  turn.save_playlist(playlist)
+  playlist
+}
+
+fn check_commit(lineup: Lineup, board: Board) {
+  misfits = board.misfits(lineup)
+  if not misfits.is_empty() { fail Problem.misfit(misfits) }
+  objections = board.objections(lineup)
+  if not objections.is_empty() { fail Problem.tracks_lost(objections) }
+  if not lineup.is_full() { fail Problem.not_full(lineup.seconds_left()) }
 }
 
 // The gaps and the clock are read each time, so that a session that was left open can't commit by
