@@ -57,6 +57,7 @@ test "a station's history is its own hours just before, without any that are dam
 }
 
 test "only one process has a turn at a time" {
+  set_time_limit(120s)
   folder = new_folder()
   turn = folder.take_turn()
   expect tasks.limit_waits(1h, () => folder.take_turn()) fails io.Error { reason: :canceled, .. }
