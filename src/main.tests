@@ -1296,3 +1296,66 @@ test "an hour that clashes with itself, or ends in silence, isn't repeated" with
       == "sisters: rock 2027-03-01T15: 1:00 of the hour is still empty\n"
   })
 }
+
+test "whatever fails, a repeat is committed whole or not at all" with scenarios {
+  with_original(() => {
+    reads: List<Text> = [
+      "g playlist rock 2027-03-02T02",
+      "g playlist rock 2027-03-01T09",
+      "g holds",
+    ]
+    leftovers = List.filled_by(4, i => "g/sessions/{i + 1}/holds.json")
+    check_all_or_nothing(repeat_overnight, reads: reads, ignored_files: leftovers)
+  })
+}
+
+test "a repeat that the disk fails at any call prints, saves and holds nothing" with scenarios {
+  with_original(() => {
+    last_call = 200  // more than a repeat makes
+    call = each(0..=last_call)
+    scenarios.main_host().edit_disk(disk => { disk.failing_calls = [call] })
+    result = run_command(repeat_overnight)
+    scenarios.main_host().edit_disk(disk => { disk.failing_calls = [] })
+
+    if call == 0 or call == last_call { expect (result.exit_code == 0) == (call == last_call) }
+    shown = run_command("g playlist rock 2027-03-02T02")
+    if result.exit_code == 0 {
+      expect result.stdout == repeated_at("2027-03-02", "02") and shown == result
+    } else {
+      expect result.exit_code == 2 and result.stdout == "" and shown.exit_code == 1
+    }
+
+    expect output("g holds") == "No session is open.\n"
+  })
+}
+
+test "of a repeat and another run that want the same song at once, just one gets it"
+    with scenarios {
+  with_group("a,Rain,Ada,60:00\n", () => {
+    _ = output("g fill rock 2027-03-01T09")
+    repeat = "g repeat rock 2027-03-01T09"
+    rival = each("{repeat} 2027-03-01T15", "{repeat} 2027-03-01T16", "g fill pop 2027-03-01T15")
+    (ours, theirs) = simulate(only: [], () => {
+      tasks.all(() => run_command("{repeat} 2027-03-01T15"), () => run_command(rival))
+    })
+
+    expect [ours.exit_code, theirs.exit_code].sorted() == [0, 1]
+    expect committed_ids("rock", "15") + committed_ids("rock", "16") + committed_ids("pop", "15")
+      == ["a"]
+  })
+}
+
+test "an hour whose commit then fails is never repeated" with scenarios {
+  with_group(long_songs, () => {
+    (filled, started) = suspend_fill("rock 2027-03-01T09", () => {
+      process = start_command(repeat_overnight)
+      _ = process.wait_for_exit(1s)
+      scenarios.main_host().edit_disk(disk => { disk.failing_syncs = 1 })
+      process
+    })
+
+    repeater = started else return
+    expect repeater.wait_for_exit(1m) is not none
+    expect filled.exit_code == 0 or run_command("g playlist rock 2027-03-02T02").exit_code == 1
+  })
+}

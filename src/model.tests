@@ -37,6 +37,11 @@ table Slot | station: Str | hour: Int {
   rock_11  | "rock"       | 11
 }
 
+fn Slot.other_hour(self) -> Slot {
+  Slot.all.first_where(other => other.station == @station and other != self)
+    else panic("each station has two hours")
+}
+
 // A station's clock, for all of its hours.
 table Format | slots: Str {
   no_clock   | ""
@@ -45,7 +50,16 @@ table Format | slots: Str {
 }
 
 type Track = Int where 0 <= it <= 2
-type Action = add(Tune) | swap(Track, Tune) | drop(Track) | fill | commit | die | set_clock(Format)
+
+type Action =
+  | add(Tune)
+  | swap(Track, Tune)
+  | drop(Track)
+  | fill
+  | commit
+  | die
+  | set_clock(Format)
+  | repeat  // the station's other hour
 
 // A song, and each minute of the day that it's on the air.
 data Airing { tune: Tune, minutes: List<Int> }
@@ -91,11 +105,23 @@ fn Model.is_free(self, airing: Airing, draft: Draft, older: Int) -> Bool {
   not (rivals + own).any(other => is_repeat(airing, other))
 }
 
-fn Model.may_commit(self, index: Int) -> Bool {
-  draft = @live[index]
+fn Model.may_commit(self, index: Int) -> Bool { @may_air(@live[index], index) }
+
+fn Model.may_air(self, draft: Draft, older: Int) -> Bool {
   draft.tunes.sum(tune => tune.minutes) >= 60
     and positions(draft.tunes.size).all(track => @fits(draft, track))
-    and airings(draft).all(airing => @is_free(airing, draft, index))
+    and airings(draft).all(airing => @is_free(airing, draft, older))
+}
+
+// Returns whether the repeat is committed.
+fn Model.repeat(edit self, from: Slot, to: Slot) -> Bool {
+  original = @committed.first_where(draft => draft.slot == from) else return false
+  if (@committed + @live).any(draft => draft.slot == to) { return false }
+
+  again = Draft { slot: to, tunes: original.tunes }
+  if not @may_air(again, @live.size) { return false }
+  @committed.push(again)
+  true
 }
 
 // Whether the reason names a choice that the station has now, in the way that it says.
@@ -163,6 +189,10 @@ fn tunes_of(songs: [Song]) -> List<Tune> {
   songs.map(song => Tune.from_name(song.id) else panic("every song is a tune"))
 }
 
+fn held_tunes(folder: Folder) -> List<List<Tune>> {
+  folder.take_turn().read_holds().map(holds => tunes_of(holds.lineup.songs()))
+}
+
 fn airing_of(play: Play) -> Airing {
   first = (play.start - at(0).start()) / 60
   minutes = List.filled_by((play.end - play.start) / 60, i => first + i)
@@ -190,11 +220,33 @@ fn try_fill(edit work: Session, library: Library) -> Bool {
   true
 }
 
-test "sessions agree with the model" (steps: List<(Slot, Action)>) {
+fn try_repeat(folder: Folder, from: Slot, to: Slot) -> Bool {
+  original = folder.find_playlist(from.station, at(from.hour)) else return false
+  _ = session.repeat(folder, original.lineup, at(to.hour)) catch Problem(_) { return false }
+  true
+}
+
+test "sessions agree with the model" (steps: List<(Slot, Action)>) { compare_with_model(steps) }
+
+// Steps that are wholly random seldom leave an hour to repeat, and another to repeat it in.
+test "repeats agree with the model" (from: Slot, meanwhile: [(Slot, Action); 3]) {
+  var steps: List<(Slot, Action)> = [(from, :fill), (from, :commit)]
+  steps.extend(meanwhile)
+  steps.push((from.other_hour(), :repeat))
+  compare_with_model(steps)
+}
+
+fn compare_with_model(steps: [(Slot, Action)]) {
   folder = new_folder()
   library = folder.read_library()
   var model = Model {}, sessions = List<Session>()
   for (slot, action) in steps {
+    if action is :repeat {
+      expect try_repeat(folder, slot.other_hour(), slot) == model.repeat(slot.other_hour(), slot)
+      expect held_tunes(folder) == model.live.map(draft => draft.tunes)
+      continue
+    }
+
     if model.committed.any(draft => draft.slot == slot) {
       expect Session.open(folder, slot.station, at(slot.hour)) fails :already_committed
       continue
@@ -236,9 +288,7 @@ test "sessions agree with the model" (steps: List<(Slot, Action)>) {
       _ = model.live.remove(index)
     }
 
-    posted = folder.take_turn().read_holds()
-    expect posted.map(holds => tunes_of(holds.lineup.songs()))
-      == model.live.map(draft => draft.tunes)
+    expect held_tunes(folder) == model.live.map(draft => draft.tunes)
   }
 
   for draft in model.committed {
