@@ -77,6 +77,12 @@ pub fn Lineup.find_guests(edit self) {
   for edit play in @plays { credits.find_guests(edit play.song) }
 }
 
+pub fn Lineup.with_guests(self) -> Lineup {
+  var heard = copy self
+  heard.find_guests()
+  heard
+}
+
 // The hour as it reads back from a file.
 pub fn Lineup.without_categories(self) -> Lineup {
   var saved = copy self
@@ -86,6 +92,17 @@ pub fn Lineup.without_categories(self) -> Lineup {
 
 // A saved hour, with the categories that the library has for its ids now.
 pub fn Lineup.with_categories(self, library: Library) -> Lineup {
+  claim result.hour == @hour and result.repeats(self)
+  claim every play in result.plays {
+    if library.songs.any(row => row.id == play.song.id) {
+      any row in library.songs {
+        row.id == play.song.id and row.categories == play.song.categories
+      }
+    } else {
+      play.song.categories.is_empty()
+    }
+  }
+
   var tagged = copy self
   for edit play in tagged.plays {
     play.song.categories = library.find(play.song.id)?.categories else []
@@ -94,8 +111,21 @@ pub fn Lineup.with_categories(self, library: Library) -> Lineup {
   tagged
 }
 
-// The same tracks, at the same times past another hour.
+// Whether this hour has just the original's tracks, in order and at the same times past the hour.
+// Categories aren't saved, so they may differ.
+pub spec fn Lineup.repeats(self, original: Lineup) -> Bool {
+  @station == original.station
+    and @plays.size == original.plays.size
+    and every i, play in original.plays {
+      @plays[i].song == Song { ..play.song, categories: @plays[i].song.categories }
+        and @plays[i].start - @hour.start() == play.start - original.hour.start()
+        and @plays[i].end - @hour.start() == play.end - original.hour.start()
+    }
+}
+
 pub fn Lineup.moved_to(self, hour: Hour) -> Lineup {
+  claim result.hour == hour and result.repeats(self)
+
   shift = hour.start() - @hour.start()
   plays = @plays.map(play => Play { ..play, start: play.start + shift, end: play.end + shift })
   Lineup { station: @station, hour, plays }

@@ -8,23 +8,28 @@ import ./filler { Stuck }
 import ./folder { Folder, Playlist }
 import ./hours { Hour }
 import ./library { Library }
+import ./lineup { Lineup }
 import ./report
 import ./session { Problem, Session }
 
 // Every playlist that's saved is full, and is clear of the board that its own commit has just read.
-claim before folder.Turn.save_playlist(_, playlist) inside Session.commit {
-  last Session.read_board returned board and session.may_commit(playlist.lineup, board)
+// One that may have a credit in a title or a name is checked with those guests among its artists.
+claim before folder.Turn.save_playlist(_, playlist) inside Session.commit, session.repeat {
+  last Session.read_board returned board
+    and (session.may_commit(playlist.lineup, board)
+      or (last Lineup.with_guests(playlist.lineup) returned heard
+        and session.passes_checks(heard, board)))
 }
 
 // The same without the board: it keeps today's gaps from every committed hour in reach, and from
 // every older session that's alive.
-claim before folder.Turn.save_playlist(_, playlist) inside Session.commit {
+claim before folder.Turn.save_playlist(_, playlist) inside Session.commit, session.repeat {
   last Folder.read_group returned settings
     and last folder.Turn.read_committed(_, playlist.lineup.hour, settings.gaps()) returned committed
     and every other in committed { session.keeps_apart(playlist.lineup, other, settings.gaps()) }
 }
 
-claim before folder.Turn.save_playlist(_, playlist) inside Session.commit {
+claim before folder.Turn.save_playlist(_, playlist) inside Session.commit, session.repeat {
   last Folder.read_group returned settings
     and last Session.read_board(work, _) returned _
     and last folder.Turn.read_holds returned live
@@ -35,7 +40,7 @@ claim before folder.Turn.save_playlist(_, playlist) inside Session.commit {
 }
 
 // Each of its tracks has the category of its slot, in the clock that group.json has at that moment.
-claim before folder.Turn.save_playlist(_, playlist) inside Session.commit {
+claim before folder.Turn.save_playlist(_, playlist) inside Session.commit, session.repeat {
   last Folder.read_group returned settings
     and if settings.clock(playlist.lineup.station, playlist.lineup.hour) is some(clock) {
       every position, play in playlist.lineup.plays {
@@ -47,7 +52,7 @@ claim before folder.Turn.save_playlist(_, playlist) inside Session.commit {
 }
 
 // Each reason that's saved names a choice that's on that board or in that hour, and really clashes.
-claim before folder.Turn.save_playlist(_, playlist) inside Session.commit {
+claim before folder.Turn.save_playlist(_, playlist) inside Session.commit, session.repeat {
   last Session.read_board returned board and every block in playlist.blocked {
     board.bears_out(block, playlist.lineup.station, playlist.lineup.plays)
   }
@@ -173,6 +178,19 @@ fn schedule(group: Folder, station: Str, hour: Hour) {
 }
 
 fn repeat_hour(group: Folder, station: Str, from: Hour, to: Hour) {
+  // It only saves TO, with FROM's tracks, and only once it has found that TO isn't committed.
+  claim before folder.Turn.save_playlist(_, saved) {
+    saved.lineup.station == station
+      and saved.lineup.hour == to
+      and last folder.Turn.find_playlist(_, station, to) returned none
+      and last Folder.find_playlist(_, station, from) returned some(original)
+      and saved.lineup.repeats(original.lineup)
+  }
+
+  claim folder.Turn.post_holds never called
+  claim before io.write_stdout(_) { folder.Turn.save_playlist returned _ }
+  claim after folder.Turn.save_playlist returned _ { succeeds or io.write_stdout failed _ }
+
   playlist = {
     session.check_station(group, station)
     original = committed_playlist(group, station, from)

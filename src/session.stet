@@ -178,11 +178,13 @@ pub fn Session.change(edit self, change: Edit) -> Board {
 pub fn Session.look(self) -> Board { @read_board(@folder.take_turn()) }
 
 // What has to be true of an hour when it's saved.
+pub spec fn passes_checks(lineup: Lineup, board: Board) -> Bool {
+  lineup.is_full() and board.allows_all(lineup) and board.fits_all(lineup)
+}
+
+// An hour that's made from the library also has no credit left in a title or a name.
 pub spec fn may_commit(lineup: Lineup, board: Board) -> Bool {
-  lineup.is_full()
-    and board.allows_all(lineup)
-    and board.fits_all(lineup)
-    and lineup.has_one_reading()
+  passes_checks(lineup, board) and lineup.has_one_reading()
 }
 
 // The rule from the other side: what a commit can never do to the group.
@@ -243,9 +245,22 @@ proof fn clear_means_apart(lineup: Lineup, seen: Lineup, saved: Lineup, gaps: Ga
   }
 }
 
+// So main's rules about the gaps hold of a repeat as it's saved, though it's checked with its
+// guests.
+proof fn apart_without_guests(lineup: Lineup, heard: Lineup, other: Lineup, gaps: Gaps) {
+  about keeps_apart(lineup, other, gaps), heard.preserves(lineup)
+  claim if heard.preserves(lineup) and keeps_apart(heard, other, gaps) {
+    keeps_apart(lineup, other, gaps)
+  }
+}
+
 pub fn Session.commit(self) -> Playlist {
   // The check and the save share one turn, so nothing can come between them.
   claim Folder.take_turn.calls.size <= 1
+  claim before Turn.save_playlist(_, saved) {
+    last Session.read_board returned board and may_commit(saved.lineup, board)
+  }
+
   claim if succeeds {
     result.lineup == @lineup and Turn.save_playlist(_, result) returned _
   }
@@ -297,22 +312,53 @@ pub fn Session.commit(self) -> Playlist {
 // Commits another of the station's hours with the tracks of a saved one, in a session that holds
 // nothing.
 pub fn repeat(folder: Folder, original: Lineup, hour: Hour) -> Playlist {
+  // It only saves the repeat, and nothing fails once it has.
+  claim before Turn.save_playlist(_, saved) {
+    saved.lineup.hour == hour and saved.lineup.repeats(original) and saved.blocked.is_empty()
+  }
+
+  claim if succeeds { Turn.save_playlist(_, result) returned _ }
+  claim if fails { Turn.save_playlist never returned _ }
+
+  // Its categories are the library's.
+  claim before Turn.save_playlist(_, saved) {
+    last Folder.read_library returned library
+      and last Lineup.with_categories(_, library) returned tagged
+      and saved.lineup == tagged
+  }
+
+  // One turn opens the session, and the check and the save share the other.
+  claim Folder.take_turn.calls.size <= 2
+  claim before Turn.save_playlist(_, saved) {
+    last Session.read_board returned board
+      and last Lineup.with_guests(saved.lineup) returned heard
+      and passes_checks(heard, board)
+  }
+
+  // Only the disk can stop a repeat that passes.
+  claim succeeds
+    or Turn.save_playlist failed _
+    or not (last Session.read_board returned board
+      and last Lineup.with_guests returned heard
+      and passes_checks(heard, board))
+
   work = Session.open(folder, original.station, hour)
   lineup = original.moved_to(hour).with_categories(folder.read_library())
 
   // An earlier release may have left a credit in a title or a name. That's saved again as it was,
   // but is checked as the others will read it.
-  var with_guests = copy lineup
-  with_guests.find_guests()
+  heard = lineup.with_guests()
 
   turn = folder.take_turn()
-  check_commit(with_guests, work.read_board(turn))
+  check_commit(heard, work.read_board(turn))
   playlist = Playlist { lineup, blocked: [] }
   turn.save_playlist(playlist)
   playlist
 }
 
 fn check_commit(lineup: Lineup, board: Board) {
+  claim succeeds == passes_checks(lineup, board)
+
   misfits = board.misfits(lineup)
   if not misfits.is_empty() { fail Problem.misfit(misfits) }
   objections = board.objections(lineup)
