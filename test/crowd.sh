@@ -1,7 +1,7 @@
 #!/bin/sh
 # Twelve stations fill twelve hours across midnight, all at once, from 100,000 songs. The first runs
-# are killed partway. Four of the stations have clocks. Then awk checks the playlists' gaps and slots,
-# with none of the program's code.
+# are killed partway. Four of the stations have clocks. All twelve then repeat their first hour a day
+# later, and awk checks the playlists' gaps and slots, with none of the program's code.
 set -eu
 
 stations=$(seq -f 'st%g' 12)
@@ -38,6 +38,13 @@ wait
 start_all
 for run in $runs; do wait "$run"; done
 
+runs=
+for station in $stations; do
+  "$PROGRAM" group repeat "$station" 2027-03-01T18 2027-03-02T18 > "$station.out" &
+  runs="$runs $!"
+done
+for run in $runs; do wait "$run"; done
+
 for station in $stations; do
   for hour in $(ls group/playlists); do
     "$PROGRAM" group playlist "$station" "$hour" --csv | tail -n +2
@@ -62,6 +69,6 @@ done | sort -t, -k2,2 | awk -F, '
   }
 
   END {
-    if (total != 12 * 12 * 3600) { print "there are " total " seconds of music"; bad = 1 }
+    if (total != 12 * 13 * 3600) { print "there are " total " seconds of music"; bad = 1 }
     exit bad
   }'
