@@ -1359,3 +1359,61 @@ test "an hour whose commit then fails is never repeated" with scenarios {
     expect filled.exit_code == 0 or run_command("g playlist rock 2027-03-02T02").exit_code == 1
   })
 }
+
+// Fills rock's 09:00 and 10:00, and does something while the first of those waits to be saved.
+fn during_long_fill(meanwhile: fn()) -> HostProcess {
+  lock_path: Path = "g/playlists/2027-03-01T09/.locks/rock/"
+  io.make_folders(lock_path)
+  lock = io.lock(lock_path)
+  process = start_command("g fill rock 2027-03-01T09 --hours 2")
+  expect process.wait_for_exit(5s) is none
+
+  meanwhile()
+  _ = take lock
+  expect process.wait_for_exit(1m) is not none
+  process
+}
+
+const a_and_b_are_hits = "a,One,Ada,60:00,hit\nb,Two,Bo,60:00,hit\nc,Six,Cy,60:00,ban\n"
+
+test "a long fill stops playing a song once it's withdrawn" with scenarios {
+  with_clocks(only_hits, a_and_b_are_hits, () => {
+    process = during_long_fill(() => {
+      // The file keeps its size.
+      songs = "a,One,Ada,60:00,ban\nb,Two,Bo,60:00,ban\nc,Six,Cy,60:00,hit\n"
+      write_file("g/library.csv", header_with_categories + songs)
+    })
+
+    expect process.exit_code() == 0
+    expect committed_ids("rock", "09") is ["a" | "b"] and committed_ids("rock", "10") == ["c"]
+  })
+}
+
+test "a long fill goes on after a category is renamed in both files" with scenarios {
+  with_clocks(only_hits, a_and_b_are_hits, () => {
+    process = during_long_fill(() => {
+      write_file("g/library.csv", header_with_categories + a_and_b_are_hits.replace("hit", "new"))
+      set_clocks(only_hits.replace("hit", "new"))
+    })
+
+    expect process.exit_code() == 0 and process.stderr() == ""
+    expect (committed_ids("rock", "09") + committed_ids("rock", "10")).sorted() == ["a", "b"]
+  })
+}
+
+test "a long fill ends as a new one would, once the library is missing or bad" with scenarios {
+  with_group(long_songs, () => {
+    process = during_long_fill(() => {
+      match each("missing", "bad row", "not text") {
+        "missing" => io.remove("g/library.csv")
+        "bad row" => write_file("g/library.csv", header + long_songs + "d,,Di,3:00\n")
+        else => io.save("g/library.csv", [0xff])
+      }
+    })
+
+    expect process.exit_code() == 2 and process.stdout() == output("g playlist rock 2027-03-01T09")
+    expect run_command("g fill rock 2027-03-01T10")
+      == CommandResult { exit_code: 2, stderr: process.stderr() }
+    expect committed_ids("rock", "10") == [] and output("g holds") == "No session is open.\n"
+  })
+}
