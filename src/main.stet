@@ -86,6 +86,15 @@ claim before folder.Turn.take_seat(_, lineup) inside Session.open {
     }
 }
 
+// A session's songs come from a reading of the library that began once it had opened.
+claim before Session.fill(_, songs) inside fill_hour, schedule {
+  after Session.open returned _ { Folder.read_library returned songs }
+}
+
+claim before console.run(_, songs) inside schedule {
+  after Session.open returned _ { Folder.read_library returned songs }
+}
+
 // Nothing else is written but holds and the sessions' own folders.
 claim never uses files except [
   files.read,

@@ -1417,3 +1417,20 @@ test "a long fill ends as a new one would, once the library is missing or bad" w
     expect committed_ids("rock", "10") == [] and output("g holds") == "No session is open.\n"
   })
 }
+
+test "a session goes by the library as it opens, however long it waited, and then keeps it"
+    with scenarios {
+  with_group("a,Rain,Ada,60:00\n", () => {
+    turn = Folder("g").take_turn()
+    process = start_command("g {each("fill", "schedule")} rock 2027-03-01T09")
+    expect process.wait_for_exit(5s) is none
+
+    write_file("g/library.csv", header + "b,Rain,Ada,60:00\n")
+    _ = take turn
+    expect becomes_true(5s, () => process.stdout() != "")
+
+    write_file("g/library.csv", header + "c,Rain,Ada,60:00\n")
+    process.type_text("fill\ncommit\n")
+    expect process.wait_for_exit(1m) == 0 and committed_ids("rock", "09") == ["b"]
+  })
+}
