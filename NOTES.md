@@ -27,6 +27,7 @@
 13. A repeat has exactly the tracks of its original, in the same order, and at the same times past the hour.
 14. Repeating an hour never changes the original.
 15. A repeat that fails prints no playlist, saves none, and leaves nothing held.
+16. An hour whose session opens after I change the library goes by the changed library.
 
 ## Other rules
 - A gap runs from the end of one play to the start of the next, on any station, including the same
@@ -80,6 +81,8 @@
   it to be filled again before a commit.
 - A session reads the library, with its categories, when it opens, and the gaps and the clocks at every
   command. Changing them doesn't change hours that are already committed.
+- If the library is missing or bad when one of its hours opens, `fill --hours` exits with 2. The earlier
+  hours stay committed.
 - A playlist explains the songs that were tried for it and blocked, and the tracks that it lost, but
   not the whole library. A `fill` that fails adds none.
 - A commit checks each of those reasons again, for the time that the song was last tried at. If the

@@ -7,6 +7,7 @@
 //     sessions/NUMBER/holds.json       a session's provisional hour
 import io
 import json { Json }
+import system
 import ./board { Block, Holds, SessionNumber }
 import ./group { BadGroup, Group }
 import ./hours { Hour }
@@ -38,9 +39,47 @@ pub fn Folder.read_group(self) -> Group {
 }
 
 pub fn Folder.read_library(self) -> Library {
-  path: Path = "{@top}/library.csv"
+  path = @library_path()
   Library.parse(io.read_text(path)) catch BadLibrary { reason } { fail bad_file(path, reason) }
 }
+
+// A large library is slow to parse, so that's only done if it has changed. An edit may leave the
+// file's size and time as they were, so this compares all of its bytes.
+pub fn Folder.refresh_library(self, edit library: Library) {
+  claim if succeeds {
+    last Folder.read_library returned library
+      or last has_contents(@library_path(), library.source.bytes) returned true
+  }
+
+  if not has_contents(@library_path(), library.source) { library = @read_library() }
+}
+
+// Reading a large file whole would take about as long as filling an hour does.
+fn has_contents(path: Path, expected: [u8]) -> Bool {
+  claim never uses files except [files.read]
+  claim every contents: List<u8> {
+    if succeeds and io.holds(path.display(), contents) { result == (contents == expected) }
+  }
+
+  var input = io.reader(path)
+  while input.fill(1) > 0 {
+    invariant input.name == path.display() and input.end == system.no_limit
+    invariant input.position() <= expected.size
+    invariant every contents: List<u8> {
+      if io.holds(path.display(), contents) {
+        input.position() <= contents.size
+          and contents[..input.position()] == expected[..input.position()]
+      }
+    }
+
+    if not expected[input.position()..].starts_with(input.buffered()) { return false }
+    input.skip(input.buffered().size)
+  }
+
+  input.position() == expected.size
+}
+
+fn Folder.library_path(self) -> Path { "{@top}/library.csv" }
 
 fn Folder.playlists_folder(self) -> Path { "{@top}/playlists" }
 

@@ -119,3 +119,23 @@ test "a playlist outlasts a power cut, though a killed run made its folders" {
   Disk.restart(each(0..10))
   expect folder.read_playlist("rock", at(9)) == playlist("rock", 9)
 }
+
+test "a large library is read again after any edit, wherever it falls" {
+  folder = new_folder()
+  padding = "x".repeat(100_000)
+  text = "id,title,artists,length\na,One{padding},Ada{padding},3:00\nb,Two,Bo,3:00\n"
+  io.save("g/library.csv", text)
+  var library = folder.read_library()
+
+  edited = each(
+    text,
+    text.replace("One", "Six"),
+    text.replace("Ada", "Ida"),
+    text.replace("Bo,3:00", "Bo,3:01"),
+    text.replace("b,Two,Bo,3:00\n", ""),
+    text + "c,Ten,Cy,3:00\n",
+  )
+  io.save("g/library.csv", edited)
+  folder.refresh_library(edit library)
+  expect library.songs == Library.parse(edited).songs
+}

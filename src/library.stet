@@ -5,7 +5,8 @@ import unicode
 import ./credits { Credits, has_one_reading }
 import ./songs { Length, Name, Song }
 
-pub type Library { pub readonly songs: List<Song> }
+// `source` is the text that the songs were parsed from.
+pub type Library { pub readonly songs: List<Song>, pub readonly source: Text }
   claim every song in @songs { has_one_reading(song) }
 
 pub data BadLibrary { reason: Text }
@@ -23,6 +24,8 @@ table Mistake | message: Str {
 }
 
 pub fn Library.parse(text: Str) -> Library {
+  claim if succeeds { result.source == text }
+
   var songs = List<Song>(), ids = Set<Text>()
   options = csv.RecordOptions { allow_missing: ["categories"] }
   var reader = csv.named_reader(text, ',') catch e { fail BadLibrary { reason: "{e}" } }
@@ -36,7 +39,7 @@ pub fn Library.parse(text: Str) -> Library {
     songs.push(song)
   }
 
-  Library { songs }
+  Library { songs, source: text }
 }
 
 pub fn Library.find(self, id: Str) -> read Song? { @songs.first_where(song => song.id == id) }

@@ -724,7 +724,7 @@ test "an older session may ask for fill's song at any moment" with scenarios {
 fn suspend_fill<T>(
   slot: Str,
   meanwhile: concurrent fn() -> T,
-  file_operations: Int = 120,
+  file_operations: Int = 130,
 ) -> (CommandResult, T?) {
   operation = each(1..=file_operations)
   (filled, seen) =
