@@ -1434,3 +1434,76 @@ test "a session goes by the library as it opens, however long it waited, and the
     expect process.wait_for_exit(1m) == 0 and committed_ids("rock", "09") == ["b"]
   })
 }
+
+test "an invisible mark beside a marker hides no guest" with scenarios {
+  songs = """
+    a,Two (\u{200e}feat. Bo),Ada,60:00
+    b,Six,Bo,60:00
+    c,Ten,Cy \u{200e}feat. Di,60:00
+    d,One,Ed featuring\u{200f} Flo,60:00
+    e,Sun,Ada \u{200b}feat. Bo,60:00
+
+    """
+  with_group(songs, () => {
+    expect output("g library") == """
+      a  60:00  Two  Ada; Bo
+      b  60:00  Six  Bo
+      c  60:00  Ten  Cy; Di
+      d  60:00  One  Ed; Flo
+      e  60:00  Sun  Ada; Bo
+
+      """
+
+    (id, title) = each(("a", "Two"), ("e", "Sun"))
+    rock = open_session("rock")
+    track = "1  09:00:00  60:00  {id}  {title}  Ada; Bo\n"
+    expect say(rock, "add {id}") == track
+    expect say(rock, "commit") == "rock 2027-03-01T09, committed\n{track}"
+    expect say(open_session("pop"), "add b") == """
+      Not done: these tracks would clash:
+        b "Six" by Bo at 09:00:00: rock plays Bo in {id} "{title}" at 09:00:00-10:00:00 (committed)
+
+      """
+  })
+}
+
+test "an invisible mark hides no guest in an hour that's already saved" with scenarios {
+  (title, artists) = each(("Two (\u{200e}feat. Bo)", "Ada"), ("Two", "Ada \u{200b}feat. Bo"))
+  with_group("b,Six,Bo,60:00\n", () => {
+    write_playlist("rock", at(9), [("a", title, artists, 60)])
+    expect say(open_session("pop"), "add b") == """
+      Not done: these tracks would clash:
+        b "Six" by Bo at 09:00:00: rock plays Bo in a "Two" at 09:00:00-10:00:00 (committed)
+
+      """
+  })
+}
+
+test "a title, an artist, a category or a slot of invisible marks is blank" with scenarios {
+  blank = each("\u{200b}", "\u{200e} \u{ad}")
+  with_clocks("", "a,One,Ada,60:00,{blank};hit\n", () => {
+    expect output("g library") == "a  60:00  One  Ada  [hit]\n"
+
+    (columns, reason) = each(("Six,{blank}", "an artist's name"), ("{blank},Bo", "the title"))
+    write_file("g/library.csv", header + "a,One,Ada,60:00\nb,{columns},60:00\n")
+    expect run_command("g library") == CommandResult {
+      exit_code: 2,
+      stderr: "sisters: g/library.csv: line 3: {reason} is blank\n",
+    }
+
+    write_file("g/library.csv", header + long_songs)
+    set_clocks(only_hits.replace("hit", blank))
+    refused = run_command("g fill rock 2027-03-01T09")
+    expect refused.exit_code == 2 and refused.stderr.contains("can't have a blank slot")
+  })
+}
+
+test "marks within a title or a name are saved and exported as typed" with scenarios {
+  (title, lead, guest) =
+    ("\u{200f} T\u{ad}wo\u{200f}", "A\u{200d}da\u{200e}", "\u{200e}Bo \u{200b}")
+  with_group("a,{title} (ft. Cy),{lead} feat. {guest},60:00\n", () => {
+    _ = output("g fill rock 2027-03-01T09")
+    expect output("g playlist rock 2027-03-01T09 --csv")
+      .ends_with(",a,{title},{lead}; {guest}; Cy\n")
+  })
+}
