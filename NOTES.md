@@ -1,9 +1,10 @@
 # Notes
 
 ## Open questions about the spec
-- Should a repeat be let off the clock of the hour that it goes into? Its ticket names neither clocks nor
-  gaps, so rules 1, 2 and 10 stand, and a repeat that would break one is refused. Playlists don't save
-  categories, so under a clock that includes any repeat of a track whose library row has gone.
+- Should a saved name or title be mended where a mark once left part of a credit in it? Earlier releases
+  saved `Ada (<U+200E> feat. Bo)` as "Ada (<U+200E>)" and "Bo", and `Two <U+200E>(feat. Bo), Pt 2` as
+  "Two <U+200E>, Pt 2". By rule 17 those are read as "Ada ()" and "Two , Pt 2". So the hour blocks Bo and
+  the song's id, but not "Ada" or that title under another id. Mending them would change unmarked names too.
 
 ## Rules that must always hold
 1. A listener who flips between committed playlists never hears a song again within the song gap, or
@@ -28,6 +29,8 @@
 14. Repeating an hour never changes the original.
 15. A repeat that fails prints no playlist, saves none, and leaves nothing held.
 16. An hour whose session opens after I change the library goes by the changed library.
+17. An invisible mark never gets a song or an artist past the gaps. Wherever it falls in a title or a name,
+    in the library or in a saved hour or hold, the song and its artists are what they'd be without it.
 
 ## Other rules
 - A gap runs from the end of one play to the start of the next, on any station, including the same
@@ -40,6 +43,9 @@
   common. A cover by someone else is a different song.
 - Names and titles match whatever their case, their invisible marks, and the kind or number of spaces
   between their words. Accents count, but not the dot on an i, so that Turkish capitals match.
+- Invisible marks are Unicode's default ignorable characters. They're saved and exported as typed, but
+  for those that go with a credit's marker, brackets or spaces.
+- A title, an artist, a category or a slot that's only invisible marks and spaces is blank.
 - In matching, `'`, the backtick, U+00B4, U+02BC, U+2018 and U+2019 are one character. So are `"`,
   U+201C and U+201D, and so are `-`, U+2010 to U+2015 and U+2212. That goes for saved hours and holds
   too. Names are shown as typed, and `ODay` isn't `O'Day`.

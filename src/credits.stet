@@ -1,6 +1,7 @@
-// Finds the artists that a song's title and its column of artists name.
+// Finds the artists that a song's title and its column of artists name. An invisible mark may be
+// anywhere, so text is inspected through the helpers at the end, which look past those.
 import unicode
-import ./songs { Name, Song, is_dash }
+import ./songs { Name, Song, is_dash, is_invisible }
 
 // The title and any of the artists may be blank.
 pub data Credits { title: Name, artists: List<Name>, has_unclosed_credit: Bool }
@@ -82,7 +83,7 @@ fn mend_brackets(names: [Name]) -> List<Name> {
         open.push((opened, index))
       } else if open.last() is some((bracket, host)) and char == bracket.closer {
         if host != index {
-          mended.push(artist_name(names[host].as_typed() + typed[at..]))
+          mended.push(artist_name(trimmed(names[host]) + typed[at..]))
           mended.push(artist_name(typed[..at]))
         }
 
@@ -102,8 +103,9 @@ fn may_hold_credit(saved: Song) -> Bool {
 // For instance, "Ada," and "Bo" were saved for "Ada, feat. Bo". The space after a dash was lost
 // too.
 fn may_have_lost_marker(saved: Name) -> Bool {
-  last = last_char(saved.as_typed()) else return false
-  last is ',' | '/' | '(' | '[' or (is_dash(last) and strip_separator("{saved} ") is not none)
+  name = trimmed(saved)
+  last = last_char(name) else return false
+  last is ',' | '/' | '(' | '[' or (is_dash(last) and strip_separator("{name} ") is not none)
 }
 
 // The names are read together, since one credit may be spread over several of them.
@@ -114,11 +116,14 @@ fn artists_column(saved: [Name]) -> Text {
       column += if may_have_lost_marker(saved[index - 1]) { " feat. " } else { "; " }
     }
 
-    column += name.as_typed()
+    column += trimmed(name)
   }
 
   column
 }
+
+// A name is saved with no space at either end, unless an invisible mark lay beyond that space.
+fn trimmed(saved: Name) -> Str { unicode.trim(from_last_space(trim_end(saved.as_typed()))) }
 
 fn artist_name(part: Str) -> Name {
   name = unicode.trim(part)
@@ -169,7 +174,7 @@ fn split(text: Str, column: Column, rules: Rules) -> Splitter {
 
     if strip_marker(rest) is some(guests)
         and splitter.begin_credit(text[..text.size - rest.size], guests) {
-      rest = guests
+      rest = from_last_space(guests)
     } else {
       char = rest.next_char() else return splitter
       splitter.read_char(char, rest)
@@ -199,8 +204,7 @@ fn has_marker(text: Str) -> Bool {
 fn strip_marker(text: Str) -> Str? {
   if text.get(0) is not some('f' | 'F') { return none }
   for marker in ["feat.", "ft.", "featuring"] {
-    if not text.first_bytes(marker.size).equals_no_case_ascii(marker) { continue }
-    rest = text[marker.size..]
+    rest = strip_word(text, marker) else continue
     is_in_longer_word = not marker.ends_with(".")
       and first_char(rest) is some(next)
       and not (next.is_space() or is_closing_mark(next))
@@ -213,21 +217,23 @@ fn strip_marker(text: Str) -> Str? {
 // Starts the credit that a marker introduces. Returns false if it's part of a name or a title, as
 // in "Loft." and "Ada (6 ft.)".
 fn Splitter.begin_credit(edit self, lead_in: Str, guests: Str) -> Bool {
-  if @rules is :earlier and lead_in.ends_with(";") { return false }
+  if @rules is :earlier and last_char(lead_in) == ';' { return false }
 
-  (before, spaces) = unicode.split_suffix_where(@parts[@current], char => char.is_space())
+  before = trim_end(@parts[@current])
   previous = last_char(before)
   if Bracket.all.first_where(kind => previous == kind.opener) is some(bracket) {
-    @parts[@current].truncate(before.size - 1)
+    @trim_part()
+    @drop_last_char()
     @open_credit(bracket)
   } else {
     starts_word = previous is none
       or previous == ','
-      or not spaces.is_empty()
+      or ends_with_space(@parts[@current])
       or (@rules is :current and last_char(lead_in) is some(')' | ']' | '/'))
     ends_name = first_char(guests) is some(next) and is_closing_mark(next)
     if not @is_among_artists() or not starts_word or ends_name { return false }
     @drop_separator()
+    @trim_part()
   }
 
   @begin_part()
@@ -260,10 +266,7 @@ fn Splitter.close_bracket(edit self, bracket: Bracket, host: Size) {
     @trim_part()
 
     // The brackets held nothing but guests, as in "Ada (, feat. Bo)".
-    if last_char(@parts[host]) == bracket.opener {
-      _ = @parts[host].pop()
-      return
-    }
+    if last_char(@parts[host]) == bracket.opener { return @drop_last_char() }
   }
 
   @parts[@current].push_char(bracket.closer)
@@ -289,6 +292,11 @@ fn Splitter.close_credit(edit self, rest: Str) {
 
 fn Splitter.trim_part(edit self) { @parts[@current].truncate(trim_end(@parts[@current]).size) }
 
+fn Splitter.drop_last_char(edit self) {
+  (before, _) = split_last(@parts[@current]) else panic("the part ends with a bracket")
+  @parts[@current].truncate(before.size)
+}
+
 fn Splitter.is_among_artists(self) -> Bool { @column is :artists or not @open.is_empty() }
 
 fn Splitter.begin_part(edit self) {
@@ -300,33 +308,65 @@ fn Splitter.begin_part(edit self) {
 fn Splitter.drop_separator(edit self) {
   var name = @parts[@current][..]
   match @rules {
-    :earlier => name = trim_end(name).strip_suffix(",") else name
+    :earlier => if split_last(trim_end(name)) is some((shorter, ',')) { name = shorter }
     :current => while strip_separator(name) is some(shorter) { name = shorter }
   }
 
-  if trim_end(name).is_empty() and @after_semicolon == @current { @may_be_blank.add(@current) }
+  is_blank = last_char(trim_end(name)) is none
+  if is_blank and @after_semicolon == @current { @may_be_blank.add(@current) }
   @parts[@current].truncate(name.size)
 }
 
 // A dash needs a space on each side, since it's part of names such as "Left-ft. Swing".
 fn strip_separator(text: Str) -> Str? {
-  (trimmed, spaces) = unicode.split_suffix_where(text, char => char.is_space())
-  var name = trimmed
-  mark = try name.next_back()
-  is_spaced = not spaces.is_empty() and last_char(name) is some(previous) and previous.is_space()
+  (name, mark) = try split_last(trim_end(text))
+  is_spaced = ends_with_space(text) and ends_with_space(name)
   if mark is ',' | '/' or (is_dash(mark) and is_spaced) { name } else { none }
 }
 
 fn is_closing_mark(char: Char) -> Bool { char is ')' | ']' | ',' | ';' }
 
-fn trim_end(text: Str) -> Str { unicode.split_suffix_where(text, char => char.is_space()).0 }
+fn is_unseen(char: Char) -> Bool { char.is_space() or is_invisible(char) }
 
-fn first_char(text: Str) -> Char? {
-  var rest = text
-  rest.next_char()
+// Invisible marks go with the spaces, unless they touch the word before those.
+fn trim_end(text: Str) -> Str {
+  (_, unseen) = unicode.split_suffix_where(text, is_unseen)
+  (_, spaces) = unicode.split_prefix_where(unseen, is_invisible)
+  text[..text.size - spaces.size]
 }
 
-fn last_char(text: Str) -> Char? {
+// Skips any invisible marks that a space parts from the first word.
+fn from_last_space(text: Str) -> Str {
+  (unseen, _) = unicode.split_prefix_where(text, is_unseen)
+  (before, _) = split_last(unseen) else return text
+  text[before.size..]
+}
+
+fn ends_with_space(text: Str) -> Bool { last_char(text) is some(last) and last.is_space() }
+
+// `word` is in lower case, and matches either case.
+fn strip_word(text: Str, word: Str) -> Str? {
   var rest = text
-  rest.next_back()
+  for letter in word.chars {
+    (first, after) = try split_first(rest)
+    if first.lower_ascii() != letter { return none }
+    rest = after
+  }
+
+  rest
+}
+
+fn first_char(text: Str) -> Char? { (try split_first(text)).0 }
+fn last_char(text: Str) -> Char? { (try split_last(text)).1 }
+
+fn split_first(text: Str) -> (Char, Str)? {
+  var rest = unicode.split_prefix_where(text, is_invisible).1
+  first = try rest.next_char()
+  (first, rest)
+}
+
+fn split_last(text: Str) -> (Str, Char)? {
+  var rest = unicode.split_suffix_where(text, is_invisible).0
+  last = try rest.next_back()
+  (rest, last)
 }

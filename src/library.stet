@@ -63,8 +63,8 @@ fn parse_song(row: Row, used_ids: Set<Text>) -> Song {
 fn parse_categories(column: Str) -> List<Name> {
   var categories = List<Name>()
   for part in column.split(';') {
-    category = unicode.trim(part)
-    if not category.is_empty() { categories.push(Name(category)) }
+    category = Name(unicode.trim(part))
+    if not category.is_blank() { categories.push(category) }
   }
 
   categories

@@ -99,3 +99,10 @@ test "marks don't change what any saved song blocks" (seed: u64) {
     expect read_saved(marked_title, marked_artists) == read_saved(title, artists)
   }
 }
+
+test "a mark beyond the space at a saved name's end doesn't change how it's mended" {
+  (lead, plain) =
+    each(("\u{200e} - -", "- -"), ("Ada [UK \u{200e}", "Ada [UK"), ("Ada, \u{200e}", "Ada,"))
+  guest: Text = each("Bo", "Bo]")
+  expect read_saved("Two", [lead, guest]) == read_saved("Two", [plain, guest])
+}

@@ -6,19 +6,24 @@ import unicode
 // Only the typed text is saved, so saved hours are matched by today's rules.
 pub type Name { typed: Text, pub readonly match_key: Text }
 
-pub fn Name.new(typed: Str) -> Name {
-  Name { typed, match_key: loosen(straighten(unicode.name_key(typed))) }
+pub fn Name.new(typed: Str) -> Name { Name { typed, match_key: loosen(straighten(fold(typed))) } }
+
+// Such as a direction mark, a zero-width space or a soft hyphen.
+pub fn is_invisible(char: Char) -> Bool { unicode.is_default_ignorable(char) }
+
+// Ignores invisible marks and case. The marks go first, since one can change how accents combine.
+fn fold(typed: Str) -> Text {
+  if typed.is_ascii() { return unicode.name_key(typed) }
+  unicode.name_key(unicode.split_where(typed, is_invisible).join(""))
 }
 
-// Ignores spacing, invisible marks and the dot on an i.
+// Ignores spacing and the dot on an i.
 fn loosen(take key: Text) -> Text {
   // Each command reads every nearby name while the others wait, and most have nothing to loosen.
   if key.bytes.all(byte => byte is ' '..='~') and not key.contains("  ") { return key }
 
-  visible = unicode.nfc(unicode.split_where(key, unicode.is_default_ignorable).join(""))
-
   // In Turkish, I is the capital of a dotless i, and the capital of i has a dot.
-  unicode.words(visible).join(" ").replace("\u{131}", "i").replace("i\u{307}", "i")
+  unicode.words(unicode.nfc(key)).join(" ").replace("\u{131}", "i").replace("i\u{307}", "i")
 }
 
 // Ignores the kind of each quote and dash.
@@ -41,11 +46,11 @@ table plain_form(char: Char) -> Char {
 }
 
 pub fn Name.as_typed(self) -> Str { @typed }
-pub fn Name.is_blank(self) -> Bool { unicode.trim(@typed).is_empty() }
+pub fn Name.is_blank(self) -> Bool { @match_key.is_empty() }
 
 // Whether the names match, and have the same kinds of quotes and dashes too.
 pub fn Name.matches_strictly(self, other: Name) -> Bool {
-  loosen(unicode.name_key(@typed)) == loosen(unicode.name_key(other.typed))
+  loosen(fold(@typed)) == loosen(fold(other.typed))
 }
 
 pub Name is Shown, FromText {
