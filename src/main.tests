@@ -6,6 +6,7 @@ import server/scenarios {
   start_command, write_file,
 }
 import json
+import ./hours
 import ./lineup { Lineup }
 import ./samples { at }
 import ./songs { Name, Song }
@@ -1505,5 +1506,59 @@ test "marks within a title or a name are saved and exported as typed" with scena
     _ = output("g fill rock 2027-03-01T09")
     expect output("g playlist rock 2027-03-01T09 --csv")
       .ends_with(",a,{title},{lead}; {guest}; Cy\n")
+  })
+}
+
+// Fifteen artists, who each have a song of every one of these lengths. Each can play once an hour.
+fn with_few_artists(clocks: Str, lengths: [Int], scene: fn()) {
+  var songs: Text = header_with_categories
+  for artist in 0..15 {
+    for seconds in lengths {
+      songs += "s{artist}-{seconds},Song {seconds},Artist {artist},{hours.show_length(seconds)},hit\n"
+    }
+  }
+
+  with_group("", () => {
+    gaps = `"song_gap_minutes":120,"artist_gap_minutes":60`
+    write_file("g/group.json", `{"stations":["rock"],` + gaps + `,"clocks":[` + clocks + "]}")
+    write_file("g/library.csv", songs)
+    scene()
+  })
+}
+
+test "fill finds an hour that takes each artist's longer songs, and ends it well" with scenarios {
+  set_time_limit(120s)
+  (clocks, count, step) = each((only_hits, 151, 1), ("", 20, 6))
+  with_few_artists(clocks, List.filled_by(count, i => 150 + i * step), () => {
+    _ = output("g fill rock 2027-03-01T09")
+    seconds = committed_ids("rock", "09")
+      .sum(id => id.cut('-').1?.to_int() else panic("an id ends with its length"))
+    expect 3600 <= seconds <= 3620
+  })
+}
+
+test "fill finds the only hour, when each artist is free just in time" with scenarios {
+  var songs = ""
+  for (letter, artist) in [("a", "Ada"), ("b", "Bo"), ("c", "Cy"), ("d", "Di")] {
+    for n in 1..=5 {
+      songs += "{letter}{n},Song {n},{artist},{if n == 1 { 15 } else { 3 }}:00\n"
+    }
+  }
+
+  with_group(songs, () => {
+    write_file("g/group.json", settings.replace(":10", ":60"))
+    write_playlist("pop", at(8), [
+      ("p1", "Early", "Bo", 15),
+      ("p2", "Early", "Cy", 15),
+      ("p3", "Early", "Di", 15),
+      ("p4", "Early", "Ed", 15),
+    ])
+    expect say(open_session("rock"), "fill") == """
+      1  09:00:00  15:00  a1  Song 1  Ada
+      2  09:15:00  15:00  b1  Song 1  Bo
+      3  09:30:00  15:00  c1  Song 1  Cy
+      4  09:45:00  15:00  d1  Song 1  Di
+
+      """
   })
 }
