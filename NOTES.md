@@ -31,6 +31,8 @@
 16. An hour whose session opens after I change the library goes by the changed library.
 17. An invisible mark never gets a song or an artist past the gaps. Wherever it falls in a title or a name,
     in the library or in a saved hour or hold, the song and its artists are what they'd be without it.
+18. `fill` never refuses an hour that it could finish by taking the longest free song that fits at each
+    point, the earlier row on a tie, around the tracks that it has to keep and whatever younger sessions hold.
 
 ## Other rules
 - A gap runs from the end of one play to the start of the next, on any station, including the same
@@ -80,6 +82,8 @@
 - `fill` adds a younger session's choice only when no other song fits at that point, or it found no
   hour by sparing them (for a clock, see below). It tries to end the hour with a fade of 20 seconds at most, but takes a longer
   one over no hour. The same folder and hour give the same choices.
+- `fill` only goes by length once its usual order has found no hour. Even then it tries to spare younger
+  holds, to keep later tracks in their slots and to end well.
 - With no clock, `fill` closes up after a lost track, and adds songs at the end. With or without one, a
   track that moves may override a younger session's hold, and is passed over if it would clash with
   anything else.
@@ -114,7 +118,8 @@
 - Under a clock, a track that fits and wasn't lost stays in its slot if it's free once the earlier ones
   are chosen, even at a dead end. If two of the hour's own tracks clash, the earlier one stays.
 - Under a clock, "Passed over" has the songs that were ahead in the rotation and were blocked, which
-  may be by a later track that was kept. Not fitting is never a reason there.
+  may be by a later track that was kept. Not fitting is never a reason there. For a track that was
+  chosen by length, it has the blocked songs that were ahead by length instead.
 - A repeat is a new session that holds nothing, so it gives way to every session that's already open.
 - A repeat is checked as a commit is, by today's gaps and TO's clock, and is refused with exit code 1 and a
   line that names TO. So is one whose original was cut short by hand, and ends in silence.

@@ -6,7 +6,7 @@ import ./filler { Filled, Stuck, examples_when_stuck, longest_fade_seconds }
 import ./lineup { Lineup }
 import ./plays { Play }
 import ./rivals { Rivals }
-import ./rotation { Rotation, Walk }
+import ./rotation { Order, Rotation, Walk }
 import ./search { Goal, Keeper, Rules, Search }
 import ./songs { Song }
 
@@ -54,10 +54,15 @@ pub fn fill(
   start = intact_part(draft, clock, board)
   rules = Rules { clock, songs, rivals: Rivals(board), keepers: find_keepers(draft, clock, board) }
   var search = Search(Rotation(draft.station, draft.hour, clock, songs, history), start)
-  found = find_hour(edit search, start, rules)
-    else fail dead_end(copy search.furthest, edit search.rotation, rules, board)
+  by_rest = find_hour(:by_rest, edit search, start, rules)
+  furthest = copy search.furthest
+  found = by_rest
+    else find_by_length(edit search, start, rules)
+    else fail dead_end(furthest, edit search.rotation, rules, board)
   lineup = find_better_ending(found, edit search, start, rules) else found
-  Filled { passed_over: explain(lineup, edit search.rotation, rules, board), lineup }
+
+  by_length: [Play] = if by_rest is none { found.plays } else { [] }
+  Filled { passed_over: explain(lineup, by_length, edit search.rotation, rules, board), lineup }
 }
 
 // Returns the tracks before the first that has to change.
@@ -97,35 +102,43 @@ fn find_keepers(draft: Lineup, clock: HourClock, board: Board) -> List<Keeper> {
 }
 
 // Returns an hour that drops as few keepers as it can.
-fn find_hour(edit search: Search, start: Lineup, rules: Rules) -> Lineup? {
+fn find_hour(order: Order, edit search: Search, start: Lineup, rules: Rules) -> Lineup? {
   claim if result is some(found) { found.is_full() and rules.lead_to(start, found) }
 
   if rules.keepers.size > start.plays.size {
-    if find_dropping(0, edit search, start, rules) is some(found) { return found }
+    if find_dropping(0, order, edit search, start, rules) is some(found) { return found }
   }
 
-  var best = try find_dropping(rules.keepers.size, edit search, start, rules)
+  var best = try find_dropping(rules.keepers.size, order, edit search, start, rules)
   while rules.count_dropped(best) > 1 {
-    best = find_dropping(rules.count_dropped(best) - 1, edit search, start, rules) else break
+    best = find_dropping(rules.count_dropped(best) - 1, order, edit search, start, rules) else break
   }
 
   best
 }
 
+// If few artists are free, it may take the longest song of each to fill the hour.
+fn find_by_length(edit search: Search, start: Lineup, rules: Rules) -> Lineup? {
+  search.rotation.sort_by_length()
+  find_hour(:by_length, edit search, start, rules)
+}
+
 // Younger sessions' holds are spared if they can be, but never cost this one a track.
 fn find_dropping(
   keepers_to_drop: Size,
+  order: Order,
   edit search: Search,
   start: Lineup,
   rules: Rules,
 ) -> Lineup? {
   if rules.rivals.has_younger() {
-    if search.find(start, rules, Goal { keepers_to_drop, spares_younger: true }) is some(found) {
+    if search.find(order, start, rules, Goal { keepers_to_drop, spares_younger: true })
+        is some(found) {
       return found
     }
   }
 
-  search.find(start, rules, Goal { keepers_to_drop, spares_younger: false })
+  search.find(order, start, rules, Goal { keepers_to_drop, spares_younger: false })
 }
 
 // If the last track has a long fade, this chooses as few of the last tracks again as will mend
@@ -151,8 +164,14 @@ fn find_better_ending(found: Lineup, edit search: Search, start: Lineup, rules: 
 }
 
 // Returns a reason for each keeper that was replaced, and the first for each song that was ahead of
-// a chosen one and was blocked.
-fn explain(lineup: Lineup, edit rotation: Rotation, rules: Rules, board: Board) -> List<Block> {
+// a chosen one and was blocked. The tracks `by_length` were chosen in that order.
+fn explain(
+  lineup: Lineup,
+  by_length: [Play],
+  edit rotation: Rotation,
+  rules: Rules,
+  board: Board,
+) -> List<Block> {
   claim every block in result { board.bears_out(block, lineup.station, lineup.plays) }
 
   kept = rules.keepers
@@ -167,7 +186,8 @@ fn explain(lineup: Lineup, edit rotation: Rotation, rules: Rules, board: Board) 
         displaced.push(block)
       }
 
-      var walk = Walk(rules.clock.slot(position))
+      order: Order = if by_length.has(chosen) { :by_length } else { :by_rest }
+      var walk = Walk(rules.clock.slot(position), order)
       while rotation.next(edit walk) is some(index) and rules.songs[index].id != chosen.song.id {
         if explained.has(index) { continue }
         blocks.push(

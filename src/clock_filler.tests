@@ -85,6 +85,18 @@ test "longer songs are chosen if the hour has to end before an empty slot" {
   expect fill_in_order("{"gold ".repeat(12)}soul", songs).lineup.plays.size == 12
 }
 
+test "an hour of the longest songs only passes over those that were tried before them" {
+  set_time_limit(120s)
+  board = Board { ..board_with(), gaps: Gaps { song: 7200, artist: 3600 } }
+  songs = List.filled_by(12 * 151, i => {
+    Song { ..tagged("s{i}", "Artist {i % 12}", 5, "hit"), seconds: 150 + i / 12 }
+  })
+
+  filled = fill_in_order("hit", songs, board)
+  expect filled.lineup.songs() == songs.last_items(12)
+  expect filled.passed_over.map(block => block.wanted.song) == songs.last_items(12)[..11]
+}
+
 test "a fill that's stuck names the slot, and only that category's songs" {
   songs = category("hit", 30, 30) + List.filled_by(12, i => tagged("g{i}", "Ada", 30, "gold"))
   board = board_with(committed: [Lineup("pop", at(9), [song("x", "Ada", 60)])])

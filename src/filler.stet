@@ -74,7 +74,7 @@ pub fn fill(draft: Lineup, songs: [Song], board: Board) -> Filled {
     every play in draft.plays { result.accounts_for(play.song) }
   }
 
-  var kept = keep_allowed(draft, board)
+  kept = keep_allowed(draft, board)
   rivals = Rivals(board)
 
   // An aim can lead every order to the same dead end, so each lower one gets the same orders too.
@@ -89,17 +89,21 @@ pub fn fill(draft: Lineup, songs: [Song], board: Board) -> Filled {
     for _ in 0..attempts {
       rng.shuffle(edit order)
       var lineup = copy kept.lineup
-      skips = top_up(edit lineup, songs, order, rivals, aim)
-      if lineup.is_full() {
-        for skip in skips {
-          kept.passed_over.push(explain(songs[skip.song], skip.position, lineup, board))
-        }
-
-        return Filled { lineup, passed_over: kept.passed_over }
-      }
-
+      skips = top_up(edit lineup, songs, order, rivals, aim, goes_round: true)
+      if lineup.is_full() { return finish(lineup, kept.passed_over, skips, songs, board) }
       if lineup.end() > furthest.end() { furthest = lineup }
     }
+  }
+
+  // If few artists are free, it may take the longest song of each to fill the hour.
+  var longest_first: List<Size> = List.filled_by(songs.size, i => i)
+  longest_first.sort_by_int(i => -songs[i].seconds)
+  for aim in Standard.all {
+    if aim.spares_younger and not rivals.has_younger() { continue }
+
+    var lineup = copy kept.lineup
+    skips = top_up(edit lineup, songs, longest_first, rivals, aim, goes_round: false)
+    if lineup.is_full() { return finish(lineup, kept.passed_over, skips, songs, board) }
   }
 
   examples = order.first_items(examples_when_stuck).filter_map(song => {
@@ -135,14 +139,21 @@ fn keep_allowed(draft: Lineup, board: Board) -> Filled {
 // A song of the library that was ruled out for a position in the hour.
 data Skip { song: Size, position: Size }
 
-// Adds songs until the hour is full or none fits, going round `order`. Returns the first time that
-// each song was ruled out.
+// Adds a reason for each skip to those of the draft's tracks that couldn't stay.
+fn finish(lineup: Lineup, lost: [Block], skips: [Skip], songs: [Song], board: Board) -> Filled {
+  reasons = skips.map(skip => explain(songs[skip.song], skip.position, lineup, board))
+  Filled { lineup, passed_over: lost + reasons }
+}
+
+// Adds songs until the hour is full or none fits. It either goes round `order`, or starts from its
+// top for each track. Returns the first time that each song was ruled out.
 fn top_up(
   edit lineup: Lineup,
   songs: [Song],
   order: [Size],
   rivals: Rivals,
   aim: Standard,
+  goes_round: Bool,
 ) -> List<Skip> {
   claim lineup.station == old lineup.station and lineup.hour == old lineup.hour
   claim (old lineup.plays).is_prefix_of(lineup.plays)
@@ -162,7 +173,7 @@ fn top_up(
     }
 
     lineup.push(songs[order[chosen]])
-    from = chosen + 1
+    if goes_round { from = chosen + 1 }
   }
 
   skips

@@ -49,6 +49,27 @@ test "a younger session's song is taken if sparing it leads to a dead end" {
   expect ids(fill(empty_hour(), songs, board).lineup) == ["b"]
 }
 
+// With an artist gap of an hour, it takes a long solo by each of the four artists to fill one.
+fn few_long_songs() -> List<Song> {
+  solos(4, 15)
+    + List.filled_by(4, i => song("live{i}", "Artist {i}", 15))
+    + List.filled_by(4, i => song("duet{i}", "Artist {i};Artist {(i + 1) % 4}", 15))
+    + List.filled_by(400, i => song("short{i}", "Artist {i % 4}", 3))
+}
+
+test "at a dead end, the longest songs go by their rows, and spare a younger session if they can" {
+  songs = few_long_songs()
+  (held, expected) = each((0, "s0 s1 s2 s3"), (2, "s2 s3 live0 live1"), (8, "s0 s1 s2 s3"))
+  board = Board {
+    ..board_with(others: List.filled_by(held, i => {
+      Holds { session: 6 + i, lineup: Lineup("pop{i}", at(11), [songs[i]]) }
+    })),
+    gaps: Gaps { song: 7200, artist: 3600 },
+  }
+
+  expect ids(fill(empty_hour(), songs, board).lineup).join(" ") == expected
+}
+
 test "a long fade is better than no hour" {
   expect ids(fill(empty_hour(), short_and_long(70), board_with()).lineup) == ["b"]
 }

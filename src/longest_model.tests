@@ -6,7 +6,10 @@ import ./clock_filler
 import ./filler { Filled, Stuck }
 import ./lineup { Lineup }
 import ./plays { Gaps, Play }
+import ./rivals { Rivals }
+import ./rotation { Rotation }
 import ./samples { at, clock_of, tagged }
+import ./search { Goal, Keeper, Rules, Search }
 import ./songs { Song }
 
 data Case { songs: List<Song>, draft: Lineup, board: Board }
@@ -75,7 +78,7 @@ fn Case.kept(self) -> List<Song?> {
   kept
 }
 
-fn Case.longest_would_fill(self) -> Bool {
+fn Case.longest_hour(self) -> Lineup? {
   kept = @kept()
   var own = Lineup("rock", at(9))
   while not own.is_full() {
@@ -83,12 +86,12 @@ fn Case.longest_would_fill(self) -> Bool {
       own.push(song)
     } else {
       free = @songs.filter(song => @may_add(song, own))
-      longest = free.map(song => song.seconds).max() else return false
+      longest = free.map(song => song.seconds).max() else return none
       own.push(free.filter(song => song.seconds == longest)[0])
     }
   }
 
-  true
+  own
 }
 
 fn Case.fill(self) -> Filled {
@@ -97,7 +100,7 @@ fn Case.fill(self) -> Filled {
 }
 
 fn expect_hour_if_longest_would_fill(case: Case) {
-  if not case.longest_would_fill() { return }
+  if case.longest_hour() is none { return }
 
   filled = case.fill().lineup
   expect filled.is_full()
@@ -118,4 +121,21 @@ test "with no clock, fill never refuses an hour that the longest free songs woul
 test "under a clock, fill never refuses an hour that the longest free songs would fill" {
   set_time_limit(300s)
   expect_hour_if_longest_would_fill(draw_case(u64(each(0..6)), each("hit", "hit gold")))
+}
+
+// Another sweep usually finds an hour before this one is needed.
+test "the last sweep takes just the model's songs" (seed: u64, has_two_slots: Bool) {
+  case = draw_case(seed, if has_two_slots { "hit gold" } else { "hit" })
+  clock = case.board.clock else panic("the case has slots")
+  var keepers = List<Keeper>()
+  for position, kept in case.kept() {
+    if kept is some(song) { keepers.push(Keeper { position, song }) }
+  }
+
+  start = Lineup("rock", at(9))
+  rules = Rules { clock, songs: case.songs, rivals: Rivals(case.board), keepers }
+  var search = Search(Rotation("rock", at(9), clock, case.songs, []), start)
+  search.rotation.sort_by_length()
+  goal = Goal { keepers_to_drop: keepers.size, spares_younger: false }
+  expect search.run(:longest, start, rules, goal) == case.longest_hour()
 }

@@ -1,4 +1,5 @@
 // The order in which a station's songs come round under a clock: the longest rested first.
+// At a dead end, they can be tried by length instead.
 import fnv
 import random
 import ./clocks { HourClock }
@@ -14,10 +15,14 @@ pub const hours_remembered = 24
 // category for a length, and reading that many songs out of order is slow.
 data Entry { index: Size, seconds: Length, last_start: Second? }
 
+// Of songs that are as long as each other, the earlier in the library comes first.
+pub type Order = by_rest | by_length
+
 pub type Rotation {
   songs: [Song],
   // each slot's songs, in the order that they have as the hour starts
   queues: Map<Text, List<Entry>>,
+  by_length: Map<Text, List<Entry>> = Map(),  // the same, once `sort_by_length` has been called
   this_hour: Airplay = Airplay {},
 }
 
@@ -53,6 +58,13 @@ pub fn Rotation.new(
   Rotation { songs, queues }
 }
 
+// This has to come before a walk by length. Few hours need one.
+pub fn Rotation.sort_by_length(edit self) {
+  for slot, queue in @queues {
+    @by_length[slot] = queue.sorted_by(entry => (-entry.seconds, entry.index))
+  }
+}
+
 // Counts these tracks as the hour's own, in place of any before.
 pub fn Rotation.start_from(edit self, lineup: Lineup) {
   @this_hour = Airplay {}
@@ -66,24 +78,29 @@ pub fn Rotation.add(edit self, play: Play) { @this_hour.add(play) }
 pub fn Rotation.take_back(edit self, song: Song) { @this_hour.take_back(song) }
 
 // How far a caller has gone through one slot's songs.
-pub type Walk { slot: Text, step: Size = 0, replays: List<Size>? = none }
+pub type Walk { slot: Text, order: Order, step: Size = 0, replays: List<Size>? = none }
 
-pub fn Walk.new(slot: Name) -> Walk { Walk { slot: slot.match_key } }
+pub fn Walk.new(slot: Name, order: Order = :by_rest) -> Walk {
+  Walk { slot: slot.match_key, order }
+}
 
-// Returns the next longest rested song, as its index in the library.
+// Returns the walk's next song, as its index in the library.
 pub fn Rotation.next(self, edit walk: Walk) -> Size? { @next_where(edit walk, _ => true) }
 
 // The same, of the songs whose length passes a test. A category can be large, and one of its first
 // few is usually taken, so this doesn't sort it for each track.
 pub fn Rotation.next_where(self, edit walk: Walk, is_wanted: fn(Length) -> Bool) -> Size? {
-  queue = @queues.get(walk.slot) else panic("each of the clock's slots has a queue")
+  queues = if walk.order is :by_rest { @queues } else { @by_length }
+  queue = queues.get(walk.slot) else panic("each of the clock's slots has a queue")
   while queue.get(walk.step) is some(entry) {
     walk.step += 1
-    if is_wanted(entry.seconds) and @this_hour.last_start(@songs[entry.index]) is none {
+    if not is_wanted(entry.seconds) { continue }
+    if walk.order is :by_length or @this_hour.last_start(@songs[entry.index]) is none {
       return entry.index
     }
   }
 
+  if walk.order is :by_length { return none }
   if walk.replays is none {
     var played = List<(Second, Size)>()
     for entry in queue {

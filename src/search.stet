@@ -1,12 +1,12 @@
 // Looks for an hour under a clock. Each slot keeps its track if it can. Otherwise it takes the
-// longest rested song that's free, and only takes the next if that doesn't lead to the goal.
+// first free song in the sweep's order, and only takes the next if that doesn't lead to the goal.
 import ./clocks { HourClock }
 import ./credits { has_one_reading }
 import ./filler { longest_fade_seconds }
 import ./lineup { Lineup }
 import ./plays { clash }
 import ./rivals { Rivals }
-import ./rotation { Rotation, Walk }
+import ./rotation { Order, Rotation, Walk }
 import ./songs { Length, Song }
 
 // What stays the same throughout a search.
@@ -53,14 +53,19 @@ const work_per_check = 50
 
 const unlimited = 1 << 48
 
-// The first sweep tries every hour, if there are few. If it runs out of work near the dead end, the
-// next two reach a cause that lies further back, and the last reaches each time that a track could
-// start at. The others wait meanwhile, so each stops turning back once it has done its work.
-pub table Sweep | departures: Size | songs_per_slot: Size | repeats_times: Bool | work: Int {
-  whole         | unlimited        | unlimited            | true                | 5_000_000
-  one_slot      | 1                | 500                  | true                | 5_000_000
-  few_slots     | 4                | 3                    | true                | 5_000_000
-  by_time       | unlimited        | unlimited            | false               | 50_000_000
+// By rest, the first sweep tries every hour, if there are few. If it runs out of work near the dead
+// end, the next two reach a cause that lies further back, and the last reaches each time that a
+// track could start at. The others wait meanwhile, so each stops turning back once it has done its
+// work. The sweeps by length are for when those find nothing. `longest` never turns back, and
+// doesn't put off a younger session's song, so it simply takes the longest free song at each point.
+pub table Sweep | order: Order | departures: Size | songs_per_slot: Size | repeats_times: Bool
+    | work: Int {
+  whole     | :by_rest   | unlimited | unlimited | true  | 5_000_000
+  one_slot  | :by_rest   | 1         | 500       | true  | 5_000_000
+  few_slots | :by_rest   | 4         | 3         | true  | 5_000_000
+  by_time   | :by_rest   | unlimited | unlimited | false | 50_000_000
+  long      | :by_length | 1         | 500       | true  | 5_000_000
+  longest   | :by_length | 0         | 1         | true  | 0
 }
 
 pub type Search {
@@ -76,11 +81,12 @@ pub fn Search.new(take rotation: Rotation, start: Lineup) -> Search {
 }
 
 // Returns a full hour that begins with `start`.
-pub fn Search.find(edit self, start: Lineup, rules: Rules, goal: Goal) -> Lineup? {
+pub fn Search.find(edit self, order: Order, start: Lineup, rules: Rules, goal: Goal) -> Lineup? {
   claim if result is some(found) { found.is_full() and rules.lead_to(start, found) }
 
   @furthest = start
   for sweep in Sweep.all {
+    if sweep.order != order { continue }
     if @run(sweep, start, rules, goal) is some(found) { return found }
     if sweep is :whole and @work_left > 0 { break }
   }
@@ -127,18 +133,19 @@ fn Search.complete(
       and @complete_after(kept.song, edit lineup, rules, goal, departures)
   }
 
+  minds_younger = rules.rivals.has_younger() and (goal.spares_younger or @sweep is not :longest)
   var tried = 0
   for overrides in [false, true] {
-    if overrides and (goal.spares_younger or not rules.rivals.has_younger()) { break }
+    if overrides and (goal.spares_younger or not minds_younger) { break }
 
-    var walk = Walk(rules.clock.slot(position))
+    var walk = Walk(rules.clock.slot(position), @sweep.order)
     while @next_song(edit walk, lineup, goal) is some(index) {
       if tried > 0 and not @may_depart(tried, departures) { return false }
 
       song = rules.songs[index]
       @work_left -= work_per_check + position + rules.keepers.size
       if not rules.may_add(song, lineup) { continue }
-      if rules.rivals.overrides(lineup.next_play(song)) != overrides { continue }
+      if minds_younger and rules.rivals.overrides(lineup.next_play(song)) != overrides { continue }
       if rules.count_doomed(song, lineup) > spare_drops { continue }
       if not @sweep.repeats_times { @ends_tried.add((position, lineup.end() + song.seconds)) }
 
