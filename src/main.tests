@@ -1562,3 +1562,10 @@ test "fill finds the only hour, when each artist is free just in time" with scen
       """
   })
 }
+
+test "a group's path may end in a dot" with scenarios {
+  with_group("a,One,Ada,60:00\n", () => {
+    expect output("g/. fill rock 2027-03-01T09")
+      == "rock 2027-03-01T09, committed\n1  09:00:00  60:00  a  One  Ada\n"
+  })
+}
