@@ -1569,3 +1569,31 @@ test "a group's path may end in a dot" with scenarios {
       == "rock 2027-03-01T09, committed\n1  09:00:00  60:00  a  One  Ada\n"
   })
 }
+
+// Runs each command on a new group, and then on one that's damaged and one that's missing.
+fn answers(top: Str) -> List<CommandResult> {
+  var results = List<CommandResult>()
+  with_group(long_songs, () => {
+    commands: [Str] = [
+      "library",
+      "holds",
+      "playlist rock 2027-03-01T09",
+      "fill rock 2027-03-01T09",
+      "playlist rock 2027-03-01T09",
+      "repeat rock 2027-03-01T09 2027-03-02T02",
+    ]
+    results.push(run_command("{top} schedule pop 2027-03-01T09", input: "fill\ncommit\n"))
+    for command in commands { results.push(run_command("{top} {command}")) }
+    write_file("g/library.csv", "rubbish\nrubbish\n")
+    for command in commands { results.push(run_command("{top} {command}")) }
+    for command in commands {
+      results.push(run_command("{top.replace("g", "h")} {command}"))
+    }
+  })
+
+  results
+}
+
+test "every command gives the same answers, however the group's path ends" with scenarios {
+  expect answers(each("g/.", "g/./.")) == answers("g")
+}
