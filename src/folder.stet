@@ -15,7 +15,8 @@ import ./library { BadLibrary, Library }
 import ./lineup { Lineup }
 import ./plays { Gaps, is_in_reach }
 
-pub type Folder { top: Path }
+// `top` is as the operator typed it. As a Path, one that ended in "/." couldn't have a slash added.
+pub type Folder { top: system.Setting }
 
 // A committed hour, and why it doesn't have the other songs that were tried.
 pub data Playlist { lineup: Lineup, blocked: List<Block> }
@@ -31,7 +32,7 @@ pub BadFile is Shown {
 
 fn bad_file(path: Path, reason: Str) -> BadFile { BadFile { path: "{path.display()}", reason } }
 
-pub fn Folder.new(top: Path) -> Folder { Folder { top } }
+pub fn Folder.new(top: system.Setting) -> Folder { Folder { top } }
 
 pub fn Folder.read_group(self) -> Group {
   path: Path = "{@top}/group.json"

@@ -250,7 +250,7 @@ fn run(group: Folder, command: Command) {
 
 fn main() -> u8 {
   options = cli.read<Options>("sisters") catch e { return cli.report(e) }
-  run(Folder(options.group.path()), options.command) catch e {
+  run(Folder(options.group.setting()), options.command) catch e {
     if e is Refused { station, hour, reason } {
       io.print_error("sisters: {station} {hour}: {reason.trim_end()}")
       return 1
