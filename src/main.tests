@@ -1597,3 +1597,49 @@ fn answers(top: Str) -> List<CommandResult> {
 test "every command gives the same answers, however the group's path ends" with scenarios {
   expect answers(each("g/.", "g/./.")) == answers("g")
 }
+
+test "explanations show titles, names and slots as the library does" with scenarios {
+  (typed, shown) = each(
+    ("\u{200f}", ""),
+    ("\u{200e}", ""),
+    ("\u{61c}", ""),
+    ("\u{200b}", "\u{200b}"),
+    ("\u{202e}", "\u{fffd}"),
+  )
+  songs = "a,One{typed},Ada{typed},60:00,hit\nb,Six,Ada,60:00,hit\nc,Ten{typed},Cy,60:00,\n"
+  with_clocks(`{"station":"pop","slots":["hit` + typed + `"]}`, songs, () => {
+    (one, ada) = ("\"One{shown}\"", "Ada{shown}")
+    expect output("g library").starts_with("a  60:00  One{shown}  {ada}  [hit]\n")
+
+    write_playlist("rock", at(9), [("a", "One{typed}", "Ada{typed}", 60)])
+    when = "at 09:00:00-10:00:00 (committed)"
+    input = "why a\nwhy c\nadd b\nadd c\nquit\n"
+    expect run_command("g schedule pop 2027-03-01T09", input: input).stdout == """
+      pop 2027-03-01T09, session 1
+      a {one} by {ada}:
+        ruled out 09:00:00-10:00:00: rock plays it {when}
+      No other hour's choice blocks c "Ten{shown}" by Cy.
+      Not done: these tracks would clash:
+        b "Six" by Ada at 09:00:00: rock plays {ada} in a {one} {when}
+      Not done: these tracks don't fit the clock:
+        c "Ten{shown}" by Cy at 09:00:00: track 1 needs hit{shown}
+
+      """
+
+    reason = "  a {one} by {ada} at 09:00:00: rock plays it {when}\n"
+    stuck = run_command("g fill pop 2027-03-01T09").stderr
+    expect stuck.contains("no hit{shown} song was free") and stuck.contains(reason)
+    expect refused_repeat("rock", 9, 10).contains("a {one} by {ada} at 10:00:00")
+
+    set_clocks("")
+    expect run_command("g schedule pop 2027-03-01T09", input: "add a\nadd c\ncommit\n").stdout
+      .ends_with("Passed over:\n{reason}")
+  })
+}
+
+test "an id that isn't found shows where it has a direction mark" with scenarios {
+  with_group(long_songs, () => {
+    expect say(open_session("rock"), "add a\u{200f}")
+      == "Not done: the library has no song with the id a\u{fffd}\n"
+  })
+}
