@@ -1,5 +1,6 @@
 // Runs a session by commands on standard input, one to a line, from a person or a script.
 import io
+import printf
 import system
 import ./edits { Edit, Refusal }
 import ./filler { Stuck }
@@ -99,6 +100,7 @@ fn describe(mistake: Mistake) -> Text {
   report.line(match mistake {
     :unknown_command => "that isn't a command, and help lists them"
     :bad_track_number => "tracks are numbered from 1"
-    :unknown_song(id) => "the library has no song with the id {id}"
+    // A direction mark may be why it wasn't found, so that isn't left out.
+    :unknown_song(id) => "the library has no song with the id {printf.replace_control_chars(id)}"
   })
 }

@@ -1,6 +1,5 @@
 // What the schedulers read. Each function returns whole lines.
 import csv
-import printf
 import time
 import unicode
 import ./board { Block, Board, Holds, Standing }
@@ -14,8 +13,9 @@ import ./plays { Play }
 import ./session { Problem }
 import ./songs { Song }
 
-// Titles and names come from other people's files, and mustn't be able to control the terminal.
-pub fn line(text: Str) -> Text { printf.replace_control_chars(text) + "\n" }
+// Titles and names come from other people's files, and mustn't be able to control the terminal. A
+// line is a table of one cell, so that it shows them just as the lists of songs and tracks do.
+pub fn line(text: Str) -> Text { unicode.format_table([[text]], []) }
 
 pub fn slot(lineup: Lineup) -> Text { "{lineup.station} {lineup.hour}" }
 
