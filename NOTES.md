@@ -9,7 +9,7 @@
 ## Rules that must always hold
 1. A listener who flips between committed playlists never hears a song again within the song gap, or
    an artist within the artist gap. That counts each artist of a duet, in whichever of README.md's
-   ways the credit is written and whichever quotes or dashes were typed, and the hours on either side.
+   ways the credit is written and whichever of its quotes or dashes were typed, and the hours on either side.
 2. When holds clash, the older session keeps its choice: a younger one can neither block it nor
    commit over it.
 3. A swap that fails leaves my hour, and its holds, exactly as they were.
@@ -48,9 +48,10 @@
 - Invisible marks are Unicode's default ignorable characters. They're saved and exported as typed, but
   for those that go with a credit's marker, brackets or spaces.
 - A title, an artist, a category or a slot that's only invisible marks and spaces is blank.
-- In matching, `'`, the backtick, U+00B4, U+02BC, U+2018 and U+2019 are one character. So are `"`,
-  U+201C and U+201D, and so are `-`, U+2010 to U+2015 and U+2212. That goes for saved hours and holds
-  too. Names are shown as typed, and `ODay` isn't `O'Day`.
+- README.md's quotes and dashes match in saved hours and holds too. Names are shown as typed, and `ODay`
+  isn't `O'Day`.
+- Lists and explanations alike leave out the direction marks U+200E, U+200F and U+061C, and show a control
+  character or a direction override as U+FFFD.
 - A marker is never part of a longer word, as in `Loft.` or `Left-ft. Swing`. Nor, unless it opens a
   bracket, does it count straight before `)`, `]`, `,` or `;`, as in `Ada (6 ft.)`.
 - In `artists`, and within a title's credit, a marker counts straight after `)`, `]`, `/` or `;`. A `,`,
@@ -90,7 +91,8 @@
 - An edit that pushes tracks past the end of the hour drops them. One that shortens the hour leaves
   it to be filled again before a commit.
 - A session reads the library, with its categories, when it opens, and the gaps and the clocks at every
-  command. Changing them doesn't change hours that are already committed.
+  command. Changing them doesn't change hours that are already committed. So a category that's renamed in
+  both files while a session is open can still leave that one hour with no song that fits.
 - If the library is missing or bad when one of its hours opens, `fill --hours` exits with 2. The earlier
   hours stay committed.
 - A playlist explains the songs that were tried for it and blocked, and the tracks that it lost, but

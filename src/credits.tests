@@ -22,6 +22,8 @@ test parts_of {
   "Two", "Ada // feat. Bo; - ft. Cy"              => "Two|Ada|Bo|Cy"
   "Two", "+/- feat. Bo -ft. Cy"                   => "Two|+/-|Bo -ft. Cy"
   "Two / (feat. Bo)feat. Cy", "Ada"               => "Two / feat. Cy|Ada|Bo"
+  "Two feat. Bo", "Ada feat Bo"                   => "Two feat. Bo|Ada feat Bo"
+  "Two (Ft. Worth) (Ft Worth)", "Ada"             => "Two (Ft Worth)|Ada|Worth"
   "(feat. Bo) Two", "Ada"                         => "Two|Ada|Bo"
   "Two (feat. Bo)[Live]", "Ada"                   => "Two [Live]|Ada|Bo"
   "One; Two (ft. bo; Cy  Day) [ft. CY DAY]", "Bo" => "One; Two|Bo|Cy Day"
