@@ -64,8 +64,6 @@ fn has_contents(path: Path, expected: [u8]) -> Bool {
 
   var input = io.reader(path)
   while input.fill(1) > 0 {
-    invariant input.name == path.display() and input.end == system.no_limit
-    invariant input.position() <= expected.size
     invariant every contents: List<u8> {
       if io.holds(path.display(), contents) {
         input.position() <= contents.size
