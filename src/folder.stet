@@ -40,6 +40,10 @@ pub fn Folder.read_group(self) -> Group {
 }
 
 pub fn Folder.read_library(self) -> Library {
+  claim if succeeds {
+    last io.read_text(@library_path(), _) returned text and result.source == text
+  }
+
   path = @library_path()
   Library.parse(io.read_text(path)) catch BadLibrary { reason } { fail bad_file(path, reason) }
 }
