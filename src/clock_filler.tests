@@ -85,16 +85,32 @@ test "longer songs are chosen if the hour has to end before an empty slot" {
   expect fill_in_order("{"gold ".repeat(12)}soul", songs).lineup.plays.size == 12
 }
 
-test "an hour of the longest songs only passes over those that were tried before them" {
-  set_time_limit(120s)
-  board = Board { ..board_with(), gaps: Gaps { song: 7200, artist: 3600 } }
-  songs = List.filled_by(12 * 151, i => {
+// Twelve artists have a song of each length from 2:30 to 5:00, so it takes the last twelve songs to
+// fill an hour in which each of them plays once.
+fn every_length() -> List<Song> {
+  List.filled_by(12 * 151, i => {
     Song { ..tagged("s{i}", "Artist {i % 12}", 5, "hit"), seconds: 150 + i / 12 }
   })
+}
 
-  filled = fill_in_order("hit", songs, board)
+const once_an_hour = Gaps { song: 7200, artist: 3600 }
+
+test "an hour of the longest songs only passes over those that were tried before them" {
+  set_time_limit(120s)
+  songs = every_length()
+  filled = fill_in_order("hit", songs, Board { ..board_with(), gaps: once_an_hour })
   expect filled.lineup.songs() == songs.last_items(12)
   expect filled.passed_over.map(block => block.wanted.song) == songs.last_items(12)[..11]
+}
+
+test "an hour of the longest songs keeps a later track, and spares a younger session's song" {
+  set_time_limit(120s)
+  longest: List<Song> = copy every_length().last_items(12)
+  other = tagged("other", "Artist 1", 5, "hit")
+  board = Board { ..held(9, 11, [longest[1]]), gaps: once_an_hour }
+  filled =
+    fill_in_order("hit", every_length() + [other], board, [song("old", "Ada", 5), longest[0]])
+  expect filled.lineup.songs() == [longest[2], longest[0]][..] + longest[3..] + [other]
 }
 
 test "a fill that's stuck names the slot, and only that category's songs" {
