@@ -202,7 +202,9 @@ fn has_marker(text: Str) -> Bool {
 }
 
 fn strip_marker(text: Str) -> Str? {
+  // Most words can be ruled out by two bytes. An invisible mark's first byte isn't ASCII.
   if text.get(0) is not some('f' | 'F') { return none }
+  if text.get(1) is not some('e' | 'E' | 't' | 'T' | 0x80..=0xff) { return none }
   for marker in ["feat.", "ft.", "featuring"] {
     rest = strip_word(text, marker) else continue
     is_in_longer_word = not marker.ends_with(".")
