@@ -114,6 +114,7 @@ fn expect_hour_if_longest_would_fill(case: Case) {
 test "with no clock, fill never refuses an hour that the longest free songs would fill" (
   seed: u64,
 ) {
+  set_time_limit(300s)
   expect_hour_if_longest_would_fill(draw_case(seed, ""))
 }
 
