@@ -1,11 +1,5 @@
 # Notes
 
-## Open questions about the spec
-- Should a saved name or title be mended where a mark once left part of a credit in it? Earlier releases
-  saved `Ada (<U+200E> feat. Bo)` as "Ada (<U+200E>)" and "Bo", and `Two <U+200E>(feat. Bo), Pt 2` as
-  "Two <U+200E>, Pt 2". By rule 17 those are read as "Ada ()" and "Two , Pt 2". So the hour blocks Bo and
-  the song's id, but not "Ada" or that title under another id. Mending them would change unmarked names too.
-
 ## Rules that must always hold
 1. A listener who flips between committed playlists never hears a song again within the song gap, or
    an artist within the artist gap. That counts each artist of a duet, in whichever of README.md's
