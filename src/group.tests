@@ -1,15 +1,13 @@
 import ./samples { at }
+import ./setup { Setup }
 
-fn with_clocks(clocks: Str) -> Group {
-  gaps = `"song_gap_minutes":60,"artist_gap_minutes":15`
-  Group.parse(`{"stations":["rock","pop","jazz"],` + gaps + `,"clocks":[` + clocks + "]}")
-}
+fn parse_clocks(clocks: Str) -> Group { Group.parse(Setup.clocked(clocks).group_json()) }
 
 test "a clock without hours covers its own station's other hours, wherever it's listed" {
   all_day = `{"station":"rock","slots":["hit","gold"]}`
   mornings = `{"station":"rock","hours":[6,7,7],"slots":["Soul"]}`
   nights = `{"station":"pop","hours":[23,0,6],"slots":["calm"]}`
-  group = with_clocks(each("{all_day},{mornings},{nights}", "{nights},{mornings},{all_day}"))
+  group = parse_clocks(each("{all_day},{mornings},{nights}", "{nights},{mornings},{all_day}"))
   (station, hour, first_slot) = each(
     ("rock", 5, "hit"),
     ("rock", 6, "Soul"),
@@ -40,5 +38,5 @@ test "a mistake in a clock is explained" {
       "pop has two clocks for hour 7",
     ),
   )
-  expect with_clocks(clocks) fails e and e.reason.contains(reason)
+  expect parse_clocks(clocks) fails e and e.reason.contains(reason)
 }

@@ -9,19 +9,16 @@ import json
 import ./hours
 import ./lineup { Lineup }
 import ./samples { at }
+import ./setup { Setup, header, header_with_categories }
 import ./songs { Name, Song }
-
-const settings = `{"stations":["rock","pop","jazz"],"song_gap_minutes":60,"artist_gap_minutes":10}`
-
-const header = "id,title,artists,length\n"
 
 // Enough for two stations' hours, and no more.
 const four_songs = "a,Rain,Ada,30:00\nb,Sun,Bo,30:00\nc,Wind,Cy,30:00\nd,Snow,Di,30:00\n"
 
-fn with_group(songs: Str, scene: fn()) {
+fn with_group(setup: Setup, scene: fn()) {
   scenarios.run(main, autostart: false, () => {
-    write_file("g/group.json", settings)
-    write_file("g/library.csv", header + songs)
+    write_file("g/group.json", setup.group_json())
+    write_file("g/library.csv", setup.library)
     scene()
   })
 }
@@ -33,7 +30,7 @@ fn output(arguments: Str) -> Text {
 }
 
 test "the library is listed, or its mistake is" with scenarios {
-  with_group("s1,Rain,Ada;Bo,3:05\n", () => {
+  with_group(Setup("s1,Rain,Ada;Bo,3:05\n"), () => {
     expect output("g library") == "s1  3:05  Rain  Ada; Bo\n"
 
     write_file("g/library.csv", header + "s1,,Ada,3:05\n")
@@ -45,7 +42,7 @@ test "the library is listed, or its mistake is" with scenarios {
 }
 
 test "a playlist says which station blocked a song" with scenarios {
-  with_group("a,Rain,Ada;Bo,70:00\n", () => {
+  with_group(Setup("a,Rain,Ada;Bo,70:00\n"), () => {
     expect output("g fill rock 2027-03-01T09") == """
       rock 2027-03-01T09, committed
       1  09:00:00  60:00  a  Rain  Ada; Bo  (faded from 70:00)
@@ -72,7 +69,7 @@ test "a playlist says which station blocked a song" with scenarios {
 }
 
 test "an hour that can't be filled is explained, and leaves nothing behind" with scenarios {
-  with_group("a,Rain,Ada,60:00\n", () => {
+  with_group(Setup("a,Rain,Ada,60:00\n"), () => {
     _ = output("g fill rock 2027-03-01T23")
     expect run_command("g fill pop 2027-03-02T00") == CommandResult {
       exit_code: 1,
@@ -90,7 +87,7 @@ test "an hour that can't be filled is explained, and leaves nothing behind" with
 }
 
 test "several hours are filled around one that's already committed" with scenarios {
-  with_group(four_songs + "e,Hail,Ed,30:00\nf,Fog,Flo,30:00\n", () => {
+  with_group(Setup(four_songs + "e,Hail,Ed,30:00\nf,Fog,Flo,30:00\n"), () => {
     committed = output("g fill rock 2027-03-01T10")
     report = output("g fill rock 2027-03-01T09 --hours 3")
     expect report.contains("rock 2027-03-01T10 is already committed\nrock 2027-03-01T11, committed")
@@ -99,7 +96,7 @@ test "several hours are filled around one that's already committed" with scenari
 }
 
 test "a mistake on the command line is refused" with scenarios {
-  with_group(four_songs, () => {
+  with_group(Setup(four_songs), () => {
     expect run_command("g fill folk 2027-03-01T09").stderr
       == "sisters: folk 2027-03-01T09: group.json has no such station\n"
     expect run_command("g fill rock 9am").stderr.contains("such as 2027-03-01T09")
@@ -119,7 +116,7 @@ fn committed_ids(station: Str, hour: Str) -> List<Text> {
 }
 
 test "stations that fill at the same time never share a song" with scenarios {
-  with_group(four_songs + "e,Hail,Ed,30:00\nf,Fog,Flo,30:00\n", () => {
+  with_group(Setup(four_songs + "e,Hail,Ed,30:00\nf,Fog,Flo,30:00\n"), () => {
     stations: [Str] = ["rock", "pop", "jazz"]
     results = simulate(only: [], () => {
       tasks.map_index(3, i => run_command("g fill {stations[i]} 2027-03-01T09"))
@@ -132,7 +129,7 @@ test "stations that fill at the same time never share a song" with scenarios {
 }
 
 test "two runs for the same hour commit it once" with scenarios {
-  with_group(four_songs, () => {
+  with_group(Setup(four_songs), () => {
     results =
       simulate(only: [], () => tasks.map_index(2, _ => run_command("g fill rock 2027-03-01T09")))
     expect results.count(result => result.stdout.contains("T09, committed")) == 1
@@ -140,7 +137,7 @@ test "two runs for the same hour commit it once" with scenarios {
 }
 
 test "whatever fails, an hour is committed whole or not at all" with scenarios {
-  with_group(four_songs, () => {
+  with_group(Setup(four_songs), () => {
     _ = output("g fill pop 2027-03-01T09")
     reads: List<Text> = ["g playlist rock 2027-03-01T09", "g playlist pop 2027-03-01T09", "g holds"]
 
@@ -151,7 +148,7 @@ test "whatever fails, an hour is committed whole or not at all" with scenarios {
 }
 
 test "a run that dies at any point blocks nobody, unless it had committed" with scenarios {
-  with_group("a,Rain,Ada,30:00\nb,Sun,Bo,30:00\n", () => {
+  with_group(Setup("a,Rain,Ada,30:00\nb,Sun,Bo,30:00\n"), () => {
     _ = simulate(() => run_command("g fill rock 2027-03-01T09"))
     rock_has_committed = not committed_ids("rock", "09").is_empty()
     expect run_command("g fill pop 2027-03-01T09").exit_code
@@ -189,7 +186,7 @@ fn add_all(process: HostProcess, ids: Str) {
 }
 
 test "a swap that would push a later track into a clash changes nothing" with scenarios {
-  with_group(solos, () => {
+  with_group(Setup(solos), () => {
     add_all(open_session("pop"), "e g")
     rock = open_session("rock")
     add_all(rock, "a b c")
@@ -209,7 +206,7 @@ test "a swap that would push a later track into a clash changes nothing" with sc
 }
 
 test "a swap that can't be saved changes nothing, and the session goes on" with scenarios {
-  with_group(solos, () => {
+  with_group(Setup(solos), () => {
     rock = open_session("rock")
     add_all(rock, "a b e")
     (hour, holds) = (say(rock, "show"), output("g holds"))
@@ -224,7 +221,7 @@ test "a swap that can't be saved changes nothing, and the session goes on" with 
 }
 
 test "the older session takes a song, and the younger is told and fills its place" with scenarios {
-  with_group(solos, () => {
+  with_group(Setup(solos), () => {
     (rock, pop) = (open_session("rock"), open_session("pop"))
     add_all(pop, "a b e")
     expect say(rock, "add b") == """
@@ -258,7 +255,7 @@ fn rock_and_pop_want_rain() -> (HostProcess, HostProcess) {
 }
 
 test "a playlist doesn't blame a hold that was given up" with scenarios {
-  with_group(long_songs, () => {
+  with_group(Setup(long_songs), () => {
     (rock, pop) = rock_and_pop_want_rain()
     if each("swap", "kill") == "swap" {
       _ = say(rock, "swap 1 c")
@@ -274,7 +271,7 @@ test "a playlist doesn't blame a hold that was given up" with scenarios {
 }
 
 test "a playlist names the station that has committed the song since" with scenarios {
-  with_group(long_songs, () => {
+  with_group(Setup(long_songs), () => {
     (rock, pop) = rock_and_pop_want_rain()
     station = each("rock", "jazz")
     if station == "rock" {
@@ -290,7 +287,7 @@ test "a playlist names the station that has committed the song since" with scena
 }
 
 test "a playlist that names a hold says that it may not have lasted" with scenarios {
-  with_group(long_songs, () => {
+  with_group(Setup(long_songs), () => {
     (rock, pop) = rock_and_pop_want_rain()
     expected = pop_playlist
       + "{rain_passed_over} rock plays it at 09:00:00-10:00:00 (held by older session 1)\n"
@@ -304,7 +301,7 @@ test "a playlist that names a hold says that it may not have lasted" with scenar
 }
 
 test "a playlist explains a track that was lost, however it was replaced" with scenarios {
-  with_group("a,Rain,Ada,60:00\nb,Sun,Bo,60:00\n", () => {
+  with_group(Setup("a,Rain,Ada,60:00\nb,Sun,Bo,60:00\n"), () => {
     (rock, pop) = (open_session("rock"), open_session("pop"))
     add_all(pop, "a")
     add_all(rock, "a")
@@ -316,7 +313,7 @@ test "a playlist explains a track that was lost, however it was replaced" with s
 }
 
 test "a playlist doesn't blame a track of its own that was swapped out" with scenarios {
-  with_group("a,Rain,Ada,10:00\nb,Sun,Bo,60:00\nc,Wind,Ada,10:00\n", () => {
+  with_group(Setup("a,Rain,Ada,10:00\nb,Sun,Bo,60:00\nc,Wind,Ada,10:00\n"), () => {
     pop = open_session("pop")
     add_all(pop, "c")
     expect say(pop, "add a").contains("in this hour")
@@ -326,7 +323,7 @@ test "a playlist doesn't blame a track of its own that was swapped out" with sce
 }
 
 test "a session's holds end with it, however it ends" with scenarios {
-  with_group(solos, () => {
+  with_group(Setup(solos), () => {
     (rock, pop) = (open_session("rock"), open_session("pop"))
     add_all(rock, "a")
     expect say(pop, "add a").starts_with("Not done")
@@ -346,7 +343,7 @@ test "a session's holds end with it, however it ends" with scenarios {
 }
 
 test "a mistyped command is explained" with scenarios {
-  with_group(solos, () => {
+  with_group(Setup(solos), () => {
     input = "dance\n\nadd z\ndrop 0\ndrop 1\nwhy a\ncommit\n"
     expect run_command("g schedule rock 2027-03-01T09", input: input) == CommandResult {
       exit_code: 1,
@@ -366,7 +363,7 @@ test "a mistyped command is explained" with scenarios {
 }
 
 test "a reader that goes away ends the program quietly" with scenarios {
-  with_group(solos, () => {
+  with_group(Setup(solos), () => {
     process = start_command("g library")
     process.close_output()
     expect process.wait_for_exit(1m) == 141 and process.stderr() == ""
@@ -383,7 +380,7 @@ test "a duet isn't on the air with one of its artists, however it's credited" wi
     "Two,Ada Marsh/feat. Bo Linden",
     "Two,Ada Marsh - feat. Bo Linden",
   )
-  with_group(solo, () => {
+  with_group(Setup(solo), () => {
     _ = output("g fill rock 2027-03-01T09")
     write_file("g/library.csv", header + solo + "b,{duet},60:00\n")
     refused = run_command("g fill pop 2027-03-01T09")
@@ -393,7 +390,7 @@ test "a duet isn't on the air with one of its artists, however it's credited" wi
 
 test "a guest who's named partway through brackets isn't on two stations at once" with scenarios {
   (duet, solo) = ("a,One,Ada (UK feat. Bo),60:00\n", "b,Two,{each("Bo", "Ada (UK)")},60:00\n")
-  with_group(each(duet, solo), () => {
+  with_group(Setup(each(duet, solo)), () => {
     _ = output("g fill rock 2027-03-01T09")
     write_file("g/library.csv", header + duet + solo)
     refused = run_command("g fill pop 2027-03-01T09")
@@ -408,7 +405,7 @@ test "a guest partway through brackets is listed alike everywhere" with scenario
     c,Six,"Ada [Live, ft. Bo; Cy] Trio",3:00
 
     """
-  with_group(songs, () => {
+  with_group(Setup(songs), () => {
     expect output("g library") == """
       a  3:00  One  Ada (UK); Bo
       b  3:00  Two  Ada (UK); Bo
@@ -437,7 +434,7 @@ test "an artist isn't on two stations at once for how the name was typed" with s
     ("Ada Marsh", "Ada Marsh\u{200e}"),
     ("S\u{131}la", "SILA"),
   )
-  with_group("a,One,{first},60:00\nb,Two,{second},60:00\n", () => {
+  with_group(Setup("a,One,{first},60:00\nb,Two,{second},60:00\n"), () => {
     _ = output("g fill rock 2027-03-01T09")
     refused = run_command("g fill pop 2027-03-01T09")
     expect refused.exit_code == 1 and refused.stdout == "" and refused.stderr.contains("rock")
@@ -445,7 +442,7 @@ test "an artist isn't on two stations at once for how the name was typed" with s
 }
 
 test "a doubled space doesn't make another song, and is listed as it was typed" with scenarios {
-  with_group("a,Rain Again,Ada,20:00\nb,Rain  Again,Ada,20:00\nc,Sun,Bo,20:00\n", () => {
+  with_group(Setup("a,Rain Again,Ada,20:00\nb,Rain  Again,Ada,20:00\nc,Sun,Bo,20:00\n"), () => {
     rock = open_session("rock")
     add_all(rock, "a c")
     expect say(rock, "add b").contains(`"Rain  Again" by Ada at 09:40:00: rock plays it as a`)
@@ -453,7 +450,7 @@ test "a doubled space doesn't make another song, and is listed as it was typed" 
 }
 
 test "a curly apostrophe doesn't put a band on two stations at once" with scenarios {
-  with_group("a,One,Guns N' Roses,60:00\nb,Two,Guns N\u{2019} Roses,60:00\n", () => {
+  with_group(Setup("a,One,Guns N' Roses,60:00\nb,Two,Guns N\u{2019} Roses,60:00\n"), () => {
     _ = output("g fill rock 2027-03-01T09")
     refused = run_command("g fill pop 2027-03-01T09")
     expect refused.exit_code == 1 and refused.stdout == "" and refused.stderr.contains("rock")
@@ -468,7 +465,7 @@ test "another quote or dash makes no other song or artist, and is shown as typed
     d,Sky,Jay\u{2013}Z,3:00
 
     """
-  with_group(songs, () => {
+  with_group(Setup(songs), () => {
     rock = open_session("rock")
     add_all(rock, "a b")
     expect say(rock, "add c") + say(rock, "add d") == """
@@ -484,7 +481,7 @@ test "another quote or dash makes no other song or artist, and is shown as typed
 test "a saved reason gains no name from the matching of quotes, unless it has no other"
     with scenarios {
   (lead, in_session, in_playlist) = each(("Ada", "Ada and O'Day", "Ada"), ("Cy", "O'Day", "O'Day"))
-  with_group("a,Rain,Ada;O'Day,60:00\nb,Sun,Bo,60:00\nc,Wind,{lead};O`Day,60:00\n", () => {
+  with_group(Setup("a,Rain,Ada;O'Day,60:00\nb,Sun,Bo,60:00\nc,Wind,{lead};O`Day,60:00\n"), () => {
     _ = run_command("g schedule rock 2027-03-01T09", input: "add a\ncommit\n")
     pop = open_session("pop")
     expect say(pop, "add c").contains("rock plays {in_session} in a")
@@ -507,7 +504,7 @@ test "guests are listed as artists, and what only looks like a credit isn't" wit
     g,Sea (ft. Elm & Ember),Ada,3:00
 
     """
-  with_group(songs, () => {
+  with_group(Setup(songs), () => {
     expect output("g library") == """
       a  3:00  One  Ada; Bo
       b  3:00  Two  Ada; Bo; Cy
@@ -546,7 +543,7 @@ test "punctuation before a marker belongs to neither name, unless it's in a word
     c,Sky - feat. Nobody,10 Ft Ganja Plant,3:00
 
     """
-  with_group(songs, () => {
+  with_group(Setup(songs), () => {
     expect output("g library") == """
       a  3:00  One  Ada (UK); Bo
       b  3:00  Two  Ada; Bo
@@ -570,7 +567,7 @@ test "punctuation before a marker belongs to neither name, unless it's in a word
 
 test "a credit in a title counts for the song gap and the artist gap" with scenarios {
   songs = "a,Two,Ada,20:00\nb,Two (feat. Bo),Ada,3:00\nc,Sun,Bo,20:00\nd,Sky (feat. Bo),Cy,3:00\n"
-  with_group(songs, () => {
+  with_group(Setup(songs), () => {
     rock = open_session("rock")
     add_all(rock, "a c")
     expect say(rock, "add b") == """
@@ -587,7 +584,7 @@ test "a credit in a title counts for the song gap and the artist gap" with scena
 }
 
 test "a credit that's never closed is refused with its line" with scenarios {
-  with_group("a,One,Ada,3:00\nb,Two,Ada (feat. Bo,3:00\n", () => {
+  with_group(Setup("a,One,Ada,3:00\nb,Two,Ada (feat. Bo,3:00\n"), () => {
     expect run_command("g library") == CommandResult {
       exit_code: 2,
       stderr: "sisters: g/library.csv: line 3: a guest credit's bracket is never closed\n",
@@ -596,7 +593,7 @@ test "a credit that's never closed is refused with its line" with scenarios {
 }
 
 test "a row that reads two ways is refused with its line" with scenarios {
-  with_group("a,One,Ada,3:00\nb,Two,\"Ada,;Bo\",3:00\n", () => {
+  with_group(Setup("a,One,Ada,3:00\nb,Two,\"Ada,;Bo\",3:00\n"), () => {
     command = each("library", "fill rock 2027-03-01T09", "schedule rock 2027-03-01T09")
     expect run_command("g {command}") == CommandResult {
       exit_code: 2,
@@ -610,7 +607,7 @@ test "an hour that was committed with a credit in a name still opens, and blocks
   saved = `{"lineup":{"station":"rock","hour":"2027-03-01T09","plays":[{"song":{"id":"b",`
     + `"title":"Two","artists":["Ada Marsh (feat. Bo Linden)"],"seconds":3600},`
     + `"start":1803891600,"end":1803895200}]},"blocked":[]}`
-  with_group("c,Sun,Bo Linden,60:00\n", () => {
+  with_group(Setup("c,Sun,Bo Linden,60:00\n"), () => {
     write_file(path, saved)
     refused = run_command("g fill pop 2027-03-01T09")
     expect refused.exit_code == 1 and refused.stdout == ""
@@ -626,27 +623,25 @@ test "an hour that was committed with two readings prints as it did, and blocks 
   saved = `{"lineup":{"station":"rock","hour":"2027-03-01T09","plays":[{"song":{"id":"x",`
     + `"title":"Two","artists":["Ada (UK","Cy)","feat. Bo","O\u2019Day"],"seconds":3600},`
     + `"start":1803891600,"end":1803895200}]},"blocked":[]}`
-  with_group(
-    "b,Sun,Bo,3:00\nc,Sky,Cy,3:00\nd,Sea,O'Day,3:00\ne,Six,ODay,3:00\nf,Ten,Ada (UK),3:00\n",
-    () => {
-      write_file(path, saved)
-      pop = open_session("pop")
-      for (id, artist) in [("b", "Bo"), ("c", "Cy"), ("d", "O\u{2019}Day"), ("f", "Ada (UK)")] {
-        expect say(pop, "add {id}")
-          .ends_with("rock plays {artist} in x \"Two\" at 09:00:00-10:00:00 (committed)\n")
-      }
+  songs = "b,Sun,Bo,3:00\nc,Sky,Cy,3:00\nd,Sea,O'Day,3:00\ne,Six,ODay,3:00\nf,Ten,Ada (UK),3:00\n"
+  with_group(Setup(songs), () => {
+    write_file(path, saved)
+    pop = open_session("pop")
+    for (id, artist) in [("b", "Bo"), ("c", "Cy"), ("d", "O\u{2019}Day"), ("f", "Ada (UK)")] {
+      expect say(pop, "add {id}")
+        .ends_with("rock plays {artist} in x \"Two\" at 09:00:00-10:00:00 (committed)\n")
+    }
 
-      add_all(pop, "e")
-      expect output("g playlist rock 2027-03-01T09")
-        .ends_with("x  Two  Ada (UK; Cy); feat. Bo; O\u{2019}Day\n")
-      expect scenarios.read_file(path) == saved
-    },
-  )
+    add_all(pop, "e")
+    expect output("g playlist rock 2027-03-01T09")
+      .ends_with("x  Two  Ada (UK; Cy); feat. Bo; O\u{2019}Day\n")
+    expect scenarios.read_file(path) == saved
+  })
 }
 
 test "a credit after punctuation can't take an older session's song" with scenarios {
   (artist, credit) = each(("Bo", "Ada;feat. Bo"), ("Ada", "Ada - feat. Bo"))
-  with_group("a,One,{artist},60:00\nb,Two,{credit},60:00\n", () => {
+  with_group(Setup("a,One,{artist},60:00\nb,Two,{credit},60:00\n"), () => {
     (rock, pop) = (open_session("rock"), open_session("pop"))
     add_all(pop, "b")
     add_all(rock, "a")
@@ -666,7 +661,7 @@ test "a credit after punctuation can't take an older session's song" with scenar
 test "a credit after punctuation keeps its distance in its own hour" with scenarios {
   (artist, credit) =
     each(("Bo", "Ada;feat. Bo"), ("Ada", "Ada - feat. Bo"), ("Cy;ft. Bo", "Ada;feat. Bo"))
-  with_group("a,One,{artist},30:00\nb,Two,{credit},30:00\n", () => {
+  with_group(Setup("a,One,{artist},30:00\nb,Two,{credit},30:00\n"), () => {
     expect run_command("g fill rock 2027-03-01T09").exit_code == 1
 
     rock = open_session("rock")
@@ -678,7 +673,7 @@ test "a credit after punctuation keeps its distance in its own hour" with scenar
 }
 
 test "why gives the times that a song is ruled out, and never for a younger hold" with scenarios {
-  with_group("a,Rain,Ada,10:00\nb,Sun,Bo,60:00\nc,Wind,Ada,5:00\n", () => {
+  with_group(Setup("a,Rain,Ada,10:00\nb,Sun,Bo,60:00\nc,Wind,Ada,5:00\n"), () => {
     _ = run_command("g schedule jazz 2027-03-01T08", input: "add a\nadd b\ncommit\n")
     (rock, pop) = (open_session("rock"), open_session("pop", "10"))
     add_all(pop, "c")
@@ -693,7 +688,7 @@ test "why gives the times that a song is ruled out, and never for a younger hold
 
 // If rock asks between fill's holds and its commit, fill has to choose again.
 test "an older session may ask for fill's song at any moment" with scenarios {
-  with_group(long_songs, () => {
+  with_group(Setup(long_songs), () => {
     rock = open_session("rock")
     (filled, _) = simulate(only: [], () => {
       sim.set_max_delay(4s)
@@ -735,7 +730,7 @@ fn suspend_fill<T>(
 }
 
 test "playlist doesn't wait for another station or hour, wherever that's suspended" with scenarios {
-  with_group(long_songs, () => {
+  with_group(Setup(long_songs), () => {
     committed = output("g fill rock 2027-03-01T09")
     (filled, _) = suspend_fill(each("pop 2027-03-01T09", "rock 2027-03-01T10"), () => {
       rock = start_command("g playlist rock 2027-03-01T09")
@@ -749,7 +744,7 @@ test "playlist doesn't wait for another station or hour, wherever that's suspend
 }
 
 test "playlist never prints an hour whose commit then fails" with scenarios {
-  with_group(long_songs, () => {
+  with_group(Setup(long_songs), () => {
     (filled, started) = suspend_fill("rock 2027-03-01T09", () => {
       process = start_command("g playlist rock 2027-03-01T09")
       _ = process.wait_for_exit(1s)
@@ -764,7 +759,7 @@ test "playlist never prints an hour whose commit then fails" with scenarios {
 }
 
 test "the others wait for a suspended scheduler, and say so once, after 10 seconds" with scenarios {
-  with_group(long_songs, () => {
+  with_group(Setup(long_songs), () => {
     notice = "sisters: waiting for another scheduler. If one is suspended, resume it or end it.\n"
     turn = Folder("g").take_turn()
     waiter =
@@ -779,12 +774,9 @@ test "the others wait for a suspended scheduler, and say so once, after 10 secon
   })
 }
 
-const header_with_categories = "id,title,artists,length,categories\n"
-
 test "the library lists categories, and a playlist doesn't save them" with scenarios {
-  with_group("", () => {
-    songs = "a,One,Ada,3:00,hit;gold\nb,Two,Bo,3:00,\nc,Six,Cy,3:00, Rock Gold ;;\n"
-    write_file("g/library.csv", header_with_categories + songs)
+  songs = "a,One,Ada,3:00,hit;gold\nb,Two,Bo,3:00,\nc,Six,Cy,3:00, Rock Gold ;;\n"
+  with_group(Setup { library: header_with_categories + songs }, () => {
     expect output("g library") == """
       a  3:00  One  Ada  [hit; gold]
       b  3:00  Two  Bo
@@ -801,23 +793,15 @@ test "the library lists categories, and a playlist doesn't save them" with scena
   })
 }
 
+// Changes the clocks of a group that began as a `Setup.clocked`.
 fn set_clocks(clocks: Str) {
-  gaps = `"song_gap_minutes":60,"artist_gap_minutes":15`
-  write_file("g/group.json", `{"stations":["rock","pop"],` + gaps + `,"clocks":[` + clocks + "]}")
-}
-
-fn with_clocks(clocks: Str, songs: Str, scene: fn()) {
-  with_group("", () => {
-    set_clocks(clocks)
-    write_file("g/library.csv", header_with_categories + songs)
-    scene()
-  })
+  write_file("g/group.json", Setup.clocked(clocks).group_json())
 }
 
 test "two clocks for one hour are an error in group.json" with scenarios {
   clocks = `{"station":"rock","hours":[6,7],"slots":["hit"]},`
     + `{"station":"rock","hours":[7,8],"slots":["gold"]}`
-  with_clocks(clocks, "a,One,Ada,60:00,hit\n", () => {
+  with_group(Setup.clocked(clocks, "a,One,Ada,60:00,hit\n"), () => {
     expect run_command("g fill rock 2027-03-01T09") == CommandResult {
       exit_code: 2,
       stderr: "sisters: g/group.json: rock has two clocks for hour 7\n",
@@ -836,7 +820,7 @@ const hits_and_golds = """
   """
 
 test "a session shows each track's slot, and refuses an edit that doesn't fit" with scenarios {
-  with_clocks(hit_and_gold, hits_and_golds, () => {
+  with_group(Setup.clocked(hit_and_gold, hits_and_golds), () => {
     input = "add b\nadd a\nadd d\nadd b\nadd c\ndrop 1\nswap 2 a\ncommit\n"
     expect run_command("g schedule rock 2027-03-01T09", input: input) == CommandResult {
       exit_code: 0,
@@ -873,14 +857,14 @@ test "a session shows each track's slot, and refuses an edit that doesn't fit" w
 
 test "an hour that no clock covers takes any song, and shows no slots" with scenarios {
   clocks = `{"station":"rock","hours":[6],"slots":["hit"]},{"station":"pop","slots":["hit"]}`
-  with_clocks(clocks, "a,One,Ada,20:00,hit\nb,Two,Bo,20:00,\n", () => {
+  with_group(Setup.clocked(clocks, "a,One,Ada,20:00,hit\nb,Two,Bo,20:00,\n"), () => {
     expect say(open_session("rock"), "add b")
       == "1  09:00:00  20:00  b  Two  Bo\n40:00 is still empty.\n"
   })
 }
 
 test "an edit that the clock refuses changes nothing" with scenarios {
-  with_clocks(hit_and_gold, hits_and_golds, () => {
+  with_group(Setup.clocked(hit_and_gold, hits_and_golds), () => {
     rock = open_session("rock")
     add_all(rock, "a b")
     (hour, holds) = (say(rock, "show"), output("g holds"))
@@ -892,7 +876,8 @@ test "an edit that the clock refuses changes nothing" with scenarios {
 }
 
 test "tracks that a new clock doesn't fit are still held, but aren't committed" with scenarios {
-  with_clocks(hit_and_gold, hits_and_golds + "e,Sun,Ed,21:00,hit\nf,Sky,Flo,20:00,soul\n", () => {
+  songs = hits_and_golds + "e,Sun,Ed,21:00,hit\nf,Sky,Flo,20:00,soul\n"
+  with_group(Setup.clocked(hit_and_gold, songs), () => {
     (pop, rock) = (open_session("pop"), open_session("rock"))
     add_all(rock, "a b c")
     add_all(pop, "a")
@@ -935,21 +920,18 @@ test "each hour is filled by its own clock" with scenarios {
     e,Sun,Ed,30:00,
 
     """
-  with_clocks(
-    hit_and_gold + `,{"station":"rock","hours":[7,8],"slots":["JAZZ","soul"]}`,
-    songs,
-    () => {
-      expect output("g fill rock 2027-03-01T06 --hours 2") == """
-        rock 2027-03-01T06, committed
-        1  06:00:00  30:00  a  One  Ada
-        2  06:30:00  30:00  b  Two  Bo
-        rock 2027-03-01T07, committed
-        1  07:00:00  30:00  d  Ten  Di
-        2  07:30:00  30:00  c  Six  Cy
+  clocks = hit_and_gold + `,{"station":"rock","hours":[7,8],"slots":["JAZZ","soul"]}`
+  with_group(Setup.clocked(clocks, songs), () => {
+    expect output("g fill rock 2027-03-01T06 --hours 2") == """
+      rock 2027-03-01T06, committed
+      1  06:00:00  30:00  a  One  Ada
+      2  06:30:00  30:00  b  Two  Bo
+      rock 2027-03-01T07, committed
+      1  07:00:00  30:00  d  Ten  Di
+      2  07:30:00  30:00  c  Six  Cy
 
-        """
-    },
-  )
+      """
+  })
 }
 
 const only_hits = `{"station":"rock","slots":["hit"]}`
@@ -975,7 +957,7 @@ fn write_playlist(station: Str, hour: Hour, tracks: [(Str, Str, Str, Int)]) {
 
 test "rotation goes by the station's own plays, under any id, despite far-off damage"
     with scenarios {
-  with_clocks(only_hits, four_hits(20), () => {
+  with_group(Setup.clocked(only_hits, four_hits(20)), () => {
     renamed = each("One", "One (feat. Gus)")
     write_playlist("rock", at(6), [
       ("c", "Six", "Cy", 20),
@@ -998,7 +980,7 @@ test "rotation goes by the station's own plays, under any id, despite far-off da
 }
 
 test "rotation remembers 24 hours, and no more" with scenarios {
-  with_clocks(only_hits, "a,One,Ada,60:00,hit\nb,Two,Bo,60:00,hit\n", () => {
+  with_group(Setup.clocked(only_hits, "a,One,Ada,60:00,hit\nb,Two,Bo,60:00,hit\n"), () => {
     tracks: [(Str, Str, Str, Int)] = [("a", "One", "Ada", 60), ("b", "Two", "Bo", 60)]
     fill_after = each(24, 25)
 
@@ -1016,7 +998,7 @@ test "rotation remembers 24 hours, and no more" with scenarios {
 
 test "a longer rested song that fitted and was blocked is passed over" with scenarios {
   songs = "a,One,Ada,60:00,hit\nb,Two,Bo,60:00,hit\nc,Six,Cy,60:00,hit\nd,Ten,Di,60:00,gold\n"
-  with_clocks(only_hits, songs, () => {
+  with_group(Setup.clocked(only_hits, songs), () => {
     write_playlist("rock", at(4), [("c", "Six", "Cy", 60)])
     write_playlist("rock", at(5), [("b", "Two", "Bo", 60)])
     write_playlist("pop", at(9), [("a", "One", "Ada", 60)])
@@ -1032,30 +1014,27 @@ test "a longer rested song that fitted and was blocked is passed over" with scen
 }
 
 test "a fill that the clock refuses says which slot, and changes nothing" with scenarios {
-  with_clocks(
-    hit_and_gold,
-    "a,One,Ada,30:00,hit\nb,Two,Ada,30:00,gold\nc,Six,Cy,30:00,jazz\n",
-    () => {
-      reason = """
-        no gold song was free at 09:30:00
-        For example:
-          b "Two" by Ada at 09:30:00: rock plays Ada in a "One" at 09:00:00-09:30:00 (in this hour)
+  songs = "a,One,Ada,30:00,hit\nb,Two,Ada,30:00,gold\nc,Six,Cy,30:00,jazz\n"
+  with_group(Setup.clocked(hit_and_gold, songs), () => {
+    reason = """
+      no gold song was free at 09:30:00
+      For example:
+        b "Two" by Ada at 09:30:00: rock plays Ada in a "One" at 09:00:00-09:30:00 (in this hour)
 
-        """
-      expect run_command("g fill rock 2027-03-01T09")
-        == CommandResult { exit_code: 1, stderr: "sisters: rock 2027-03-01T09: {reason}" }
+      """
+    expect run_command("g fill rock 2027-03-01T09")
+      == CommandResult { exit_code: 1, stderr: "sisters: rock 2027-03-01T09: {reason}" }
 
-      rock = open_session("rock")
-      if each(false, true) { add_all(rock, "a") }
-      (hour, holds) = (say(rock, "show"), output("g holds"))
-      expect say(rock, "fill") == "Not done: {reason}"
-      expect say(rock, "show") == hour and output("g holds") == holds
-    },
-  )
+    rock = open_session("rock")
+    if each(false, true) { add_all(rock, "a") }
+    (hour, holds) = (say(rock, "show"), output("g holds"))
+    expect say(rock, "fill") == "Not done: {reason}"
+    expect say(rock, "show") == hour and output("g holds") == holds
+  })
 }
 
 test "fill chooses again if the clock changes once it has chosen" with scenarios {
-  with_clocks(only_hits, "a,One,Ada,60:00,hit\nb,Two,Bo,60:00,gold\n", () => {
+  with_group(Setup.clocked(only_hits, "a,One,Ada,60:00,hit\nb,Two,Bo,60:00,gold\n"), () => {
     (filled, had_posted) = suspend_fill("rock 2027-03-01T09", () => {
       set_clocks(`{"station":"rock","slots":["gold"]}`)
       scenarios.read_file("g/sessions/1/holds.json") is some(holds) and holds.contains("Ada")
@@ -1067,26 +1046,24 @@ test "fill chooses again if the clock changes once it has chosen" with scenarios
 }
 
 test "stations that share a category never share a song, when they fill at once" with scenarios {
-  with_clocks(
-    only_hits + `,{"station":"pop","slots":["hit"]}`,
-    four_hits(30) + "e,Sun,Ed,30:00,\n",
-    () => {
-      stations: [Str] = ["rock", "pop"]
-      results = simulate(only: [], () => {
-        tasks.map_index(2, i => run_command("g fill {stations[i]} 2027-03-01T09"))
-      })
+  clocks = only_hits + `,{"station":"pop","slots":["hit"]}`
+  songs = four_hits(30) + "e,Sun,Ed,30:00,\n"
+  with_group(Setup.clocked(clocks, songs), () => {
+    stations: [Str] = ["rock", "pop"]
+    results = simulate(only: [], () => {
+      tasks.map_index(2, i => run_command("g fill {stations[i]} 2027-03-01T09"))
+    })
 
-      expect results.all(result => result.exit_code == 0)
-      expect stations.flat_map(station => committed_ids(station, "09")).sorted()
-        == ["a", "b", "c", "d"]
-    },
-  )
+    expect results.all(result => result.exit_code == 0)
+    expect stations.flat_map(station => committed_ids(station, "09")).sorted()
+      == ["a", "b", "c", "d"]
+  })
 }
 
 test "fill replaces a lost track and a misfit in their slots, and only explains the lost one"
     with scenarios {
   songs = hits_and_golds + "e,Sun,Ed,20:00,hit\nf,Sky,Flo,20:00,soul\n"
-  with_clocks(hit_and_gold, songs, () => {
+  with_group(Setup.clocked(hit_and_gold, songs), () => {
     (pop, rock) = (open_session("pop"), open_session("rock"))
     add_all(rock, "a b c")
     add_all(pop, "a")
@@ -1113,7 +1090,7 @@ const repeat_overnight = "g repeat rock 2027-03-01T09 2027-03-02T02"
 // Rock has committed 09:00. Since then, a's row has changed and c's has gone. Whatever the scene
 // does, that hour's file has to stay as it was.
 fn with_original(scene: fn()) {
-  with_clocks("", "a,Uno,Al,19:00,hit\nb,Two,Bo; Di,20:00,gold\n", () => {
+  with_group(Setup.clocked("", "a,Uno,Al,19:00,hit\nb,Two,Bo; Di,20:00,gold\n"), () => {
     write_playlist("rock", at(9), [
       ("a", "One", "Ada", 20),
       ("b", "Two", "Bo;Di", 20),
@@ -1186,7 +1163,7 @@ test "a repeat is refused for its station, then for FROM, and then for TO" with 
 }
 
 test "a damaged file stops a repeat" with scenarios {
-  with_group(long_songs, () => {
+  with_group(Setup(long_songs), () => {
     _ = output("g fill rock 2027-03-01T09")
     path =
       each(original_path, "g/playlists/2027-03-02T01/pop.json", "g/library.csv", "g/group.json")
@@ -1205,7 +1182,7 @@ test "repeat is in the help, and needs two hours" with scenarios {
 }
 
 test "a repeat passes nothing over, and counts in the rotation" with scenarios {
-  with_clocks(only_hits, "a,One,Ada,60:00,hit\nb,Two,Bo,60:00,hit\n", () => {
+  with_group(Setup.clocked(only_hits, "a,One,Ada,60:00,hit\nb,Two,Bo,60:00,hit\n"), () => {
     write_playlist("pop", at(9), [("b", "Two", "Bo", 60)])
     write_playlist("rock", at(20), [("b", "Two", "Bo", 60)])
     expect run_command("g schedule rock 2027-03-01T09", input: "add b\nadd a\ncommit\n").stdout
@@ -1274,7 +1251,7 @@ test "a repeat has to fit TO's clock, by the categories that its ids have now" w
 
 test "a repeat saves a credit as it was, and keeps its guest apart" with scenarios {
   (title, artist) = each(("Two (feat. Bo)", "Ada"), ("Two", "Ada (feat. Bo)"))
-  with_group(long_songs, () => {
+  with_group(Setup(long_songs), () => {
     write_playlist("rock", at(9), [("x", title, artist, 60)])
     write_playlist("pop", at(15), [("b", "Sun", "Bo", 60)])
     expect refused_repeat("rock", 9, 15)
@@ -1287,7 +1264,7 @@ test "a repeat saves a credit as it was, and keeps its guest apart" with scenari
 }
 
 test "an hour that clashes with itself, or ends in silence, isn't repeated" with scenarios {
-  with_group(long_songs, () => {
+  with_group(Setup(long_songs), () => {
     write_playlist("rock", at(9), [("x", "Two (feat. Bo)", "Ada", 30), ("b", "Sun", "Bo", 30)])
     expect refused_repeat("rock", 9, 15)
       .ends_with("rock plays Bo in x \"Two\" at 15:00:00-15:30:00 (in this hour)\n")
@@ -1332,7 +1309,7 @@ test "a repeat that the disk fails at any call prints, saves and holds nothing" 
 
 test "of a repeat and another run that want the same song at once, just one gets it"
     with scenarios {
-  with_group("a,Rain,Ada,60:00\n", () => {
+  with_group(Setup("a,Rain,Ada,60:00\n"), () => {
     _ = output("g fill rock 2027-03-01T09")
     repeat = "g repeat rock 2027-03-01T09"
     rival = each("{repeat} 2027-03-01T15", "{repeat} 2027-03-01T16", "g fill pop 2027-03-01T15")
@@ -1347,7 +1324,7 @@ test "of a repeat and another run that want the same song at once, just one gets
 }
 
 test "an hour whose commit then fails is never repeated" with scenarios {
-  with_group(long_songs, () => {
+  with_group(Setup(long_songs), () => {
     (filled, started) = suspend_fill("rock 2027-03-01T09", () => {
       process = start_command(repeat_overnight)
       _ = process.wait_for_exit(1s)
@@ -1378,7 +1355,7 @@ fn during_long_fill(meanwhile: fn()) -> HostProcess {
 const a_and_b_are_hits = "a,One,Ada,60:00,hit\nb,Two,Bo,60:00,hit\nc,Six,Cy,60:00,ban\n"
 
 test "a long fill stops playing a song once it's withdrawn" with scenarios {
-  with_clocks(only_hits, a_and_b_are_hits, () => {
+  with_group(Setup.clocked(only_hits, a_and_b_are_hits), () => {
     process = during_long_fill(() => {
       // The file keeps its size.
       songs = "a,One,Ada,60:00,ban\nb,Two,Bo,60:00,ban\nc,Six,Cy,60:00,hit\n"
@@ -1391,7 +1368,7 @@ test "a long fill stops playing a song once it's withdrawn" with scenarios {
 }
 
 test "a long fill goes on after a category is renamed in both files" with scenarios {
-  with_clocks(only_hits, a_and_b_are_hits, () => {
+  with_group(Setup.clocked(only_hits, a_and_b_are_hits), () => {
     process = during_long_fill(() => {
       write_file("g/library.csv", header_with_categories + a_and_b_are_hits.replace("hit", "new"))
       set_clocks(only_hits.replace("hit", "new"))
@@ -1403,7 +1380,7 @@ test "a long fill goes on after a category is renamed in both files" with scenar
 }
 
 test "a long fill ends as a new one would, once the library is missing or bad" with scenarios {
-  with_group(long_songs, () => {
+  with_group(Setup(long_songs), () => {
     process = during_long_fill(() => {
       match each("missing", "bad row", "not text") {
         "missing" => io.remove("g/library.csv")
@@ -1421,7 +1398,7 @@ test "a long fill ends as a new one would, once the library is missing or bad" w
 
 test "a session goes by the library as it opens, however long it waited, and then keeps it"
     with scenarios {
-  with_group("a,Rain,Ada,60:00\n", () => {
+  with_group(Setup("a,Rain,Ada,60:00\n"), () => {
     turn = Folder("g").take_turn()
     process = start_command("g {each("fill", "schedule")} rock 2027-03-01T09")
     expect process.wait_for_exit(5s) is none
@@ -1445,7 +1422,7 @@ test "an invisible mark beside a marker hides no guest" with scenarios {
     e,Sun,Ada \u{200b}feat. Bo,60:00
 
     """
-  with_group(songs, () => {
+  with_group(Setup(songs), () => {
     expect output("g library") == """
       a  60:00  Two  Ada; Bo
       b  60:00  Six  Bo
@@ -1470,7 +1447,7 @@ test "an invisible mark beside a marker hides no guest" with scenarios {
 
 test "an invisible mark hides no guest in an hour that's already saved" with scenarios {
   (title, artists) = each(("Two (\u{200e}feat. Bo)", "Ada"), ("Two", "Ada \u{200b}feat. Bo"))
-  with_group("b,Six,Bo,60:00\n", () => {
+  with_group(Setup("b,Six,Bo,60:00\n"), () => {
     write_playlist("rock", at(9), [("a", title, artists, 60)])
     expect say(open_session("pop"), "add b") == """
       Not done: these tracks would clash:
@@ -1482,7 +1459,7 @@ test "an invisible mark hides no guest in an hour that's already saved" with sce
 
 test "a title, an artist, a category or a slot of invisible marks is blank" with scenarios {
   blank = each("\u{200b}", "\u{200e} \u{ad}")
-  with_clocks("", "a,One,Ada,60:00,{blank};hit\n", () => {
+  with_group(Setup.clocked("", "a,One,Ada,60:00,{blank};hit\n"), () => {
     expect output("g library") == "a  60:00  One  Ada  [hit]\n"
 
     (columns, reason) = each(("Six,{blank}", "an artist's name"), ("{blank},Bo", "the title"))
@@ -1502,7 +1479,7 @@ test "a title, an artist, a category or a slot of invisible marks is blank" with
 test "marks within a title or a name are saved and exported as typed" with scenarios {
   (title, lead, guest) =
     ("\u{200f} T\u{ad}wo\u{200f}", "A\u{200d}da\u{200e}", "\u{200e}Bo \u{200b}")
-  with_group("a,{title} (ft. Cy),{lead} feat. {guest},60:00\n", () => {
+  with_group(Setup("a,{title} (ft. Cy),{lead} feat. {guest},60:00\n"), () => {
     _ = output("g fill rock 2027-03-01T09")
     expect output("g playlist rock 2027-03-01T09 --csv")
       .ends_with(",a,{title},{lead}; {guest}; Cy\n")
@@ -1510,26 +1487,26 @@ test "marks within a title or a name are saved and exported as typed" with scena
 }
 
 // Fifteen artists, who each have a song of every one of these lengths. Each can play once an hour.
-fn with_few_artists(clocks: Str, lengths: [Int], scene: fn()) {
-  var songs: Text = header_with_categories
+fn few_artists(clocks: Str, lengths: [Int]) -> Setup {
+  var songs = ""
   for artist in 0..15 {
     for seconds in lengths {
       songs += "s{artist}-{seconds},Song {seconds},Artist {artist},{hours.show_length(seconds)},hit\n"
     }
   }
 
-  with_group("", () => {
-    gaps = `"song_gap_minutes":120,"artist_gap_minutes":60`
-    write_file("g/group.json", `{"stations":["rock"],` + gaps + `,"clocks":[` + clocks + "]}")
-    write_file("g/library.csv", songs)
-    scene()
-  })
+  Setup {
+    ..Setup.clocked(clocks, songs),
+    stations: ["rock"],
+    song_gap_minutes: 120,
+    artist_gap_minutes: 60,
+  }
 }
 
 test "fill finds an hour that takes each artist's longer songs, and ends it well" with scenarios {
   set_time_limit(120s)
   (clocks, count, step) = each((only_hits, 151, 1), ("", 20, 6))
-  with_few_artists(clocks, List.filled_by(count, i => 150 + i * step), () => {
+  with_group(few_artists(clocks, List.filled_by(count, i => 150 + i * step)), () => {
     _ = output("g fill rock 2027-03-01T09")
     seconds = committed_ids("rock", "09")
       .sum(id => id.cut('-').1?.to_int() else panic("an id ends with its length"))
@@ -1545,8 +1522,7 @@ test "fill finds the only hour, when each artist is free just in time" with scen
     }
   }
 
-  with_group(songs, () => {
-    write_file("g/group.json", settings.replace(":10", ":60"))
+  with_group(Setup { ..Setup(songs), artist_gap_minutes: 60 }, () => {
     write_playlist("pop", at(8), [
       ("p1", "Early", "Bo", 15),
       ("p2", "Early", "Cy", 15),
@@ -1564,7 +1540,7 @@ test "fill finds the only hour, when each artist is free just in time" with scen
 }
 
 test "a group's path may end in a dot" with scenarios {
-  with_group("a,One,Ada,60:00\n", () => {
+  with_group(Setup("a,One,Ada,60:00\n"), () => {
     expect output("g/. fill rock 2027-03-01T09")
       == "rock 2027-03-01T09, committed\n1  09:00:00  60:00  a  One  Ada\n"
   })
@@ -1573,7 +1549,7 @@ test "a group's path may end in a dot" with scenarios {
 // Runs each command on a new group, and then on one that's damaged and one that's missing.
 fn answers(top: Str) -> List<CommandResult> {
   var results = List<CommandResult>()
-  with_group(long_songs, () => {
+  with_group(Setup(long_songs), () => {
     commands: [Str] = [
       "library",
       "holds",
@@ -1607,7 +1583,7 @@ test "explanations show titles, names and slots as the library does" with scenar
     ("\u{202e}", "\u{fffd}"),
   )
   songs = "a,One{typed},Ada{typed},60:00,hit\nb,Six,Ada,60:00,hit\nc,Ten{typed},Cy,60:00,\n"
-  with_clocks(`{"station":"pop","slots":["hit` + typed + `"]}`, songs, () => {
+  with_group(Setup.clocked(`{"station":"pop","slots":["hit` + typed + `"]}`, songs), () => {
     (one, ada) = ("\"One{shown}\"", "Ada{shown}")
     expect output("g library").starts_with("a  60:00  One{shown}  {ada}  [hit]\n")
 
@@ -1638,7 +1614,7 @@ test "explanations show titles, names and slots as the library does" with scenar
 }
 
 test "an id that isn't found shows where it has a direction mark" with scenarios {
-  with_group(long_songs, () => {
+  with_group(Setup(long_songs), () => {
     expect say(open_session("rock"), "add a\u{200f}")
       == "Not done: the library has no song with the id a\u{fffd}\n"
   })

@@ -1,6 +1,5 @@
 // Several sessions take random steps in one folder, beside a plain model that's written from the
 // rules in NOTES.md. The model counts whole minutes, and calls none of the program's rules.
-import io
 import system { FakeDisk }
 import ./board { Block }
 import ./edits { Edit, Refusal }
@@ -10,6 +9,7 @@ import ./library { Library }
 import ./plays { Play }
 import ./samples { at, positions }
 import ./session { Problem, Session }
+import ./setup { Setup }
 import ./songs { Song }
 
 with Fs, Disk, FileInfo, FileControl = FakeDisk.new()
@@ -159,7 +159,7 @@ fn Model.change(edit self, index: Int, action: Action) -> Bool {
   true
 }
 
-fn save_group(formats: Map<Text, Format>) {
+fn group_with(formats: Map<Text, Format>) -> Setup {
   var clocks = List<Text>()
   for station, format in formats {
     slots = format.slots.words().map(slot => "\"{slot}\"").join(",")
@@ -168,21 +168,14 @@ fn save_group(formats: Map<Text, Format>) {
     }
   }
 
-  gaps = "\"song_gap_minutes\":{song_gap},\"artist_gap_minutes\":{artist_gap}"
-  io.save(
-    "g/group.json",
-    `{"stations":["rock","pop"],"clocks":[` + clocks.join(",") + "]," + gaps + "}",
-  )
-}
-
-fn new_folder() -> Folder {
-  io.make_folders("g")
-  save_group(Map())
   rows = Tune.all.map(
     tune => "{tune.name},{tune.title},{tune.artists},{tune.minutes}:00,{tune.categories}\n"
   )
-  io.save("g/library.csv", "id,title,artists,length,categories\n" + rows.join(""))
-  Folder("g")
+  Setup {
+    ..Setup.clocked(clocks.join(","), rows.join("")),
+    song_gap_minutes: song_gap,
+    artist_gap_minutes: artist_gap,
+  }
 }
 
 fn tunes_of(songs: [Song]) -> List<Tune> {
@@ -237,7 +230,7 @@ test "repeats agree with the model" (from: Slot, meanwhile: [(Slot, Action); 3])
 }
 
 fn compare_with_model(steps: [(Slot, Action)]) {
-  folder = new_folder()
+  folder = group_with(Map()).save()
   library = folder.read_library()
   var model = Model {}, sessions = List<Session>()
   for (slot, action) in steps {
@@ -263,7 +256,7 @@ fn compare_with_model(steps: [(Slot, Action)]) {
       :die => {}
       :set_clock(format) => {
         model.formats[slot.station] = format
-        save_group(model.formats)
+        _ = group_with(model.formats).save()
       }
       :fill => if try_fill(edit sessions[index], library) {
         // The model doesn't say which songs are chosen, only that they have to be fit to commit.

@@ -3,22 +3,13 @@ import system { FakeDisk }
 import ./duets { Duet }
 import ./folder { BadFile }
 import ./samples { at, song }
+import ./setup { Setup }
 import ./songs { Name, Song }
 
 with Fs, Disk, FileInfo, FileControl = FakeDisk.new()
 
-fn set_song_gap(minutes: Int) {
-  gaps = `"song_gap_minutes":` + "{minutes}" + `,"artist_gap_minutes":10`
-  io.save("g/group.json", `{"stations":["rock","pop"],` + gaps + "}")
-}
-
-// The library has two songs, which together fill an hour.
-fn new_folder() -> Folder {
-  io.make_folders("g")
-  io.save("g/library.csv", "id,title,artists,length\na,A,Ada,30:00\nb,B,Bo,30:00\n")
-  set_song_gap(60)
-  Folder("g")
-}
+// Together the songs fill an hour.
+const two_songs = Setup { ..Setup("a,A,Ada,30:00\nb,B,Bo,30:00\n"), stations: ["rock", "pop"] }
 
 fn filled(folder: Folder, station: Str, hour: Int) -> Session {
   var session = Session.open(folder, station, at(hour))
@@ -27,7 +18,7 @@ fn filled(folder: Folder, station: Str, hour: Int) -> Session {
 }
 
 test "an hour has one session, and is committed once" {
-  folder = new_folder()
+  folder = two_songs.save()
   expect Session.open(folder, each("jazz", "../rock", ""), at(9)) fails :unknown_station
 
   rock = filled(folder, "rock", 9)
@@ -39,11 +30,11 @@ test "an hour has one session, and is committed once" {
 }
 
 test "an hour with silence in it isn't committed" {
-  expect Session.open(new_folder(), "rock", at(9)).commit() fails :not_full(3600)
+  expect Session.open(two_songs.save(), "rock", at(9)).commit() fails :not_full(3600)
 }
 
 test "the older session wins, even if the younger chose first" {
-  folder = new_folder()
+  folder = two_songs.save()
   var older = Session.open(folder, "rock", at(9))
   younger = filled(folder, "pop", 9)
   _ = older.fill(folder.read_library())
@@ -54,7 +45,7 @@ test "the older session wins, even if the younger chose first" {
 }
 
 test "the younger gets its songs back if the older ends without committing" {
-  folder = new_folder()
+  folder = two_songs.save()
   var older = Session.open(folder, "rock", at(9))
   younger = filled(folder, "pop", 9)
   _ = older.fill(folder.read_library())
@@ -63,22 +54,22 @@ test "the younger gets its songs back if the older ends without committing" {
 }
 
 test "a committed hour wins over an older session" {
-  folder = new_folder()
+  folder = two_songs.save()
   var older = Session.open(folder, "rock", at(9))
   _ = filled(folder, "pop", 9).commit()
   expect older.fill(folder.read_library()) fails filler.Stuck { .. }
 }
 
 test "a commit goes by the gaps as they are now" {
-  folder = new_folder()
+  folder = two_songs.save()
   _ = filled(folder, "rock", 9).commit()
   later = filled(folder, "pop", 12)
-  set_song_gap(240)
+  _ = Setup { ..two_songs, song_gap_minutes: 240 }.save()
   expect later.commit() fails :tracks_lost(_)
 }
 
 test "a session whose folder was removed doesn't write over its successor's holds" {
-  folder = new_folder()
+  folder = two_songs.save()
   var first = Session.open(folder, "rock", at(9))
   io.remove_tree("g/sessions")
   second = filled(folder, "pop", 15)
@@ -87,7 +78,7 @@ test "a session whose folder was removed doesn't write over its successor's hold
 }
 
 test "a stray folder with the last session number is reported" {
-  folder = new_folder()
+  folder = two_songs.save()
   stray = "g/sessions/72057594037927936"
   Fs.write_file("{stray}/notes", "")
   expect Session.open(folder, "rock", at(9)) fails BadFile { path, .. } and path == stray
@@ -109,7 +100,7 @@ test "a saved duet blocks its song and each of its artists, and nobody else" (
   is_from_first_release: Bool,
   is_committed: Bool,
 ) {
-  folder = new_folder()
+  folder = two_songs.save()
   saved = if is_from_first_release { as_first_saved(duet) } else { duet.song() }
   lineup = Lineup("rock", at(9), [saved])
   seat = folder.take_turn().take_seat(Lineup("rock", at(9)))
@@ -140,7 +131,7 @@ fn expect_commit_to_last(folder: Folder, hour: Int) {
 }
 
 test "a commit outlasts a power cut, wherever an earlier run was killed" {
-  folder = new_folder()
+  folder = two_songs.save()
   Fs.snapshot_at = each(0..30)
   _ = filled(folder, "rock", 9).commit()
   with Fs, Disk, FileInfo, FileControl = Fs.at_snapshot() {
@@ -149,7 +140,7 @@ test "a commit outlasts a power cut, wherever an earlier run was killed" {
 }
 
 test "a commit that fails at any call saves nothing, and the next outlasts a power cut" {
-  folder = new_folder()
+  folder = two_songs.save()
   rock = filled(folder, "rock", 9)
   Fs.failing_calls = [each(0..60)]
   playlist: Playlist? = rock.commit() catch io.Error(_) { none }
