@@ -370,6 +370,17 @@ test "a reader that goes away ends the program quietly" with scenarios {
   })
 }
 
+// Fills rock's hour, and expects that to leave none of `songs` for pop. If `rock_chooses_from` is
+// given, the library has only those rows until rock has committed.
+fn expect_rock_to_block_pop(songs: Str, rock_chooses_from: Str? = none) {
+  with_group(Setup(rock_chooses_from else songs), () => {
+    _ = output("g fill rock 2027-03-01T09")
+    write_file("g/library.csv", header + songs)
+    refused = run_command("g fill pop 2027-03-01T09")
+    expect refused.exit_code == 1 and refused.stdout == "" and refused.stderr.contains("rock")
+  })
+}
+
 test "a duet isn't on the air with one of its artists, however it's credited" with scenarios {
   solo = "a,One,{each("Ada Marsh", "Bo Linden")},60:00\n"
   duet = each(
@@ -380,22 +391,12 @@ test "a duet isn't on the air with one of its artists, however it's credited" wi
     "Two,Ada Marsh/feat. Bo Linden",
     "Two,Ada Marsh - feat. Bo Linden",
   )
-  with_group(Setup(solo), () => {
-    _ = output("g fill rock 2027-03-01T09")
-    write_file("g/library.csv", header + solo + "b,{duet},60:00\n")
-    refused = run_command("g fill pop 2027-03-01T09")
-    expect refused.exit_code == 1 and refused.stdout == "" and refused.stderr.contains("rock")
-  })
+  expect_rock_to_block_pop(solo + "b,{duet},60:00\n", rock_chooses_from: solo)
 }
 
 test "a guest who's named partway through brackets isn't on two stations at once" with scenarios {
   (duet, solo) = ("a,One,Ada (UK feat. Bo),60:00\n", "b,Two,{each("Bo", "Ada (UK)")},60:00\n")
-  with_group(Setup(each(duet, solo)), () => {
-    _ = output("g fill rock 2027-03-01T09")
-    write_file("g/library.csv", header + duet + solo)
-    refused = run_command("g fill pop 2027-03-01T09")
-    expect refused.exit_code == 1 and refused.stdout == "" and refused.stderr.contains("rock")
-  })
+  expect_rock_to_block_pop(duet + solo, rock_chooses_from: each(duet, solo))
 }
 
 test "a guest partway through brackets is listed alike everywhere" with scenarios {
@@ -434,11 +435,7 @@ test "an artist isn't on two stations at once for how the name was typed" with s
     ("Ada Marsh", "Ada Marsh\u{200e}"),
     ("S\u{131}la", "SILA"),
   )
-  with_group(Setup("a,One,{first},60:00\nb,Two,{second},60:00\n"), () => {
-    _ = output("g fill rock 2027-03-01T09")
-    refused = run_command("g fill pop 2027-03-01T09")
-    expect refused.exit_code == 1 and refused.stdout == "" and refused.stderr.contains("rock")
-  })
+  expect_rock_to_block_pop("a,One,{first},60:00\nb,Two,{second},60:00\n")
 }
 
 test "a doubled space doesn't make another song, and is listed as it was typed" with scenarios {
@@ -450,11 +447,7 @@ test "a doubled space doesn't make another song, and is listed as it was typed" 
 }
 
 test "a curly apostrophe doesn't put a band on two stations at once" with scenarios {
-  with_group(Setup("a,One,Guns N' Roses,60:00\nb,Two,Guns N\u{2019} Roses,60:00\n"), () => {
-    _ = output("g fill rock 2027-03-01T09")
-    refused = run_command("g fill pop 2027-03-01T09")
-    expect refused.exit_code == 1 and refused.stdout == "" and refused.stderr.contains("rock")
-  })
+  expect_rock_to_block_pop("a,One,Guns N' Roses,60:00\nb,Two,Guns N\u{2019} Roses,60:00\n")
 }
 
 test "another quote or dash makes no other song or artist, and is shown as typed" with scenarios {
