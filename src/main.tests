@@ -1,21 +1,21 @@
-// These tests run the real main on a simulated machine.
+// These tests run the real main on a simulated machine. The helpers that several subjects share
+// come first.
+import io
+import json
 import sim
 import tasks
 import server/scenarios {
   CommandResult, HostProcess, becomes_true, check_all_or_nothing, run_command, set_disk_fault,
   start_command, write_file,
 }
-import json
-import ./hours
-import ./lineup { Lineup }
 import ./samples { at }
 import ./setup { Setup, header, header_with_categories }
 import ./songs { Name, Song }
 
-// Enough for two stations' hours, and no more.
-const four_songs = "a,Rain,Ada,30:00\nb,Sun,Bo,30:00\nc,Wind,Cy,30:00\nd,Snow,Di,30:00\n"
+pub const long_songs = "a,Rain,Ada,60:00\nb,Sun,Bo,60:00\nc,Wind,Cy,60:00\n"
+pub const only_hits = `{"station":"rock","slots":["hit"]}`
 
-fn with_group(setup: Setup, scene: fn()) {
+pub fn with_group(setup: Setup, scene: fn()) {
   scenarios.run(main, autostart: false, () => {
     write_file("g/group.json", setup.group_json())
     write_file("g/library.csv", setup.library)
@@ -23,11 +23,95 @@ fn with_group(setup: Setup, scene: fn()) {
   })
 }
 
-fn output(arguments: Str) -> Text {
+// Changes the clocks of a group that began as a `Setup.clocked`.
+pub fn set_clocks(clocks: Str) {
+  write_file("g/group.json", Setup.clocked(clocks).group_json())
+}
+
+// Each track is an id, a title, artists that semicolons separate, and minutes.
+pub fn write_playlist(station: Str, hour: Hour, tracks: [(Str, Str, Str, Int)]) {
+  songs = tracks.map(((id, title, artists, minutes)) => {
+    Song {
+      id,
+      title: Name(title),
+      artists: artists.split(';').map(Name.new),
+      seconds: minutes * 60,
+    }
+  })
+
+  playlist = Playlist { lineup: Lineup(station, hour, songs), blocked: [] }
+  write_file("g/playlists/{"{hour}"}/{station}.json", json.encode(playlist))
+}
+
+pub fn output(arguments: Str) -> Text {
   result = run_command(arguments)
   expect result.exit_code == 0 and result.stderr == ""
   result.stdout
 }
+
+pub fn committed_ids(station: Str, hour: Str) -> List<Text> {
+  result = run_command("g playlist {station} 2027-03-01T{hour} --csv")
+  result.stdout.lines()
+    .filter_map(row => row.split(',').get(3))
+    .filter(id => id != "id")
+    .map(id => "{id}")
+}
+
+// Returns why the repeat was refused, once it has checked that nothing was printed, saved or held.
+pub fn refused_repeat(station: Str, from: Int, to: Int) -> Text {
+  path = "g/playlists/{"{at(to)}"}/{station}.json"
+  (saved, holds) = (scenarios.read_file(path), output("g holds"))
+  result = run_command("g repeat {station} {at(from)} {at(to)}")
+  expect result.exit_code == 1 and result.stdout == ""
+  expect scenarios.read_file(path) == saved and output("g holds") == holds
+  result.stderr
+}
+
+// Fills rock's hour, and expects that to leave none of `songs` for pop. If `rock_chooses_from` is
+// given, the library has only those rows until rock has committed.
+pub fn expect_rock_to_block_pop(songs: Str, rock_chooses_from: Str? = none) {
+  with_group(Setup(rock_chooses_from else songs), () => {
+    _ = output("g fill rock 2027-03-01T09")
+    write_file("g/library.csv", header + songs)
+    refused = run_command("g fill pop 2027-03-01T09")
+    expect refused.exit_code == 1 and refused.stdout == "" and refused.stderr.contains("rock")
+  })
+}
+
+// Suspends a fill before each of its file operations in turn. The second result is none if
+// the fill had ended by then. `file_operations` is more than the fill makes.
+pub fn suspend_fill<T>(
+  slot: Str,
+  meanwhile: concurrent fn() -> T,
+  file_operations: Int = 130,
+) -> (CommandResult, T?) {
+  operation = each(1..=file_operations)
+  (filled, seen) =
+    sim.pause_at_file_operation(operation, 1h, () => run_command("g fill {slot}"), _ => meanwhile())
+  if operation == file_operations { expect seen is none }
+  (filled, seen)
+}
+
+pub fn open_session(station: Str, hour: Str = "09") -> HostProcess {
+  process = start_command("g schedule {station} 2027-03-01T{hour}")
+  expect becomes_true(5s, () => process.stdout().contains("session"))
+  process
+}
+
+// Types one command, and returns its reply.
+pub fn say(process: HostProcess, command: Str) -> Text {
+  seen = process.stdout().size
+  process.type_text("{command}\n")
+  expect becomes_true(5s, () => process.stdout().size > seen)
+  copy process.stdout()[seen..]
+}
+
+pub fn add_all(process: HostProcess, ids: Str) {
+  for id in ids.words() { expect not say(process, "add {id}").starts_with("Not done") }
+}
+
+// Enough for two stations' hours, and no more.
+const four_songs = "a,Rain,Ada,30:00\nb,Sun,Bo,30:00\nc,Wind,Cy,30:00\nd,Snow,Di,30:00\n"
 
 test "the library is listed, or its mistake is" with scenarios {
   with_group(Setup("s1,Rain,Ada;Bo,3:05\n"), () => {
@@ -107,14 +191,6 @@ test "a mistake on the command line is refused" with scenarios {
   })
 }
 
-fn committed_ids(station: Str, hour: Str) -> List<Text> {
-  result = run_command("g playlist {station} 2027-03-01T{hour} --csv")
-  result.stdout.lines()
-    .filter_map(row => row.split(',').get(3))
-    .filter(id => id != "id")
-    .map(id => "{id}")
-}
-
 test "stations that fill at the same time never share a song" with scenarios {
   with_group(Setup(four_songs + "e,Hail,Ed,30:00\nf,Fog,Flo,30:00\n"), () => {
     stations: [Str] = ["rock", "pop", "jazz"]
@@ -166,24 +242,6 @@ const solos = """
   g,Duet,Gus;Cy,20:00
 
   """
-
-fn open_session(station: Str, hour: Str = "09") -> HostProcess {
-  process = start_command("g schedule {station} 2027-03-01T{hour}")
-  expect becomes_true(5s, () => process.stdout().contains("session"))
-  process
-}
-
-// Types one command, and returns its reply.
-fn say(process: HostProcess, command: Str) -> Text {
-  seen = process.stdout().size
-  process.type_text("{command}\n")
-  expect becomes_true(5s, () => process.stdout().size > seen)
-  copy process.stdout()[seen..]
-}
-
-fn add_all(process: HostProcess, ids: Str) {
-  for id in ids.words() { expect not say(process, "add {id}").starts_with("Not done") }
-}
 
 test "a swap that would push a later track into a clash changes nothing" with scenarios {
   with_group(Setup(solos), () => {
@@ -241,7 +299,6 @@ test "the older session takes a song, and the younger is told and fills its plac
   })
 }
 
-const long_songs = "a,Rain,Ada,60:00\nb,Sun,Bo,60:00\nc,Wind,Cy,60:00\n"
 const pop_playlist = "pop 2027-03-01T09, committed\n1  09:00:00  60:00  b  Sun  Bo\n"
 const rain_passed_over = "Passed over:\n  a \"Rain\" by Ada at 09:00:00:"
 
@@ -367,17 +424,6 @@ test "a reader that goes away ends the program quietly" with scenarios {
     process = start_command("g library")
     process.close_output()
     expect process.wait_for_exit(1m) == 141 and process.stderr() == ""
-  })
-}
-
-// Fills rock's hour, and expects that to leave none of `songs` for pop. If `rock_chooses_from` is
-// given, the library has only those rows until rock has committed.
-fn expect_rock_to_block_pop(songs: Str, rock_chooses_from: Str? = none) {
-  with_group(Setup(rock_chooses_from else songs), () => {
-    _ = output("g fill rock 2027-03-01T09")
-    write_file("g/library.csv", header + songs)
-    refused = run_command("g fill pop 2027-03-01T09")
-    expect refused.exit_code == 1 and refused.stdout == "" and refused.stderr.contains("rock")
   })
 }
 
@@ -708,20 +754,6 @@ test "an older session may ask for fill's song at any moment" with scenarios {
   })
 }
 
-// Suspends a fill before each of its file operations in turn. The second result is none if
-// the fill had ended by then. `file_operations` is more than the fill makes.
-fn suspend_fill<T>(
-  slot: Str,
-  meanwhile: concurrent fn() -> T,
-  file_operations: Int = 130,
-) -> (CommandResult, T?) {
-  operation = each(1..=file_operations)
-  (filled, seen) =
-    sim.pause_at_file_operation(operation, 1h, () => run_command("g fill {slot}"), _ => meanwhile())
-  if operation == file_operations { expect seen is none }
-  (filled, seen)
-}
-
 test "playlist doesn't wait for another station or hour, wherever that's suspended" with scenarios {
   with_group(Setup(long_songs), () => {
     committed = output("g fill rock 2027-03-01T09")
@@ -784,11 +816,6 @@ test "the library lists categories, and a playlist doesn't save them" with scena
         + `"title":"One","artists":["Ada"],"seconds":3600},`
         + `"start":1803891600,"end":1803895200}]},"blocked":[]}`
   })
-}
-
-// Changes the clocks of a group that began as a `Setup.clocked`.
-fn set_clocks(clocks: Str) {
-  write_file("g/group.json", Setup.clocked(clocks).group_json())
 }
 
 test "two clocks for one hour are an error in group.json" with scenarios {
@@ -927,25 +954,8 @@ test "each hour is filled by its own clock" with scenarios {
   })
 }
 
-const only_hits = `{"station":"rock","slots":["hit"]}`
-
 fn four_hits(minutes: Int) -> Text {
   ["a,One,Ada", "b,Two,Bo", "c,Six,Cy", "d,Ten,Di"].map(row => "{row},{minutes}:00,hit\n").join("")
-}
-
-// Each track is an id, a title, artists that semicolons separate, and minutes.
-fn write_playlist(station: Str, hour: Hour, tracks: [(Str, Str, Str, Int)]) {
-  songs = tracks.map(((id, title, artists, minutes)) => {
-    Song {
-      id,
-      title: Name(title),
-      artists: artists.split(';').map(Name.new),
-      seconds: minutes * 60,
-    }
-  })
-
-  playlist = Playlist { lineup: Lineup(station, hour, songs), blocked: [] }
-  write_file("g/playlists/{"{hour}"}/{station}.json", json.encode(playlist))
 }
 
 test "rotation goes by the station's own plays, under any id, despite far-off damage"
@@ -1103,16 +1113,6 @@ fn repeated_at(date: Str, hour: Str) -> Text {
     3  {hour}:40:00  20:00  c  Six  Cy      (faded from 25:00)
 
     """
-}
-
-// Returns why the repeat was refused, once it has checked that nothing was printed, saved or held.
-fn refused_repeat(station: Str, from: Int, to: Int) -> Text {
-  path = "g/playlists/{"{at(to)}"}/{station}.json"
-  (saved, holds) = (scenarios.read_file(path), output("g holds"))
-  result = run_command("g repeat {station} {at(from)} {at(to)}")
-  expect result.exit_code == 1 and result.stdout == ""
-  expect scenarios.read_file(path) == saved and output("g holds") == holds
-  result.stderr
 }
 
 test "a repeat has the tracks that were saved, and can be repeated at any hour" with scenarios {
