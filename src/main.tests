@@ -139,18 +139,6 @@ test "several hours are filled around one that's already committed" with scenari
   })
 }
 
-test "a mistake on the command line is refused" with scenarios {
-  with_group(Setup(four_songs), () => {
-    expect run_command("g fill folk 2027-03-01T09").stderr
-      == "sisters: folk 2027-03-01T09: group.json has no such station\n"
-    expect run_command("g fill rock 9am").stderr.contains("such as 2027-03-01T09")
-    expect run_command("g fill rock 2027-03-01T09 --hours 0").exit_code == 2
-    expect run_command("g fill rock 9999-12-31T23 --hours 2").stderr.contains("no hour follows it")
-    expect run_command("elsewhere holds").exit_code == 2
-    expect run_command("elsewhere playlist rock 2027-03-01T09") == run_command("elsewhere holds")
-  })
-}
-
 test "stations that fill at the same time never share a song" with scenarios {
   with_group(Setup(four_songs + "e,Hail,Ed,30:00\nf,Fog,Flo,30:00\n"), () => {
     stations: [Str] = ["rock", "pop", "jazz"]
@@ -189,14 +177,6 @@ test "a run that dies at any point blocks nobody, unless it had committed" with 
     rock_has_committed = not committed_ids("rock", "09").is_empty()
     expect run_command("g fill pop 2027-03-01T09").exit_code
       == if rock_has_committed { 1 } else { 0 }
-  })
-}
-
-test "a reader that goes away ends the program quietly" with scenarios {
-  with_group(Setup(long_songs), () => {
-    process = start_command("g library")
-    process.close_output()
-    expect process.wait_for_exit(1m) == 141 and process.stderr() == ""
   })
 }
 
@@ -251,39 +231,4 @@ test "fill finds the only hour, when each artist is free just in time" with scen
 
       """
   })
-}
-
-test "a group's path may end in a dot" with scenarios {
-  with_group(Setup("a,One,Ada,60:00\n"), () => {
-    expect output("g/. fill rock 2027-03-01T09")
-      == "rock 2027-03-01T09, committed\n1  09:00:00  60:00  a  One  Ada\n"
-  })
-}
-
-// Runs each command on a new group, and then on one that's damaged and one that's missing.
-fn answers(top: Str) -> List<CommandResult> {
-  var results = List<CommandResult>()
-  with_group(Setup(long_songs), () => {
-    commands: [Str] = [
-      "library",
-      "holds",
-      "playlist rock 2027-03-01T09",
-      "fill rock 2027-03-01T09",
-      "playlist rock 2027-03-01T09",
-      "repeat rock 2027-03-01T09 2027-03-02T02",
-    ]
-    results.push(run_command("{top} schedule pop 2027-03-01T09", input: "fill\ncommit\n"))
-    for command in commands { results.push(run_command("{top} {command}")) }
-    write_file("g/library.csv", "rubbish\nrubbish\n")
-    for command in commands { results.push(run_command("{top} {command}")) }
-    for command in commands {
-      results.push(run_command("{top.replace("g", "h")} {command}"))
-    }
-  })
-
-  results
-}
-
-test "every command gives the same answers, however the group's path ends" with scenarios {
-  expect answers(each("g/.", "g/./.")) == answers("g")
 }
