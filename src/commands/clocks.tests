@@ -1,9 +1,10 @@
 // Editing, filling and committing an hour that has a clock.
 import server/scenarios { CommandResult, run_command }
 import ../main {
-  add_all, committed_ids, only_hits, open_session, output, say, set_clocks, suspend_fill,
-  with_group,
+  add_all, committed_ids, only_hits, open_session, output, refused_repeat, say, set_clocks,
+  suspend_fill, with_group, write_playlist,
 }
+import ../samples { at }
 import ../setup { Setup }
 
 const hit_and_gold = `{"station":"rock","slots":["hit","gold"]}`
@@ -139,6 +140,25 @@ test "each hour is filled by its own clock" with scenarios {
       2  07:30:00  30:00  c  Six  Cy
 
       """
+  })
+}
+
+test "the clock changes at midnight, and an hour that doesn't fit stays but isn't repeated"
+    with scenarios {
+  clocks = only_hits + `,{"station":"rock","hours":[0],"slots":["calm"]}`
+  with_group(Setup.clocked(clocks, "a,One,Ada,60:00,hit\nb,Two,Bo,60:20,calm\n"), () => {
+    write_playlist("rock", at(23), [("x", "Sky", "Flo", 60)])
+    expect output("g fill rock 2027-03-01T22 --hours 3") == """
+      rock 2027-03-01T22, committed
+      1  22:00:00  60:00  a  One  Ada
+      rock 2027-03-01T23 is already committed
+      rock 2027-03-02T00, committed
+      1  00:00:00  60:00  b  Two  Bo  (faded from 60:20)
+
+      """
+    expect refused_repeat("rock", 22, 21)
+      .contains(`a "One" by Ada at 21:00:00: rock plays it at 22:00:00-23:00:00 (committed)`)
+    expect refused_repeat("rock", 23, 9).contains("track 1 needs hit")
   })
 }
 

@@ -1,6 +1,7 @@
 // Whose choice a playlist or `why` says has blocked a song.
 import server/scenarios { HostProcess, run_command, write_file }
-import ../main { add_all, long_songs, open_session, output, say, with_group }
+import ../main { add_all, long_songs, open_session, output, say, with_group, write_playlist }
+import ../samples { at }
 import ../setup { Setup, header }
 
 const pop_playlist = "pop 2027-03-01T09, committed\n1  09:00:00  60:00  b  Sun  Bo\n"
@@ -134,6 +135,27 @@ test "why gives the times that a song is ruled out, and never for a younger hold
       a "Rain" by Ada:
         ruled out 09:00:00-09:10:00: jazz plays it at 08:00:00-08:10:00 (committed)
         yours to take 09:50:00-10:00:00: pop plays Ada in c "Wind" at 10:00:00-10:05:00 (held by younger session 3)
+
+      """
+  })
+}
+
+test "why looks back past midnight, at a song under another id and at its artist" with scenarios {
+  songs = "b,ONE,Ada,3:00\nc,One,Cy,3:00\nd,Ten,Ada,3:00\n"
+  with_group(Setup { ..Setup(songs), artist_gap_minutes: 15 }, () => {
+    write_playlist("pop", at(23), [
+      ("x", "Sky", "Flo", 40),
+      ("a", "One", "Ada", 10),
+      ("y", "Sea", "Gus", 10),
+    ])
+    input = "why b\nwhy c\nwhy d\nquit\n"
+    expect run_command("g schedule rock 2027-03-02T00", input: input).stdout == """
+      rock 2027-03-02T00, session 1
+      b "ONE" by Ada:
+        ruled out 00:00:00-00:50:00: pop plays it as a at 2027-03-01 23:40:00-2027-03-01 23:50:00 (committed)
+      No other hour's choice blocks c "One" by Cy.
+      d "Ten" by Ada:
+        ruled out 00:00:00-00:05:00: pop plays Ada in a "One" at 2027-03-01 23:40:00-2027-03-01 23:50:00 (committed)
 
       """
   })

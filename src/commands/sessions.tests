@@ -1,8 +1,11 @@
 // Working on an hour by hand, and whose holds win.
 import sim
 import tasks
-import server/scenarios { CommandResult, run_command, set_disk_fault }
-import ../main { add_all, committed_ids, long_songs, open_session, output, say, with_group }
+import server/scenarios { CommandResult, run_command, set_disk_fault, write_file }
+import ../main {
+  add_all, committed_ids, long_songs, open_session, output, say, with_group, write_playlist,
+}
+import ../samples { at }
 import ../setup { Setup }
 
 const solos = """
@@ -33,6 +36,47 @@ test "a swap that would push a later track into a clash changes nothing" with sc
         ruled out 09:30:00-10:00:00: pop plays Cy in g "Duet" at 09:40:00-10:00:00 (held by older session 1)
 
       """
+  })
+}
+
+test "one second too many stops a swap, and a shorter song or a drop moves the rest up"
+    with scenarios {
+  songs = "a,One,Ada,10:00\nb,Two,Bo,10:00\nc,Six,Cy,10:00\nd,Ten,Di,10:01\ne,Sun,Ed,9:00\n"
+  with_group(Setup { ..Setup(songs), artist_gap_minutes: 15 }, () => {
+    write_playlist("pop", at(9), [("x", "Sky", "Flo", 45), ("y", "Sea", "Gus;Cy", 15)])
+    rock = open_session("rock")
+    add_all(rock, "a b c")
+    expect say(rock, "swap 1 d") + say(rock, "show") == """
+      Not done: these tracks would clash:
+        c "Six" by Cy at 09:20:01: pop plays Cy in y "Sea" at 09:45:00-10:00:00 (committed)
+      1  09:00:00  10:00  a  One  Ada
+      2  09:10:00  10:00  b  Two  Bo
+      3  09:20:00  10:00  c  Six  Cy
+      30:00 is still empty.
+
+      """
+    expect say(rock, "swap 1 e") + say(rock, "drop 2") == """
+      1  09:00:00   9:00  e  Sun  Ed
+      2  09:09:00  10:00  b  Two  Bo
+      3  09:19:00  10:00  c  Six  Cy
+      31:00 is still empty.
+      1  09:00:00   9:00  e  Sun  Ed
+      2  09:09:00  10:00  c  Six  Cy
+      41:00 is still empty.
+
+      """
+  })
+}
+
+test "an hour is full at its last second, and not before" with scenarios {
+  with_group(Setup("a,One,Ada,59:59\nb,Two,Bo,60:00\n"), () => {
+    rock = open_session("rock")
+    expect say(rock, "swap 1 a") == "Not done: the hour has no such track\n"
+    expect say(rock, "add a") == "1  09:00:00  59:59  a  One  Ada\n0:01 is still empty.\n"
+    expect say(rock, "commit") == "Not done: 0:01 of the hour is still empty\n"
+
+    expect say(rock, "swap 1 b") == "1  09:00:00  60:00  b  Two  Bo\n"
+    expect say(rock, "add a") == "Not done: the hour is full\n"
   })
 }
 
@@ -118,6 +162,20 @@ test "a session's holds end with it, however it ends" with scenarios {
     expect (rock.wait_for_exit(1s) == 0) == (how == "quit")
     add_all(pop, "a")
     _ = open_session("rock")
+  })
+}
+
+test "holds that a dead session left block nobody, and the next session is younger" with scenarios {
+  holds = `{"station":"rock","hour":"2027-03-01T09","plays":[{"song":{"id":"a","title":"One",`
+    + `"artists":["Ada"],"seconds":3600},"start":1803891600,"end":1803895200}]}`
+  with_group(Setup("a,One,Ada,60:00\n"), () => {
+    write_file("g/sessions/7/holds.json", holds)
+    expect output("g holds") == "No session is open.\n"
+
+    pop = open_session("pop")
+    expect pop.stdout() == "pop 2027-03-01T09, session 8\n"
+    add_all(pop, "a")
+    expect say(pop, "commit") == "pop 2027-03-01T09, committed\n1  09:00:00  60:00  a  One  Ada\n"
   })
 }
 
