@@ -2,7 +2,7 @@
 import ./board { Block, Board }
 import ./clocks { HourClock }
 import ./credits { has_one_reading }
-import ./filler { Filled, Stuck, examples_when_stuck, longest_fade_seconds }
+import ./filling { Filled, Stuck, examples_when_stuck, find_reason, longest_fade_seconds }
 import ./lineup { Lineup }
 import ./plays { Play }
 import ./rivals { Rivals }
@@ -182,7 +182,7 @@ fn explain(
   for position, chosen in lineup.plays {
     if not kept.has(chosen) {
       if rules.keeper_at(position) is some(keeper)
-          and filler.find_reason(keeper.song, position, lineup, kept, board) is some(block) {
+          and find_reason(keeper.song, position, lineup, kept, board) is some(block) {
         displaced.push(block)
       }
 
@@ -190,9 +190,7 @@ fn explain(
       var walk = Walk(rules.clock.slot(position), order)
       while rotation.next(edit walk) is some(index) and rules.songs[index].id != chosen.song.id {
         if explained.has(index) { continue }
-        blocks.push(
-          filler.find_reason(rules.songs[index], position, lineup, kept, board) else continue
-        )
+        blocks.push(find_reason(rules.songs[index], position, lineup, kept, board) else continue)
         explained.add(index)
       }
     }

@@ -3,7 +3,7 @@ import io
 import printf
 import system
 import ./edits { Edit, Refusal }
-import ./filler { Stuck }
+import ./filling { Stuck }
 import ./library { Library }
 import ./report
 import ./session { Problem, Session }

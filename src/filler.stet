@@ -4,33 +4,17 @@ import fnv
 import random
 import ./board { Block, Board }
 import ./credits { has_one_reading }
-import ./hours { Second }
+import ./filling { Filled, Stuck, examples_when_stuck, find_reason, longest_fade_seconds }
 import ./lineup { Lineup }
-import ./plays { Play }
 import ./rivals { Rivals }
-import ./songs { Name, Song }
+import ./songs { Song }
 
 // The first choices can leave nothing for later in the hour, so the library is tried in this many
 // orders for each standard.
 const attempts = 30
 
-// A good ending fades no more than this from its last track, and doesn't leave that track less
-// than the shortest slot.
-pub const longest_fade_seconds = 20
+// A good ending leaves at least this much of the hour for its last track.
 const shortest_slot_seconds = 180
-
-pub const examples_when_stuck = 10
-
-pub data Filled { lineup: Lineup, passed_over: List<Block> }
-
-// Whether the song is in the hour, or there's a reason why not.
-pub spec fn Filled.accounts_for(self, song: Song) -> Bool {
-  @lineup.plays.any(play => play.song == song)
-    or @passed_over.any(block => block.wanted.song.id == song.id)
-}
-
-// No song can start at `at`, in the attempt that got furthest. Under a clock, none of `slot`'s can.
-pub data Stuck { at: Second, slot: Name? = none, examples: List<Block> }
 
 // What the filler asks of the next song, from the most that it hopes for to the least it accepts.
 table Standard | ends_well: Bool | spares_younger: Bool {
@@ -237,24 +221,4 @@ fn ends_well(seconds_left: Int) -> Bool {
 fn explain(song: Song, position: Size, lineup: Lineup, board: Board) -> Block {
   find_reason(song, position, lineup, [], board)
     else panic("the index holds only the board's plays")
-}
-
-// Returns a choice that kept this song from that position, once the tracks before it were chosen.
-// `kept` are the hour's tracks that were there from the start.
-pub fn find_reason(
-  song: Song,
-  position: Size,
-  lineup: Lineup,
-  kept: [Play],
-  board: Board,
-) -> Block? {
-  claim if result is some(block) and every play in kept { lineup.plays.has(play) } {
-    board.bears_out(block, lineup.station, lineup.plays)
-  }
-
-  start = lineup.plays[position].start
-  play = Play { song, start, end: min(start + song.seconds, lineup.hour.end()) }
-  board.find_block(play, lineup.station, lineup.plays[..position])
-    else board.find_younger_hold(play)
-    else board.find_block(play, lineup.station, kept)
 }

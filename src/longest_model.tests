@@ -3,7 +3,8 @@
 import random
 import ./board { Board, Holds }
 import ./clock_filler
-import ./filler { Filled, Stuck }
+import ./filler
+import ./filling { Filled, Stuck }
 import ./lineup { Lineup }
 import ./plays { Gaps, Play }
 import ./rivals { Rivals }

@@ -4,7 +4,7 @@
 import cli
 import io
 import ./console
-import ./filler { Stuck }
+import ./filling { Stuck }
 import ./folder { Folder, Playlist }
 import ./hours { Hour }
 import ./library { Library }

@@ -3,7 +3,7 @@
 import system { FakeDisk }
 import ./board { Block }
 import ./edits { Edit, Refusal }
-import ./filler { Stuck }
+import ./filling { Stuck }
 import ./folder { Folder, Playlist }
 import ./library { Library }
 import ./plays { Play }

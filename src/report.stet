@@ -5,7 +5,7 @@ import unicode
 import ./board { Block, Board, Holds, Standing }
 import ./clocks { HourClock, Misfit }
 import ./edits { Refusal }
-import ./filler { Stuck }
+import ./filling { Stuck }
 import ./folder { Playlist }
 import ./hours { Hour, Second, show_length }
 import ./lineup { Lineup }

@@ -2,7 +2,7 @@
 import random
 import ./board { Board, Holds }
 import ./clock_filler { fill }
-import ./filler { Stuck }
+import ./filling { Stuck }
 import ./lineup { Lineup }
 import ./plays { Gaps }
 import ./samples { at, board_with, clock_of, positions, tagged }

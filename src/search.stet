@@ -2,7 +2,7 @@
 // first free song in the sweep's order, and only takes the next if that doesn't lead to the goal.
 import ./clocks { HourClock }
 import ./credits { has_one_reading }
-import ./filler { longest_fade_seconds }
+import ./filling { longest_fade_seconds }
 import ./lineup { Lineup }
 import ./plays { clash }
 import ./rivals { Rivals }

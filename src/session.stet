@@ -5,7 +5,8 @@ import ./clock_filler
 import ./clocks { Misfit }
 import ./credits
 import ./edits { Edit }
-import ./filler { Filled }
+import ./filler
+import ./filling { Filled }
 import ./folder { Folder, Playlist, Seat, Turn }
 import ./hours { Hour }
 import ./library { Library }

@@ -57,7 +57,7 @@ test "a committed hour wins over an older session" {
   folder = two_songs.save()
   var older = Session.open(folder, "rock", at(9))
   _ = filled(folder, "pop", 9).commit()
-  expect older.fill(folder.read_library()) fails filler.Stuck { .. }
+  expect older.fill(folder.read_library()) fails filling.Stuck { .. }
 }
 
 test "a commit goes by the gaps as they are now" {
