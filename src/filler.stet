@@ -1,17 +1,12 @@
 // Chooses songs for the rest of an hour that has no clock. A commit checks every track again, on a
 // newer board.
-import fnv
-import random
 import ./board { Block, Board }
 import ./credits { has_one_reading }
+import ./deck { Deck }
 import ./filling { Filled, Stuck, examples_when_stuck, find_reason, longest_fade_seconds }
 import ./lineup { Lineup }
 import ./rivals { Rivals }
 import ./songs { Song }
-
-// The first choices can leave nothing for later in the hour, so the library is tried in this many
-// orders for each standard.
-const attempts = 30
 
 // A good ending leaves at least this much of the hour for its last track.
 const shortest_slot_seconds = 180
@@ -60,41 +55,16 @@ pub fn fill(draft: Lineup, songs: [Song], board: Board) -> Filled {
 
   kept = keep_allowed(draft, board)
   rivals = Rivals(board)
-
-  // An aim can lead every order to the same dead end, so each lower one gets the same orders too.
-  // The last two ignore younger sessions, whose holds therefore never cost this one its hour.
-  var order = List<Size>(), furthest = copy kept.lineup
-  for aim in Standard.all {
-    if aim.spares_younger and not rivals.has_younger() { continue }
-
-    // The seed gives each hour of each station its own order, which a second run repeats.
-    var rng = random.new(fnv.hash_64("{draft.station} {draft.hour}"))
-    order = List.filled_by(songs.size, i => i)
-    for _ in 0..attempts {
-      rng.shuffle(edit order)
-      var lineup = copy kept.lineup
-      skips = top_up(edit lineup, songs, order, rivals, aim, goes_round: true)
-      if lineup.is_full() { return finish(lineup, kept.passed_over, skips, songs, board) }
-      if lineup.end() > furthest.end() { furthest = lineup }
-    }
-  }
+  var shuffled = Deck.shuffled(songs, draft.station, draft.hour)
+  usual = best_attempt(kept.lineup, edit shuffled, rivals)
+  if usual.lineup.is_full() { return finish(usual, kept.passed_over, songs, board) }
 
   // If few artists are free, it may take the longest song of each to fill the hour.
-  var longest_first: List<Size> = List.filled_by(songs.size, i => i)
-  longest_first.sort_by_int(i => -songs[i].seconds)
-  for aim in Standard.all {
-    if aim.spares_younger and not rivals.has_younger() { continue }
+  var longest_first = Deck.longest_first(songs)
+  by_length = best_attempt(kept.lineup, edit longest_first, rivals)
+  if by_length.lineup.is_full() { return finish(by_length, kept.passed_over, songs, board) }
 
-    var lineup = copy kept.lineup
-    skips = top_up(edit lineup, songs, longest_first, rivals, aim, goes_round: false)
-    if lineup.is_full() { return finish(lineup, kept.passed_over, skips, songs, board) }
-  }
-
-  examples = order.first_items(examples_when_stuck).filter_map(song => {
-    board.find_block(furthest.next_play(songs[song]), draft.station, furthest.plays)
-  })
-
-  fail Stuck { at: furthest.end(), examples }
+  fail dead_end(usual.lineup, shuffled, board)
 }
 
 fn keep_allowed(draft: Lineup, board: Board) -> Filled {
@@ -123,67 +93,89 @@ fn keep_allowed(draft: Lineup, board: Board) -> Filled {
 // A song of the library that was ruled out for a position in the hour.
 data Skip { song: Size, position: Size }
 
-// Adds a reason for each skip to those of the draft's tracks that couldn't stay.
-fn finish(lineup: Lineup, lost: [Block], skips: [Skip], songs: [Song], board: Board) -> Filled {
-  reasons = skips.map(skip => explain(songs[skip.song], skip.position, lineup, board))
-  Filled { lineup, passed_over: lost + reasons }
+data Attempt { lineup: Lineup, skips: List<Skip> = [] }
+
+// Returns the first attempt that fills the hour, or else the one that got furthest.
+fn best_attempt(start: Lineup, edit deck: Deck, rivals: Rivals) -> Attempt {
+  // An aim can lead every order to the same dead end, so each lower one gets the same orders too.
+  // The last two ignore younger sessions, whose holds therefore never cost this one its hour.
+  var best = Attempt { lineup: start }
+  for aim in Standard.all {
+    if aim.spares_younger and not rivals.has_younger() { continue }
+
+    for attempt in 0..deck.attempts() {
+      deck.arrange(attempt)
+      var lineup = copy start
+      skips = top_up(edit lineup, deck, rivals, aim)
+      if lineup.end() > best.lineup.end() { best = Attempt { lineup, skips } }
+      if best.lineup.is_full() { return best }
+    }
+  }
+
+  best
 }
 
-// Adds songs until the hour is full or none fits. It either goes round `order`, or starts from its
-// top for each track. Returns the first time that each song was ruled out.
-fn top_up(
-  edit lineup: Lineup,
-  songs: [Song],
-  order: [Size],
-  rivals: Rivals,
-  aim: Standard,
-  goes_round: Bool,
-) -> List<Skip> {
+// Adds a reason for each skip to those of the draft's tracks that couldn't stay.
+fn finish(full: Attempt, lost: [Block], songs: [Song], board: Board) -> Filled {
+  reasons = full.skips.map(skip => explain(songs[skip.song], skip.position, full.lineup, board))
+  Filled { lineup: full.lineup, passed_over: lost + reasons }
+}
+
+fn dead_end(furthest: Lineup, deck: Deck, board: Board) -> Stuck {
+  examples = deck.order.first_items(examples_when_stuck).filter_map(song => {
+    board.find_block(furthest.next_play(deck.songs[song]), furthest.station, furthest.plays)
+  })
+
+  Stuck { at: furthest.end(), examples }
+}
+
+// Adds songs until the hour is full or none fits. Returns the first time that each song was ruled
+// out.
+fn top_up(edit lineup: Lineup, deck: Deck, rivals: Rivals, aim: Standard) -> List<Skip> {
   claim lineup.station == old lineup.station and lineup.hour == old lineup.hour
   claim (old lineup.plays).is_prefix_of(lineup.plays)
   claim every board: Board {
     if rivals.covers(board) and board.allows_all(old lineup) { board.allows_all(lineup) }
   }
 
-  claim if (old lineup).has_one_reading() and every song in songs { has_one_reading(song) } {
+  claim if (old lineup).has_one_reading() and every song in deck.songs { has_one_reading(song) } {
     lineup.has_one_reading()
   }
 
   var skips = List<Skip>(), skipped = Set<Size>(), from = 0
   while not lineup.is_full() {
-    (chosen, ruled_out) = choose(aim, lineup, songs, order, from, rivals) else break
+    (chosen, ruled_out) = choose(aim, lineup, deck, from, rivals) else break
     for song in ruled_out {
       if skipped.add(song) { skips.push(Skip { song, position: lineup.plays.size }) }
     }
 
-    lineup.push(songs[order[chosen]])
-    if goes_round { from = chosen + 1 }
+    lineup.push(deck.songs[deck.order[chosen]])
+    from = deck.resume_after(chosen)
   }
 
   skips
 }
 
-// Returns where the next song is in `order`, and the songs that were ruled out on the way to it.
+// Returns where the next song is in the deck, and the songs that were ruled out on the way to it.
 fn choose(
   aim: Standard,
   lineup: Lineup,
-  songs: [Song],
-  order: [Size],
+  deck: Deck,
   from: Size,
   rivals: Rivals,
 ) -> (Size, List<Size>)? {
   require not lineup.is_full()
   claim if result is some((at, _)) {
-    at < order.size
-      and order[at] < songs.size
-      and rivals.allow(lineup.next_play(songs[order[at]]), lineup)
+    at < deck.order.size
+      and deck.order[at] < deck.songs.size
+      and rivals.allow(lineup.next_play(deck.songs[deck.order[at]]), lineup)
   }
 
   // At a dead end, this saves going through the library once for each standard.
-  last_resort = try first_to_meet(:allowed, lineup, songs, order, from, rivals)
+  last_resort = try first_to_meet(:allowed, lineup, deck, from, rivals)
   for standard in Standard.all {
     if standard is :allowed or standard.asks_more_than(aim) { continue }
-    if first_to_meet(standard, lineup, songs, order, from, rivals) is some(found) { return found }
+    if first_to_meet(standard, lineup, deck, from, rivals) is some(found) { return found }
   }
 
   last_resort
@@ -192,23 +184,22 @@ fn choose(
 fn first_to_meet(
   standard: Standard,
   lineup: Lineup,
-  songs: [Song],
-  order: [Size],
+  deck: Deck,
   from: Size,
   rivals: Rivals,
 ) -> (Size, List<Size>)? {
   require not lineup.is_full()
 
   var ruled_out = List<Size>()
-  for step in 0..order.size {
-    at = (from + step) % order.size
-    song = songs[order[at]]
+  for step in 0..deck.order.size {
+    at = (from + step) % deck.order.size
+    song = deck.songs[deck.order[at]]
     if standard.ends_well and not ends_well(lineup.seconds_left() - song.seconds) { continue }
     if rivals.leave_free(lineup.next_play(song), lineup, standard.spares_younger) {
       return (at, ruled_out)
     }
 
-    ruled_out.push(order[at])
+    ruled_out.push(deck.order[at])
   }
 
   none
