@@ -56,8 +56,10 @@ pub fn fill(
   var search = Search(Rotation(draft.station, draft.hour, clock, songs, history), start)
   by_rest = find_hour(:by_rest, edit search, start, rules)
   furthest = copy search.furthest
+
+  // If few artists are free, it may take the longest song of each to fill the hour.
   found = by_rest
-    else find_by_length(edit search, start, rules)
+    else find_hour(:by_length, edit search, start, rules)
     else fail dead_end(furthest, edit search.rotation, rules, board)
   lineup = find_better_ending(found, edit search, start, rules) else found
 
@@ -115,12 +117,6 @@ fn find_hour(order: Order, edit search: Search, start: Lineup, rules: Rules) -> 
   }
 
   best
-}
-
-// If few artists are free, it may take the longest song of each to fill the hour.
-fn find_by_length(edit search: Search, start: Lineup, rules: Rules) -> Lineup? {
-  search.rotation.sort_by_length()
-  find_hour(:by_length, edit search, start, rules)
 }
 
 // Younger sessions' holds are spared if they can be, but never cost this one a track.

@@ -137,7 +137,6 @@ test "the last sweep takes just the model's songs" (seed: u64, has_two_slots: Bo
   start = Lineup("rock", at(9))
   rules = Rules { clock, songs: case.songs, rivals: Rivals(case.board), keepers }
   var search = Search(Rotation("rock", at(9), clock, case.songs, []), start)
-  search.rotation.sort_by_length()
   goal = Goal { keepers_to_drop: keepers.size, spares_younger: false }
   expect search.run(:longest, start, rules, goal) == case.longest_hour()
 }

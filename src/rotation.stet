@@ -21,8 +21,9 @@ pub type Order = by_rest | by_length
 pub type Rotation {
   songs: [Song],
   // each slot's songs, in the order that they have as the hour starts
-  queues: Map<Text, List<Entry>>,
-  by_length: Map<Text, List<Entry>> = Map(),  // the same, once `sort_by_length` has been called
+  by_rest: Map<Text, List<Entry>>,
+  // the same, longest first. Few hours need that, so a slot is sorted by its first walk by length.
+  by_length: Map<Text, List<Entry>> = Map(),
   this_hour: Airplay = Airplay {},
 }
 
@@ -55,14 +56,7 @@ pub fn Rotation.new(
     queue.sort_by_int(entry => if entry.last_start is some(at) { at } else { -1 })
   }
 
-  Rotation { songs, queues }
-}
-
-// This has to come before a walk by length. Few hours need one.
-pub fn Rotation.sort_by_length(edit self) {
-  for slot, queue in @queues {
-    @by_length[slot] = queue.sorted_by(entry => (-entry.seconds, entry.index))
-  }
+  Rotation { songs, by_rest: queues }
 }
 
 // Counts these tracks as the hour's own, in place of any before.
@@ -85,22 +79,45 @@ pub fn Walk.new(slot: Name, order: Order = :by_rest) -> Walk {
 }
 
 // Returns the walk's next song, as its index in the library.
-pub fn Rotation.next(self, edit walk: Walk) -> Size? { @next_where(edit walk, _ => true) }
+pub fn Rotation.next(edit self, edit walk: Walk) -> Size? { @next_where(edit walk, _ => true) }
 
-// The same, of the songs whose length passes a test. A category can be large, and one of its first
-// few is usually taken, so this doesn't sort it for each track.
-pub fn Rotation.next_where(self, edit walk: Walk, is_wanted: fn(Length) -> Bool) -> Size? {
-  queues = if walk.order is :by_rest { @queues } else { @by_length }
-  queue = queues.get(walk.slot) else panic("each of the clock's slots has a queue")
-  while queue.get(walk.step) is some(entry) {
-    walk.step += 1
-    if not is_wanted(entry.seconds) { continue }
-    if walk.order is :by_length or @this_hour.last_start(@songs[entry.index]) is none {
-      return entry.index
+// The same, of the songs whose length passes a test.
+pub fn Rotation.next_where(edit self, edit walk: Walk, is_wanted: fn(Length) -> Bool) -> Size? {
+  queue = @by_rest.get(walk.slot) else panic("each of the clock's slots has a queue")
+  match walk.order {
+    :by_rest => @next_by_rest(edit walk, queue, is_wanted)
+    :by_length => {
+      edit sorted = @by_length.get_or_insert_by(walk.slot, () => longest_first(queue))
+      walk.next_in(sorted, is_wanted)
     }
   }
+}
 
-  if walk.order is :by_length { return none }
+fn longest_first(queue: [Entry]) -> List<Entry> {
+  queue.sorted_by(entry => (-entry.seconds, entry.index))
+}
+
+fn Walk.next_in(edit self, queue: [Entry], is_wanted: fn(Length) -> Bool) -> Size? {
+  while queue.get(@step) is some(entry) {
+    @step += 1
+    if is_wanted(entry.seconds) { return entry.index }
+  }
+
+  none
+}
+
+// The hour's own tracks come last. A category can be large, and one of its first few is usually
+// taken, so this doesn't sort it for each track.
+fn Rotation.next_by_rest(
+  self,
+  edit walk: Walk,
+  queue: [Entry],
+  is_wanted: fn(Length) -> Bool,
+) -> Size? {
+  while walk.next_in(queue, is_wanted) is some(index) {
+    if @this_hour.last_start(@songs[index]) is none { return index }
+  }
+
   if walk.replays is none {
     var played = List<(Second, Size)>()
     for entry in queue {

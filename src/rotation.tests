@@ -1,7 +1,7 @@
 import ./samples { at, clock_of, song, tagged }
 
-fn order(rotation: Rotation, slot: Str) -> Text {
-  var walk = Walk(Name(slot)), ids = List<Text>()
+fn order(take rotation: Rotation, slot: Str, walked: Order = :by_rest) -> Text {
+  var walk = Walk(Name(slot), walked), ids = List<Text>()
   while rotation.next(edit walk) is some(index) { ids.push(rotation.songs[index].id) }
   ids.join(" ")
 }
@@ -49,4 +49,10 @@ test "the order of unplayed songs varies by hour" {
   })
 
   expect Set.of(orders).size == 24
+}
+
+test "a new rotation can be walked by length, with the earlier row first on a tie" {
+  songs = hits("a b") + [tagged("c", "Cy", 11, "hit"), tagged("d", "Di", 9, "hit")]
+  rotation = Rotation("rock", at(9), clock_of("hit"), songs, [Lineup("rock", at(2), songs[2..])])
+  expect order(rotation, "hit", :by_length) == "c a b d"
 }
