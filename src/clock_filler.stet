@@ -55,16 +55,23 @@ pub fn fill(
   rules = Rules { clock, songs, rivals: Rivals(board), keepers: find_keepers(draft, clock, board) }
   var search = Search(Rotation(draft.station, draft.hour, clock, songs, history), start)
   by_rest = find_hour(:by_rest, edit search, start, rules)
-  furthest = copy search.furthest
 
-  // If few artists are free, it may take the longest song of each to fill the hour.
+  // If few artists are free, it may take the longest song of each to fill the hour. If that fails
+  // too, the dead end that's reported is the rotation's.
+  furthest = copy search.furthest
   found = by_rest
     else find_hour(:by_length, edit search, start, rules)
     else fail dead_end(furthest, edit search.rotation, rules, board)
-  lineup = find_better_ending(found, edit search, start, rules) else found
+  lineup = find_better_ending(found.lineup, edit search, start, rules) else found.lineup
+  Filled { passed_over: explain(lineup, found, edit search.rotation, rules, board), lineup }
+}
 
-  by_length: [Play] = if by_rest is none { found.plays } else { [] }
-  Filled { passed_over: explain(lineup, by_length, edit search.rotation, rules, board), lineup }
+// A full hour, before its ending is mended, and the order that its tracks were chosen in.
+data Found { lineup: Lineup, order: Order }
+
+// A track that was put in for a better ending is always chosen by rest.
+fn Found.order_of(self, play: Play) -> Order {
+  if @lineup.plays.has(play) { @order } else { :by_rest }
 }
 
 // Returns the tracks before the first that has to change.
@@ -104,11 +111,15 @@ fn find_keepers(draft: Lineup, clock: HourClock, board: Board) -> List<Keeper> {
 }
 
 // Returns an hour that drops as few keepers as it can.
-fn find_hour(order: Order, edit search: Search, start: Lineup, rules: Rules) -> Lineup? {
-  claim if result is some(found) { found.is_full() and rules.lead_to(start, found) }
+fn find_hour(order: Order, edit search: Search, start: Lineup, rules: Rules) -> Found? {
+  claim if result is some(found) {
+    found.lineup.is_full() and rules.lead_to(start, found.lineup)
+  }
 
   if rules.keepers.size > start.plays.size {
-    if find_dropping(0, order, edit search, start, rules) is some(found) { return found }
+    if find_dropping(0, order, edit search, start, rules) is some(lineup) {
+      return Found { lineup, order }
+    }
   }
 
   var best = try find_dropping(rules.keepers.size, order, edit search, start, rules)
@@ -116,7 +127,7 @@ fn find_hour(order: Order, edit search: Search, start: Lineup, rules: Rules) -> 
     best = find_dropping(rules.count_dropped(best) - 1, order, edit search, start, rules) else break
   }
 
-  best
+  Found { lineup: best, order }
 }
 
 // Younger sessions' holds are spared if they can be, but never cost this one a track.
@@ -160,10 +171,10 @@ fn find_better_ending(found: Lineup, edit search: Search, start: Lineup, rules: 
 }
 
 // Returns a reason for each keeper that was replaced, and the first for each song that was ahead of
-// a chosen one and was blocked. The tracks `by_length` were chosen in that order.
+// a chosen one and was blocked. `lineup` is the hour that was found, perhaps with a better ending.
 fn explain(
   lineup: Lineup,
-  by_length: [Play],
+  found: Found,
   edit rotation: Rotation,
   rules: Rules,
   board: Board,
@@ -182,8 +193,7 @@ fn explain(
         displaced.push(block)
       }
 
-      order: Order = if by_length.has(chosen) { :by_length } else { :by_rest }
-      var walk = Walk(rules.clock.slot(position), order)
+      var walk = Walk(rules.clock.slot(position), found.order_of(chosen))
       while rotation.next(edit walk) is some(index) and rules.songs[index].id != chosen.song.id {
         if explained.has(index) { continue }
         blocks.push(find_reason(rules.songs[index], position, lineup, kept, board) else continue)
