@@ -56,16 +56,19 @@ const unlimited = 1 << 48
 // By rest, the first sweep tries every hour, if there are few. If it runs out of work near the dead
 // end, the next two reach a cause that lies further back, and the last reaches each time that a
 // track could start at. The others wait meanwhile, so each stops turning back once it has done its
-// work. The sweeps by length are for when those find nothing. `longest` never turns back, and
-// doesn't put off a younger session's song, so it simply takes the longest free song at each point.
+// work. The sweeps by length are for when those find nothing. `longest` never turns back, so it
+// simply takes the longest free song at each point.
+//
+// A sweep that `defers_younger` tries a younger session's songs after all the others. If one that
+// `tries_all` fails with work to spare, there's no hour for the later sweeps to find.
 pub table Sweep | order: Order | departures: Size | songs_per_slot: Size | repeats_times: Bool
-    | work: Int {
-  whole     | :by_rest   | unlimited | unlimited | true  | 5_000_000
-  one_slot  | :by_rest   | 1         | 500       | true  | 5_000_000
-  few_slots | :by_rest   | 4         | 3         | true  | 5_000_000
-  by_time   | :by_rest   | unlimited | unlimited | false | 50_000_000
-  long      | :by_length | 1         | 500       | true  | 5_000_000
-  longest   | :by_length | 0         | 1         | true  | 0
+    | defers_younger: Bool | tries_all: Bool | work: Int {
+  whole     | :by_rest   | unlimited | unlimited | true  | true  | true  | 5_000_000
+  one_slot  | :by_rest   | 1         | 500       | true  | true  | false | 5_000_000
+  few_slots | :by_rest   | 4         | 3         | true  | true  | false | 5_000_000
+  by_time   | :by_rest   | unlimited | unlimited | false | true  | false | 50_000_000
+  long      | :by_length | 1         | 500       | true  | true  | false | 5_000_000
+  longest   | :by_length | 0         | 1         | true  | false | false | 0
 }
 
 pub type Search {
@@ -88,7 +91,7 @@ pub fn Search.find(edit self, order: Order, start: Lineup, rules: Rules, goal: G
   for sweep in Sweep.all {
     if sweep.order != order { continue }
     if @run(sweep, start, rules, goal) is some(found) { return found }
-    if sweep is :whole and @work_left > 0 { break }
+    if sweep.tries_all and @work_left > 0 { break }
   }
 
   none
@@ -133,7 +136,7 @@ fn Search.complete(
       and @complete_after(kept.song, edit lineup, rules, goal, departures)
   }
 
-  minds_younger = rules.rivals.has_younger() and (goal.spares_younger or @sweep is not :longest)
+  minds_younger = rules.rivals.has_younger() and (goal.spares_younger or @sweep.defers_younger)
   var tried = 0
   for overrides in [false, true] {
     if overrides and (goal.spares_younger or not minds_younger) { break }
