@@ -1,7 +1,11 @@
 // Finds the artists that a song's title and its column of artists name. An invisible mark may be
-// anywhere, so text is inspected through the helpers at the end, which look past those.
+// anywhere, so text is inspected through marks.stet, which looks past those.
 import unicode
-import ./songs { Name, Song, is_dash, is_invisible }
+import ./marks {
+  drop_outer_spaces, drop_trailing_spaces, ends_with_space, first_visible, keep_one_leading_space,
+  last_visible, split_last_visible, strip_word,
+}
+import ./songs { Name, Song, is_dash }
 
 // The title and any of the artists may be blank.
 pub data Credits { title: Name, artists: List<Name>, has_unclosed_credit: Bool }
@@ -83,7 +87,7 @@ fn mend_brackets(names: [Name]) -> List<Name> {
         open.push((opened, index))
       } else if open.last() is some((bracket, host)) and char == bracket.closer {
         if host != index {
-          mended.push(artist_name(trimmed(names[host]) + typed[at..]))
+          mended.push(artist_name(drop_outer_spaces(names[host].as_typed()) + typed[at..]))
           mended.push(artist_name(typed[..at]))
         }
 
@@ -103,8 +107,8 @@ fn may_hold_credit(saved: Song) -> Bool {
 // For instance, "Ada," and "Bo" were saved for "Ada, feat. Bo". The space after a dash was lost
 // too.
 fn may_have_lost_marker(saved: Name) -> Bool {
-  name = trimmed(saved)
-  last = last_char(name) else return false
+  name = drop_outer_spaces(saved.as_typed())
+  last = last_visible(name) else return false
   last is ',' | '/' | '(' | '[' or (is_dash(last) and strip_separator("{name} ") is not none)
 }
 
@@ -116,14 +120,11 @@ fn artists_column(saved: [Name]) -> Text {
       column += if may_have_lost_marker(saved[index - 1]) { " feat. " } else { "; " }
     }
 
-    column += trimmed(name)
+    column += drop_outer_spaces(name.as_typed())
   }
 
   column
 }
-
-// A name is saved with no space at either end, unless an invisible mark lay beyond that space.
-fn trimmed(saved: Name) -> Str { unicode.trim(from_last_space(trim_end(saved.as_typed()))) }
 
 fn artist_name(part: Str) -> Name {
   name = unicode.trim(part)
@@ -174,7 +175,7 @@ fn split(text: Str, column: Column, rules: Rules) -> Splitter {
 
     if strip_marker(rest) is some(guests)
         and splitter.begin_credit(text[..text.size - rest.size], guests) {
-      rest = from_last_space(guests)
+      rest = keep_one_leading_space(guests)
     } else {
       char = rest.next_char() else return splitter
       splitter.read_char(char, rest)
@@ -208,7 +209,7 @@ fn strip_marker(text: Str) -> Str? {
   for marker in ["feat.", "ft.", "featuring"] {
     rest = strip_word(text, marker) else continue
     is_in_longer_word = not marker.ends_with(".")
-      and first_char(rest) is some(next)
+      and first_visible(rest) is some(next)
       and not (next.is_space() or is_closing_mark(next))
     if not is_in_longer_word { return rest }
   }
@@ -219,20 +220,20 @@ fn strip_marker(text: Str) -> Str? {
 // Starts the credit that a marker introduces. Returns false if it's part of a name or a title, as
 // in "Loft." and "Ada (6 ft.)".
 fn Splitter.begin_credit(edit self, lead_in: Str, guests: Str) -> Bool {
-  if @rules is :earlier and last_char(lead_in) == ';' { return false }
+  if @rules is :earlier and last_visible(lead_in) == ';' { return false }
 
-  before = trim_end(@parts[@current])
-  previous = last_char(before)
+  before = drop_trailing_spaces(@parts[@current])
+  previous = last_visible(before)
   if Bracket.all.first_where(kind => previous == kind.opener) is some(bracket) {
     @trim_part()
-    @drop_last_char()
+    @drop_opening_bracket()
     @open_credit(bracket)
   } else {
     starts_word = previous is none
       or previous == ','
       or ends_with_space(@parts[@current])
-      or (@rules is :current and last_char(lead_in) is some(')' | ']' | '/'))
-    ends_name = first_char(guests) is some(next) and is_closing_mark(next)
+      or (@rules is :current and last_visible(lead_in) is some(')' | ']' | '/'))
+    ends_name = first_visible(guests) is some(next) and is_closing_mark(next)
     if not @is_among_artists() or not starts_word or ends_name { return false }
     @drop_separator()
     @trim_part()
@@ -268,7 +269,7 @@ fn Splitter.close_bracket(edit self, bracket: Bracket, host: Size) {
     @trim_part()
 
     // The brackets held nothing but guests, as in "Ada (, feat. Bo)".
-    if last_char(@parts[host]) == bracket.opener { return @drop_last_char() }
+    if last_visible(@parts[host]) == bracket.opener { return @drop_opening_bracket() }
   }
 
   @parts[@current].push_char(bracket.closer)
@@ -287,15 +288,17 @@ fn Splitter.close_credit(edit self, rest: Str) {
   credit = @open.pop() else panic("a credit is open")
   @current = credit.host
   @hosts = credit.around
-  is_before_word = first_char(rest) is some(next)
+  is_before_word = first_visible(rest) is some(next)
     and (unicode.is_letter(next) or unicode.is_digit(next) or next is '(' | '[')
   if not is_before_word { @trim_part() }
 }
 
-fn Splitter.trim_part(edit self) { @parts[@current].truncate(trim_end(@parts[@current]).size) }
+fn Splitter.trim_part(edit self) {
+  @parts[@current].truncate(drop_trailing_spaces(@parts[@current]).size)
+}
 
-fn Splitter.drop_last_char(edit self) {
-  (before, _) = split_last(@parts[@current]) else panic("the part ends with a bracket")
+fn Splitter.drop_opening_bracket(edit self) {
+  (before, _) = split_last_visible(@parts[@current]) else panic("the part ends with a bracket")
   @parts[@current].truncate(before.size)
 }
 
@@ -310,65 +313,22 @@ fn Splitter.begin_part(edit self) {
 fn Splitter.drop_separator(edit self) {
   var name = @parts[@current][..]
   match @rules {
-    :earlier => if split_last(trim_end(name)) is some((shorter, ',')) { name = shorter }
+    :earlier => if split_last_visible(drop_trailing_spaces(name)) is some((shorter, ',')) {
+      name = shorter
+    }
     :current => while strip_separator(name) is some(shorter) { name = shorter }
   }
 
-  is_blank = last_char(trim_end(name)) is none
+  is_blank = last_visible(drop_trailing_spaces(name)) is none
   if is_blank and @after_semicolon == @current { @may_be_blank.add(@current) }
   @parts[@current].truncate(name.size)
 }
 
 // A dash needs a space on each side, since it's part of names such as "Left-ft. Swing".
 fn strip_separator(text: Str) -> Str? {
-  (name, mark) = try split_last(trim_end(text))
+  (name, mark) = try split_last_visible(drop_trailing_spaces(text))
   is_spaced = ends_with_space(text) and ends_with_space(name)
   if mark is ',' | '/' or (is_dash(mark) and is_spaced) { name } else { none }
 }
 
 fn is_closing_mark(char: Char) -> Bool { char is ')' | ']' | ',' | ';' }
-
-fn is_unseen(char: Char) -> Bool { char.is_space() or is_invisible(char) }
-
-// Invisible marks go with the spaces, unless they touch the word before those.
-fn trim_end(text: Str) -> Str {
-  (_, unseen) = unicode.split_suffix_where(text, is_unseen)
-  (_, spaces) = unicode.split_prefix_where(unseen, is_invisible)
-  text[..text.size - spaces.size]
-}
-
-// Skips any invisible marks that a space parts from the first word.
-fn from_last_space(text: Str) -> Str {
-  (unseen, _) = unicode.split_prefix_where(text, is_unseen)
-  (before, _) = split_last(unseen) else return text
-  text[before.size..]
-}
-
-fn ends_with_space(text: Str) -> Bool { last_char(text) is some(last) and last.is_space() }
-
-// `word` is in lower case, and matches either case.
-fn strip_word(text: Str, word: Str) -> Str? {
-  var rest = text
-  for letter in word.chars {
-    (first, after) = try split_first(rest)
-    if first.lower_ascii() != letter { return none }
-    rest = after
-  }
-
-  rest
-}
-
-fn first_char(text: Str) -> Char? { (try split_first(text)).0 }
-fn last_char(text: Str) -> Char? { (try split_last(text)).1 }
-
-fn split_first(text: Str) -> (Char, Str)? {
-  var rest = unicode.split_prefix_where(text, is_invisible).1
-  first = try rest.next_char()
-  (first, rest)
-}
-
-fn split_last(text: Str) -> (Str, Char)? {
-  var rest = unicode.split_suffix_where(text, is_invisible).0
-  last = try rest.next_back()
-  (rest, last)
-}

@@ -1,15 +1,13 @@
 // Songs, and what makes two songs or two artists the same to a listener.
 import json { Json }
 import unicode
+import ./marks { is_invisible }
 
 // A title, an artist or a category. It's shown as it was typed, and compared by `match_key`.
 // Only the typed text is saved, so saved hours are matched by today's rules.
 pub type Name { typed: Text, pub readonly match_key: Text }
 
 pub fn Name.new(typed: Str) -> Name { Name { typed, match_key: loosen(straighten(fold(typed))) } }
-
-// Such as a direction mark, a zero-width space or a soft hyphen.
-pub fn is_invisible(char: Char) -> Bool { unicode.is_default_ignorable(char) }
 
 // Ignores invisible marks and case. The marks go first, since one can change how accents combine.
 fn fold(typed: Str) -> Text {
