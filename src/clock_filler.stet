@@ -1,12 +1,12 @@
 // Chooses songs for an hour that has a clock. A commit checks every track again, on a newer board.
 import ./board { Block, Board }
 import ./clocks { HourClock }
-import ./credits { has_one_reading }
 import ./filling { Filled, Stuck, examples_when_stuck, find_reason, longest_fade_seconds }
 import ./lineup { Lineup }
 import ./plays { Play }
 import ./rivals { Rivals }
 import ./rotation { Order, Rotation, Walk }
+import ./saved_credits { has_one_reading }
 import ./search { Goal, Keeper, Rules, Search }
 import ./songs { Song }
 

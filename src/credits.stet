@@ -2,10 +2,10 @@
 // anywhere, so text is inspected through marks.stet, which looks past those.
 import unicode
 import ./marks {
-  drop_outer_spaces, drop_trailing_spaces, ends_with_space, first_visible, keep_one_leading_space,
-  last_visible, split_last_visible, strip_word,
+  drop_trailing_spaces, ends_with_space, first_visible, keep_one_leading_space, last_visible,
+  split_last_visible, strip_word,
 }
-import ./songs { Name, Song, is_dash }
+import ./songs { Name, is_dash }
 
 // The title and any of the artists may be blank.
 pub data Credits { title: Name, artists: List<Name>, has_unclosed_credit: Bool }
@@ -13,11 +13,11 @@ pub data Credits { title: Name, artists: List<Name>, has_unclosed_credit: Bool }
 // The earlier rules took no slash, semicolon, dash or closing bracket for the start of a credit,
 // and split "Ada (UK; Bo)" into "Ada (UK" and "Bo)". A saved hour still blocks everyone that they
 // find.
-type Rules = earlier | current
+pub type Rules = earlier | current
 
 pub fn Credits.parse(title: Str, artists: Str) -> Credits { parse_by(:current, title, artists) }
 
-fn parse_by(rules: Rules, title: Str, artists: Str) -> Credits {
+pub fn parse_by(rules: Rules, title: Str, artists: Str) -> Credits {
   in_title = split(title, :title, rules)
   in_artists = split(artists, :artists, rules)
 
@@ -31,116 +31,21 @@ fn parse_by(rules: Rules, title: Str, artists: Str) -> Credits {
   }
 }
 
-// A saved song may have credits left in its title or its names. This adds their guests to its
-// artists. The saved names stay too, since one such as "Ada," may be an artist's whole name.
-pub fn find_guests(edit saved: Song) {
-  claim saved.id == old saved.id and saved.seconds == old saved.seconds
-  claim every artist in old saved.artists { saved.artists.has(artist) }
-
-  // Each command reads every nearby song while the others wait, and few of those have a credit.
-  if may_hold_credit(saved) {
-    (title, column) = (copy saved.title, artists_column(saved.artists))
-    for rules in Rules.all {
-      found = parse_by(rules, title.as_typed(), column)
-      saved.title = found.title
-      add_guests(edit saved.artists, found.artists + mend_brackets(found.artists))
-    }
-  } else {
-    add_guests(edit saved.artists, mend_brackets(saved.artists))
-  }
-}
-
-// The song as other sessions will read it once it's saved.
-pub fn read_back(take song: Song) -> Song {
-  find_guests(edit song)
-  song
-}
-
-// A song by "Ada," and "Bo" has two, for instance, since that's how "Ada, feat. Bo" was once saved.
-pub spec fn has_one_reading(song: Song) -> Bool {
-  if read_back(song) returns saved { saved == song }
-}
-
-pub fn is_ambiguous(song: Song) -> Bool {
-  claim result != has_one_reading(song)
-
-  // The first test saves copying most of the library.
-  (may_hold_credit(song) or not mend_brackets(song.artists).is_empty()) and read_back(song) != song
-}
-
-fn add_guests(edit artists: List<Name>, guests: [Name]) {
-  for guest in guests {
-    if not guest.is_blank() { add_unlisted(edit artists, guest) }
-  }
-}
-
-// "Ada (UK feat. Bo)" was saved as "Ada (UK" and "Bo)". For each pair of brackets that's parted
-// like that, this returns the names that were meant: "Ada (UK)" and "Bo".
-fn mend_brackets(names: [Name]) -> List<Name> {
-  if names.size < 2 { return [] }
-
-  var mended = List<Name>(), open = List<(Bracket, Size)>()
-  for index, name in names {
-    typed = name.as_typed()
-    for (at, char) in unicode.char_indices(typed) {
-      if Bracket.all.first_where(kind => char == kind.opener) is some(opened) {
-        open.push((opened, index))
-      } else if open.last() is some((bracket, host)) and char == bracket.closer {
-        if host != index {
-          mended.push(artist_name(drop_outer_spaces(names[host].as_typed()) + typed[at..]))
-          mended.push(artist_name(typed[..at]))
-        }
-
-        _ = open.pop()
-      }
-    }
-  }
-
-  mended
-}
-
-fn may_hold_credit(saved: Song) -> Bool {
-  has_marker(saved.title.as_typed())
-    or saved.artists.any(name => has_marker(name.as_typed()) or may_have_lost_marker(name))
-}
-
-// For instance, "Ada," and "Bo" were saved for "Ada, feat. Bo". The space after a dash was lost
-// too.
-fn may_have_lost_marker(saved: Name) -> Bool {
-  name = drop_outer_spaces(saved.as_typed())
-  last = last_visible(name) else return false
-  last is ',' | '/' | '(' | '[' or (is_dash(last) and strip_separator("{name} ") is not none)
-}
-
-// The names are read together, since one credit may be spread over several of them.
-fn artists_column(saved: [Name]) -> Text {
-  var column = ""
-  for index, name in saved {
-    if index > 0 {
-      column += if may_have_lost_marker(saved[index - 1]) { " feat. " } else { "; " }
-    }
-
-    column += drop_outer_spaces(name.as_typed())
-  }
-
-  column
-}
-
-fn artist_name(part: Str) -> Name {
+pub fn artist_name(part: Str) -> Name {
   name = unicode.trim(part)
   is_tidy = name.bytes.all(byte => byte >= ' ') and not name.contains("  ")
   if is_tidy { Name(name) } else { Name(name.words().list().join(" ")) }
 }
 
-fn add_unlisted(edit artists: List<Name>, artist: Name) {
+pub fn add_unlisted(edit artists: List<Name>, artist: Name) {
   if not artists.any(listed => listed.match_key == artist.match_key) { artists.push(artist) }
 }
 
 type Column = title | artists
 
-table Bracket | opener: Char | closer: Char {
-  round       | '('          | ')'
-  square      | '['          | ']'
+pub table Bracket | opener: Char | closer: Char {
+  round           | '('          | ')'
+  square          | '['          | ']'
 }
 
 // For each kind of bracket, the parts that have one open, innermost last.
@@ -194,7 +99,7 @@ fn Splitter.artists(self) -> List<Name> {
   names
 }
 
-fn has_marker(text: Str) -> Bool {
+pub fn has_marker(text: Str) -> Bool {
   for at, byte in text.bytes {
     if byte is 'f' | 'F' and strip_marker(text[at..]) is not none { return true }
   }
@@ -325,7 +230,7 @@ fn Splitter.drop_separator(edit self) {
 }
 
 // A dash needs a space on each side, since it's part of names such as "Left-ft. Swing".
-fn strip_separator(text: Str) -> Str? {
+pub fn strip_separator(text: Str) -> Str? {
   (name, mark) = try split_last_visible(drop_trailing_spaces(text))
   is_spaced = ends_with_space(text) and ends_with_space(name)
   if mark is ',' | '/' or (is_dash(mark) and is_spaced) { name } else { none }

@@ -1,5 +1,3 @@
-import ./samples { song }
-
 // The title and the artists, with bars between them.
 fn parts_of(title: Str, artists: Str) -> Text {
   found = Credits.parse(title, artists)
@@ -87,32 +85,4 @@ test "no jumble of brackets and markers loses a letter of a name" (drawn: List<P
   text = drawn.map(piece => pieces[piece]).join("")
   expect parts_of(text, "Ada").contains("\u{eb}") == text.contains("\u{eb}")
   expect parts_of("Two", text).count("\u{eb}") == text.count("\u{eb}")
-}
-
-test "a saved credit that the library would refuse still gives its artists" {
-  (title, artists) = each(
-    ("Two", "Ada (feat. Bo"),
-    ("Two", "Ada (feat.);Bo"),
-    ("Two", "Ada;[ft. Bo]"),
-    ("Two (feat. Bo", "Ada"),
-    ("Two [featuring]", "Ada;Bo"),
-  )
-  found = read_back(song(title, artists, 3))
-  expect found.title == Name("Two")
-  expect found.artists.has(Name("Ada")) and found.artists.has(Name("Bo"))
-}
-
-test "a saved name that ends with a comma counts both with it and without" {
-  expect read_back(song("Two", "Ada,;Bo", 3)).credit() == "Ada,; Bo; Ada"
-}
-
-test "a saved name that ends with a slash or a dash counts both with it and without" {
-  lead = each("Ada/", "Ada /", "Ada -", "Ada \u{2212}")
-  found = read_back(song("Two", each("{lead};Bo", "{lead} (feat. Bo)"), 3))
-  for artist in [lead, "Ada", "Bo"] { expect found.artists.has(Name(artist)) }
-}
-
-test "a saved song with no credit is left as it is" {
-  saved = song(each("\u{c9}t\u{e9}", "Six Ft. Under"), each("Zo\u{eb} Day;Bo", "The Loft. Band"), 3)
-  expect read_back(saved) == saved
 }

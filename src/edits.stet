@@ -1,9 +1,9 @@
 // The changes that a person makes to an hour by hand.
 import ./board { Block, Board }
 import ./clocks { Misfit }
-import ./credits
 import ./lineup { Lineup }
 import ./plays { clash }
+import ./saved_credits
 import ./songs { Song }
 
 // A position counts from 0.
@@ -11,7 +11,7 @@ pub type Edit = add(Song) | swap(position: Size, song: Song) | drop(position: Si
 
 pub spec fn Edit.has_one_reading(self) -> Bool {
   match self {
-    :add(song) | :swap(_, song) => credits.has_one_reading(song)
+    :add(song) | :swap(_, song) => saved_credits.has_one_reading(song)
     :drop(_) => true
   }
 }

@@ -1,11 +1,11 @@
 // Chooses songs for the rest of an hour that has no clock. A commit checks every track again, on a
 // newer board.
 import ./board { Block, Board }
-import ./credits { has_one_reading }
 import ./deck { Deck }
 import ./filling { Filled, Stuck, examples_when_stuck, find_reason, longest_fade_seconds }
 import ./lineup { Lineup }
 import ./rivals { Rivals }
+import ./saved_credits { has_one_reading }
 import ./songs { Song }
 
 // A good ending leaves at least this much of the hour for its last track.

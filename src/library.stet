@@ -2,7 +2,8 @@
 // perhaps categories.
 import csv
 import unicode
-import ./credits { Credits, has_one_reading }
+import ./credits { Credits }
+import ./saved_credits { has_one_reading, is_ambiguous }
 import ./songs { Length, Name, Song }
 
 // `source` is the text that the songs were parsed from.
@@ -56,7 +57,7 @@ fn parse_song(row: Row, used_ids: Set<Text>) -> Song {
 
   seconds = parse_length(row.length.trim()) else fail Mistake.bad_length
   song = Song { id, title, artists, seconds, categories: parse_categories(row.categories) }
-  if credits.is_ambiguous(song) { fail Mistake.ambiguous }
+  if is_ambiguous(song) { fail Mistake.ambiguous }
   song
 }
 

@@ -97,7 +97,7 @@ test "a row is refused, or has the same title and artists once it's saved" (
   }
 
   var saved = copy found[0]
-  credits.find_guests(edit saved)
+  saved_credits.find_guests(edit saved)
   expect saved == found[0]
 }
 

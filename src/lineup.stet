@@ -1,9 +1,9 @@
 // One station's tracks for one hour.
 import json { Json }
-import ./credits
 import ./hours { Hour, Second }
 import ./library { Library }
 import ./plays { Play }
+import ./saved_credits
 import ./songs { Song }
 
 pub type Lineup {
@@ -66,7 +66,7 @@ pub spec fn Lineup.preserves(self, saved: Lineup) -> Bool {
 }
 
 pub spec fn Lineup.has_one_reading(self) -> Bool {
-  every play in @plays { credits.has_one_reading(play.song) }
+  every play in @plays { saved_credits.has_one_reading(play.song) }
 }
 
 // Counts any guests that were saved in a title or a name among their songs' artists.
@@ -74,7 +74,7 @@ pub fn Lineup.find_guests(edit self) {
   claim @preserves(old self)
   claim if (old self).has_one_reading() { self == old self }
 
-  for edit play in @plays { credits.find_guests(edit play.song) }
+  for edit play in @plays { saved_credits.find_guests(edit play.song) }
 }
 
 pub fn Lineup.with_guests(self) -> Lineup {

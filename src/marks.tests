@@ -1,8 +1,8 @@
 // Invisible marks, put anywhere in titles and names, change nothing that the gaps go by.
 import random
-import ./credits { read_back }
 import ./duets { Duet }
 import ./library { Library }
+import ./saved_credits { read_back }
 import ./songs { Name, Song }
 
 const marks: [Str] = [

@@ -1,12 +1,12 @@
 // Looks for an hour under a clock. Each slot keeps its track if it can. Otherwise it takes the
 // first free song in the sweep's order, and only takes the next if that doesn't lead to the goal.
 import ./clocks { HourClock }
-import ./credits { has_one_reading }
 import ./filling { longest_fade_seconds }
 import ./lineup { Lineup }
 import ./plays { clash }
 import ./rivals { Rivals }
 import ./rotation { Order, Rotation, Walk }
+import ./saved_credits { has_one_reading }
 import ./songs { Length, Song }
 
 // What stays the same throughout a search.

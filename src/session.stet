@@ -3,7 +3,6 @@
 import ./board { Block, Board, Holds, SessionNumber, is_clear_of }
 import ./clock_filler
 import ./clocks { Misfit }
-import ./credits
 import ./edits { Edit }
 import ./filler
 import ./filling { Filled }
@@ -13,6 +12,7 @@ import ./library { Library }
 import ./lineup { Lineup, tracks_are_in_order }
 import ./plays { Gaps, Play, clash }
 import ./rotation { hours_remembered }
+import ./saved_credits
 import ./songs { shares_artist }
 
 pub type Session {
@@ -211,7 +211,8 @@ pub proof fn a_commit_harms_nobody(lineup: Lineup, board: Board) {
   // Nor will anyone who reads the saved hour find a clash in it.
   claim every i, ours in lineup.plays {
     every j, another in lineup.plays {
-      if credits.read_back(ours.song) returns a and credits.read_back(another.song) returns b {
+      if saved_credits.read_back(ours.song) returns a
+          and saved_credits.read_back(another.song) returns b {
         i == j or not clash(Play { ..ours, song: a }, Play { ..another, song: b }, board.gaps)
       }
     }
