@@ -10,16 +10,41 @@ import ./songs { Name, is_dash }
 // The title and any of the artists may be blank.
 pub data Credits { title: Name, artists: List<Name>, has_unclosed_credit: Bool }
 
-// The earlier rules took no slash, semicolon, dash or closing bracket for the start of a credit,
-// and split "Ada (UK; Bo)" into "Ada (UK" and "Bo)". A saved hour still blocks everyone that they
-// find.
-pub type Rules = earlier | current
+pub fn Credits.parse(title: Str, artists: Str) -> Credits { parse_by(Today {}, title, artists) }
 
-pub fn Credits.parse(title: Str, artists: Str) -> Credits { parse_by(:current, title, artists) }
+// What the punctuation around a credit means. saved_credits.stet has an earlier release's answers.
+pub trait Grammar {
+  // Whether a marker begins a word. `part` is the name before it, and `lead_in` is all of the
+  // column before it.
+  starts_word(self, part: Str, lead_in: Str) -> Bool
 
-pub fn parse_by(rules: Rules, title: Str, artists: Str) -> Credits {
-  in_title = split(title, :title, rules)
-  in_artists = split(artists, :artists, rules)
+  // Returns a name without the punctuation between it and the credit that follows it.
+  without_separator(self, part: Str) -> Str
+
+  // Which part goes on after a bracket that opened in `host` and closed in `current`.
+  part_after_bracket(self, host: Size, current: Size) -> Size
+}
+
+type Today {}
+
+Today is Grammar {
+  fn starts_word(self, part: Str, lead_in: Str) -> Bool {
+    is_between_words(part) or last_visible(lead_in) is some(')' | ']' | '/')
+  }
+
+  fn without_separator(self, part: Str) -> Str {
+    var name = part
+    while strip_separator(name) is some(shorter) { name = shorter }
+    name
+  }
+
+  // A bracket ends any guests that began within it, and goes on with the name that opened it.
+  fn part_after_bracket(self, host: Size, _current: Size) -> Size { host }
+}
+
+pub fn parse_by<G: Grammar + Plain>(grammar: G, title: Str, artists: Str) -> Credits {
+  in_title = split(title, :title, grammar)
+  in_artists = split(artists, :artists, grammar)
 
   var names = in_artists.artists()
   for guest in in_title.artists() { add_unlisted(edit names, guest) }
@@ -56,9 +81,9 @@ type Hosts = [List<Size>; 2]
 data OpenCredit { bracket: Bracket, host: Size, around: Hosts }
 
 // A column, as far as it's been read. Each part is an artist, apart from the first of a title's.
-type Splitter {
+type Splitter<G: Grammar + Plain> {
   column: Column,
-  rules: Rules,
+  grammar: G,
   parts: List<Text> = [""],
   current: Size = 0,
   open: List<OpenCredit> = [],
@@ -70,8 +95,8 @@ type Splitter {
 // The separator, the brackets and the first letter of a marker.
 const significant = ascii_set(";()[]fF")
 
-fn split(text: Str, column: Column, rules: Rules) -> Splitter {
-  var splitter = Splitter { column, rules }, rest = text
+fn split<G: Grammar + Plain>(text: Str, column: Column, grammar: G) -> Splitter<G> {
+  var splitter = Splitter { column, grammar }, rest = text
   loop {
     // Every fill reads the whole library, so ordinary text is taken a run at a time.
     run = rest.find_in(significant) else rest.size
@@ -125,8 +150,6 @@ fn strip_marker(text: Str) -> Str? {
 // Starts the credit that a marker introduces. Returns false if it's part of a name or a title, as
 // in "Loft." and "Ada (6 ft.)".
 fn Splitter.begin_credit(edit self, lead_in: Str, guests: Str) -> Bool {
-  if @rules is :earlier and last_visible(lead_in) == ';' { return false }
-
   before = drop_trailing_spaces(@parts[@current])
   previous = last_visible(before)
   if Bracket.all.first_where(kind => previous == kind.opener) is some(bracket) {
@@ -134,10 +157,7 @@ fn Splitter.begin_credit(edit self, lead_in: Str, guests: Str) -> Bool {
     @drop_opening_bracket()
     @open_credit(bracket)
   } else {
-    starts_word = previous is none
-      or previous == ','
-      or ends_with_space(@parts[@current])
-      or (@rules is :current and last_visible(lead_in) is some(')' | ']' | '/'))
+    starts_word = @grammar.starts_word(@parts[@current], lead_in)
     ends_name = first_visible(guests) is some(next) and is_closing_mark(next)
     if not @is_among_artists() or not starts_word or ends_name { return false }
     @drop_separator()
@@ -167,14 +187,14 @@ fn Splitter.read_char(edit self, char: Char, rest: Str) {
   @parts[@current].push_char(char)
 }
 
-// A bracket ends any guests that began within it, and goes on with the name that opened it.
 fn Splitter.close_bracket(edit self, bracket: Bracket, host: Size) {
-  if host != @current and @rules is :current {
-    @current = host
+  resumed = @grammar.part_after_bracket(host, @current)
+  if resumed != @current {
+    @current = resumed
     @trim_part()
 
     // The brackets held nothing but guests, as in "Ada (, feat. Bo)".
-    if last_visible(@parts[host]) == bracket.opener { return @drop_opening_bracket() }
+    if last_visible(@parts[@current]) == bracket.opener { return @drop_opening_bracket() }
   }
 
   @parts[@current].push_char(bracket.closer)
@@ -214,16 +234,8 @@ fn Splitter.begin_part(edit self) {
   @parts.push("")
 }
 
-// Removes the punctuation between a name and the credit that follows it.
 fn Splitter.drop_separator(edit self) {
-  var name = @parts[@current][..]
-  match @rules {
-    :earlier => if split_last_visible(drop_trailing_spaces(name)) is some((shorter, ',')) {
-      name = shorter
-    }
-    :current => while strip_separator(name) is some(shorter) { name = shorter }
-  }
-
+  name = @grammar.without_separator(@parts[@current])
   is_blank = last_visible(drop_trailing_spaces(name)) is none
   if is_blank and @after_semicolon == @current { @may_be_blank.add(@current) }
   @parts[@current].truncate(name.size)
@@ -234,6 +246,11 @@ pub fn strip_separator(text: Str) -> Str? {
   (name, mark) = try split_last_visible(drop_trailing_spaces(text))
   is_spaced = ends_with_space(text) and ends_with_space(name)
   if mark is ',' | '/' or (is_dash(mark) and is_spaced) { name } else { none }
+}
+
+pub fn is_between_words(part: Str) -> Bool {
+  last = last_visible(part) else return true
+  last == ',' or last.is_space()
 }
 
 fn is_closing_mark(char: Char) -> Bool { char is ')' | ']' | ',' | ';' }

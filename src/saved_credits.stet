@@ -2,10 +2,28 @@
 // A name was saved with no space at either end, unless an invisible mark lay beyond that space.
 import unicode
 import ./credits {
-  Bracket, Rules, add_unlisted, artist_name, has_marker, parse_by, strip_separator,
+  Bracket, Credits, Grammar, add_unlisted, artist_name, has_marker, is_between_words, parse_by,
+  strip_separator,
 }
-import ./marks { drop_outer_spaces, last_visible }
+import ./marks { drop_outer_spaces, drop_trailing_spaces, last_visible, split_last_visible }
 import ./songs { Name, Song, is_dash }
+
+// An earlier release took no slash, semicolon, dash or closing bracket for the start of a credit,
+// and split "Ada (UK; Bo)" into "Ada (UK" and "Bo)". A saved hour still blocks everyone that it
+// found.
+type Earlier {}
+
+Earlier is Grammar {
+  fn starts_word(self, part: Str, lead_in: Str) -> Bool {
+    is_between_words(part) and last_visible(lead_in) != ';'
+  }
+
+  fn without_separator(self, part: Str) -> Str {
+    if split_last_visible(drop_trailing_spaces(part)) is some((name, ',')) { name } else { part }
+  }
+
+  fn part_after_bracket(self, _host: Size, current: Size) -> Size { current }
+}
 
 // A saved song may have credits left in its title or its names. This adds their guests to its
 // artists. The saved names stay too, since one such as "Ada," may be an artist's whole name.
@@ -15,12 +33,11 @@ pub fn find_guests(edit saved: Song) {
 
   // Each command reads every nearby song while the others wait, and few of those have a credit.
   if may_hold_credit(saved) {
-    (title, column) = (copy saved.title, artists_column(saved.artists))
-    for rules in Rules.all {
-      found = parse_by(rules, title.as_typed(), column)
-      saved.title = found.title
-      add_guests(edit saved.artists, found.artists + mend_brackets(found.artists))
-    }
+    (title, column) = (saved.title.as_typed(), artists_column(saved.artists))
+    (earlier, today) = (parse_by(Earlier {}, title, column), Credits.parse(title, column))
+    saved.title = today.title
+    add_guests(edit saved.artists, earlier.artists + mend_brackets(earlier.artists))
+    add_guests(edit saved.artists, today.artists + mend_brackets(today.artists))
   } else {
     add_guests(edit saved.artists, mend_brackets(saved.artists))
   }
