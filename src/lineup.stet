@@ -78,6 +78,8 @@ pub fn Lineup.find_guests(edit self) {
 }
 
 pub fn Lineup.with_guests(self) -> Lineup {
+  claim if @has_one_reading() { result == self }
+
   var heard = copy self
   heard.find_guests()
   heard

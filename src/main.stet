@@ -13,23 +13,22 @@ import ./report
 import ./session { Problem, Session }
 
 // Every playlist that's saved is full, and is clear of the board that its own commit has just read.
-// One that may have a credit in a title or a name is checked with those guests among its artists.
-claim before folder.Turn.save_playlist(_, playlist) inside Session.commit, session.repeat {
+// Any guests that are credited in a title or a name count among its artists.
+claim before folder.Turn.save_playlist(_, playlist) inside Session.check_and_save {
   last Session.read_board returned board
-    and (session.may_commit(playlist.lineup, board)
-      or (last Lineup.with_guests(playlist.lineup) returned heard
-        and session.passes_checks(heard, board)))
+    and last Lineup.with_guests(playlist.lineup) returned heard
+    and session.may_commit(heard, board)
 }
 
 // The same without the board: it keeps today's gaps from every committed hour in reach, and from
 // every older session that's alive.
-claim before folder.Turn.save_playlist(_, playlist) inside Session.commit, session.repeat {
+claim before folder.Turn.save_playlist(_, playlist) inside Session.check_and_save {
   last Folder.read_group returned settings
     and last folder.Turn.read_committed(_, playlist.lineup.hour, settings.gaps()) returned committed
     and every other in committed { session.keeps_apart(playlist.lineup, other, settings.gaps()) }
 }
 
-claim before folder.Turn.save_playlist(_, playlist) inside Session.commit, session.repeat {
+claim before folder.Turn.save_playlist(_, playlist) inside Session.check_and_save {
   last Folder.read_group returned settings
     and last Session.read_board(work, _) returned _
     and last folder.Turn.read_holds returned live
@@ -40,7 +39,7 @@ claim before folder.Turn.save_playlist(_, playlist) inside Session.commit, sessi
 }
 
 // Each of its tracks has the category of its slot, in the clock that group.json has at that moment.
-claim before folder.Turn.save_playlist(_, playlist) inside Session.commit, session.repeat {
+claim before folder.Turn.save_playlist(_, playlist) inside Session.check_and_save {
   last Folder.read_group returned settings
     and if settings.clock(playlist.lineup.station, playlist.lineup.hour) is some(clock) {
       every position, play in playlist.lineup.plays {
@@ -52,7 +51,7 @@ claim before folder.Turn.save_playlist(_, playlist) inside Session.commit, sessi
 }
 
 // Each reason that's saved names a choice that's on that board or in that hour, and really clashes.
-claim before folder.Turn.save_playlist(_, playlist) inside Session.commit, session.repeat {
+claim before folder.Turn.save_playlist(_, playlist) inside Session.check_and_save {
   last Session.read_board returned board and every block in playlist.blocked {
     board.bears_out(block, playlist.lineup.station, playlist.lineup.plays)
   }

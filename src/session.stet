@@ -63,7 +63,9 @@ pub fn Session.number(self) -> SessionNumber { @seat.session }
 pub fn Session.fill(edit self, library: Library) -> Board {
   claim if fails { @lineup == old @lineup and Turn.post_holds never returned _ }
   claim before Turn.post_holds(_, _, posted) {
-    last Session.read_board returned board and may_commit(posted, board)
+    last Session.read_board returned board
+      and may_commit(posted, board)
+      and posted.has_one_reading()
   }
 
   claim if succeeds {
@@ -104,7 +106,9 @@ pub fn Session.fill(edit self, library: Library) -> Board {
 
 fn Session.choose_songs(self, library: Library, board: Board, turn: Turn) -> Filled {
   claim if succeeds {
-    may_commit(result.lineup, board) and is_same_slot(result.lineup, @lineup)
+    may_commit(result.lineup, board)
+      and result.lineup.has_one_reading()
+      and is_same_slot(result.lineup, @lineup)
   }
 
   claim if succeeds and board.allows_all(@lineup) and board.fits_all(@lineup) {
@@ -178,19 +182,14 @@ pub fn Session.change(edit self, change: Edit) -> Board {
 
 pub fn Session.look(self) -> Board { @read_board(@folder.take_turn()) }
 
-// What has to be true of an hour when it's saved.
-pub spec fn passes_checks(lineup: Lineup, board: Board) -> Bool {
-  lineup.is_full() and board.allows_all(lineup) and board.fits_all(lineup)
-}
-
-// An hour that's made from the library also has no credit left in a title or a name.
+// What has to be true of every hour when it's saved, whether a session held it or it's a repeat.
 pub spec fn may_commit(lineup: Lineup, board: Board) -> Bool {
-  passes_checks(lineup, board) and lineup.has_one_reading()
+  lineup.is_full() and board.allows_all(lineup) and board.fits_all(lineup)
 }
 
 // The rule from the other side: what a commit can never do to the group.
 pub proof fn a_commit_harms_nobody(lineup: Lineup, board: Board) {
-  require may_commit(lineup, board)
+  require may_commit(lineup, board) and lineup.has_one_reading()
   claim every ours in lineup.plays {
     every other in board.committed {
       every theirs in other.plays { not clash(theirs, ours, board.gaps) }
@@ -256,20 +255,14 @@ proof fn apart_without_guests(lineup: Lineup, heard: Lineup, other: Lineup, gaps
   }
 }
 
+// Commits the hour that this session holds.
 pub fn Session.commit(self) -> Playlist {
-  // The check and the save share one turn, so nothing can come between them.
-  claim Folder.take_turn.calls.size <= 1
-  claim before Turn.save_playlist(_, saved) {
-    last Session.read_board returned board and may_commit(saved.lineup, board)
-  }
-
+  claim Session.check_and_save.calls.size == 1
+  claim before Session.check_and_save(work, lineup) { identical(work, self) and lineup == @lineup }
   claim if succeeds {
-    result.lineup == @lineup and Turn.save_playlist(_, result) returned _
-  }
-
-  // Only the disk can stop an hour that passes, so a younger session's hold never does.
-  claim after Session.read_board returned board {
-    if may_commit(@lineup, board) { succeeds or Turn.save_playlist failed _ }
+    Session.check_and_save returned result
+  } else {
+    Session.check_and_save failed _
   }
 
   claim if fails Problem.tracks_lost(lost) {
@@ -281,34 +274,7 @@ pub fn Session.commit(self) -> Playlist {
     last Session.read_board returned board and not board.fits_all(@lineup)
   }
 
-  // A song that's left out keeps its reason, if that's still true.
-  claim if succeeds {
-    last Session.read_board returned board and every block in @blocked.values() {
-      @lineup.plays.any(play => play.song.id == block.wanted.song.id)
-        or not board.bears_out(block, @lineup.station, @lineup.plays)
-        or result.blocked.has(block)
-    }
-  }
-
-  turn = @folder.take_turn()
-  board = @read_board(turn)
-  check_commit(@lineup, board)
-
-  // main's rule about older sessions follows from this, by `clear_means_apart`.
-  prove every holds in board.others {
-    if holds.session < board.session {
-      every play in @lineup.plays { is_clear_of(play, holds.lineup, board.gaps) }
-    }
-  }
-
-  // The choices that blocked a song may have changed since it was tried.
-  blocked = @blocked.values()
-    .filter(block => not @lineup.plays.any(play => play.song.id == block.wanted.song.id))
-    .filter_map(block => board.recheck(block, @lineup))
-    .sorted_by(block => block.wanted.start)
-  playlist = Playlist { lineup: @lineup, blocked }
-  turn.save_playlist(playlist)
-  playlist
+  @check_and_save(@lineup)
 }
 
 // Commits another of the station's hours with the tracks of a saved one, in a session that holds
@@ -329,37 +295,67 @@ pub fn repeat(folder: Folder, original: Lineup, hour: Hour) -> Playlist {
       and saved.lineup == tagged
   }
 
-  // One turn opens the session, and the check and the save share the other.
+  // One turn opens the session, and the other commits. It has no checks of its own.
   claim Folder.take_turn.calls.size <= 2
-  claim before Turn.save_playlist(_, saved) {
-    last Session.read_board returned board
-      and last Lineup.with_guests(saved.lineup) returned heard
-      and passes_checks(heard, board)
+  claim if fails {
+    Session.open failed _ or Folder.read_library failed _ or Session.check_and_save failed _
   }
 
-  // Only the disk can stop a repeat that passes.
+  work = Session.open(folder, original.station, hour)
+  work.check_and_save(original.moved_to(hour).with_categories(folder.read_library()))
+}
+
+// Every playlist is saved here. The claims at the top of main.stet say what it has passed by then.
+fn Session.check_and_save(self, lineup: Lineup) -> Playlist {
+  proved require is_same_slot(lineup, @lineup)
+
+  // The check and the save share one turn, so nothing can come between them.
+  claim Folder.take_turn.calls.size <= 1
+  claim if succeeds {
+    result.lineup == lineup and Turn.save_playlist(_, result) returned _
+  }
+
+  // Only the disk can stop an hour that passes, so a younger session's hold never does.
   claim succeeds
     or Turn.save_playlist failed _
-    or not (last Session.read_board returned board
-      and last Lineup.with_guests returned heard
-      and passes_checks(heard, board))
+    or not (last Session.read_board returned board and may_commit(lineup.with_guests(), board))
 
-  work = Session.open(folder, original.station, hour)
-  lineup = original.moved_to(hour).with_categories(folder.read_library())
+  // A song that's left out keeps its reason, if that's still true.
+  claim if succeeds {
+    last Session.read_board returned board and every block in @blocked.values() {
+      lineup.plays.any(play => play.song.id == block.wanted.song.id)
+        or not board.bears_out(block, lineup.station, lineup.plays)
+        or result.blocked.has(block)
+    }
+  }
 
-  // An earlier release may have left a credit in a title or a name. That's saved again as it was,
-  // but is checked as the others will read it.
+  // A repeat may have a credit that an earlier release left in a title or a name. That's saved
+  // again as it was, but is checked as the others will read it.
   heard = lineup.with_guests()
 
-  turn = folder.take_turn()
-  check_commit(heard, work.read_board(turn))
-  playlist = Playlist { lineup, blocked: [] }
+  turn = @folder.take_turn()
+  board = @read_board(turn)
+  check_commit(heard, board)
+
+  // main's rule about older sessions follows from this, by `clear_means_apart`.
+  prove every holds in board.others {
+    if holds.session < board.session {
+      every play in heard.plays { is_clear_of(play, holds.lineup, board.gaps) }
+    }
+  }
+
+  // The choices that blocked a song may have changed since it was tried.
+  blocked = @blocked.values()
+    .filter(block => not lineup.plays.any(play => play.song.id == block.wanted.song.id))
+    .filter_map(block => board.recheck(block, lineup))
+    .sorted_by(block => block.wanted.start)
+  playlist = Playlist { lineup, blocked }
   turn.save_playlist(playlist)
   playlist
 }
 
 fn check_commit(lineup: Lineup, board: Board) {
-  claim succeeds == passes_checks(lineup, board)
+  claim succeeds == may_commit(lineup, board)
 
   misfits = board.misfits(lineup)
   if not misfits.is_empty() { fail Problem.misfit(misfits) }
