@@ -210,7 +210,7 @@ fn repeat_hour(group: Folder, station: Str, from: Hour, to: Hour) {
     original = committed_playlist(group, station, from)
     session.repeat(group, original.lineup, to)
   } catch Problem(problem) {
-    fail Refused { station, hour: to, reason: report.repeat_problem(problem, to) }
+    fail Refused { station, hour: to, reason: report.problem(problem, to) }
   }
 
   io.write_stdout(report.playlist(playlist))

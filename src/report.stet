@@ -203,13 +203,9 @@ pub fn problem(what: Problem, hour: Hour) -> Text {
     :holds_are_gone => line("this session's holds were removed from the folder, so start another")
     :not_full(seconds_left) => line("{show_length(seconds_left)} of the hour is still empty")
     :misfit(found) => refusal(:misfit(found), hour)
+    :would_clash(found) => refusal(:blocked(found), hour)
     :tracks_lost(lost) => blocks("these tracks have to change first:", lost, hour)
   }
-}
-
-// A repeat's tracks can't be changed, so a clash isn't worded as it is for a session's commit.
-pub fn repeat_problem(what: Problem, hour: Hour) -> Text {
-  if what is :tracks_lost(found) { refusal(:blocked(found), hour) } else { problem(what, hour) }
 }
 
 pub fn refusal(why: Refusal, hour: Hour) -> Text {

@@ -31,7 +31,8 @@ pub type Problem =
   | holds_are_gone
   | not_full(seconds_left: Int)
   | misfit(List<Misfit>)
-  | tracks_lost(List<Block>)
+  | would_clash(List<Block>)
+  | tracks_lost(List<Block>)  // the same, of tracks that the session holds
 
 pub fn check_station(folder: Folder, station: Str) {
   if not folder.read_group().stations.any(name => name == station) { fail Problem.unknown_station }
@@ -274,7 +275,7 @@ pub fn Session.commit(self) -> Playlist {
     last Session.read_board returned board and not board.fits_all(@lineup)
   }
 
-  @check_and_save(@lineup)
+  @check_and_save(@lineup) catch Problem.would_clash(blocks) { fail Problem.tracks_lost(blocks) }
 }
 
 // Commits another of the station's hours with the tracks of a saved one, in a session that holds
@@ -360,7 +361,7 @@ fn check_commit(lineup: Lineup, board: Board) {
   misfits = board.misfits(lineup)
   if not misfits.is_empty() { fail Problem.misfit(misfits) }
   objections = board.objections(lineup)
-  if not objections.is_empty() { fail Problem.tracks_lost(objections) }
+  if not objections.is_empty() { fail Problem.would_clash(objections) }
   if not lineup.is_full() { fail Problem.not_full(lineup.seconds_left()) }
 }
 
