@@ -28,7 +28,7 @@ type Mistake = unknown_command | bad_track_number | unknown_song(Text)
 pub type Ending = committed | quit | input_ended
 
 pub fn run(edit work: Session, songs: Library) -> Ending {
-  io.write_stdout(report.line("{report.slot(work.lineup)}, session {work.number()}"))
+  io.write_stdout(report.line("{report.station_hour(work.lineup)}, session {work.number()}"))
   hour = work.lineup.hour
   loop {
     if Terminal.is_terminal(:input) { io.write_stdout("> ") }

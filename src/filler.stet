@@ -9,7 +9,7 @@ import ./saved_credits { has_one_reading }
 import ./songs { Song }
 
 // A good ending leaves at least this much of the hour for its last track.
-const shortest_slot_seconds = 180
+const shortest_ending_seconds = 180
 
 // What the filler asks of the next song, from the most that it hopes for to the least it accepts.
 table Standard | ends_well: Bool | spares_younger: Bool {
@@ -206,7 +206,7 @@ fn first_to_meet(
 }
 
 fn ends_well(seconds_left: Int) -> Bool {
-  seconds_left >= shortest_slot_seconds or -longest_fade_seconds <= seconds_left <= 0
+  seconds_left >= shortest_ending_seconds or -longest_fade_seconds <= seconds_left <= 0
 }
 
 fn explain(song: Song, position: Size, lineup: Lineup, board: Board) -> Block {

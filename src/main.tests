@@ -78,13 +78,17 @@ pub fn expect_rock_to_block_pop(songs: Str, rock_chooses_from: Str? = none) {
 // Suspends a fill before each of its file operations in turn. The second result is none if
 // the fill had ended by then. `file_operations` is more than the fill makes.
 pub fn suspend_fill<T>(
-  slot: Str,
+  station_hour: Str,
   meanwhile: concurrent fn() -> T,
   file_operations: Int = 130,
 ) -> (CommandResult, T?) {
   operation = each(1..=file_operations)
-  (filled, seen) =
-    sim.pause_at_file_operation(operation, 1h, () => run_command("g fill {slot}"), _ => meanwhile())
+  (filled, seen) = sim.pause_at_file_operation(
+    operation,
+    1h,
+    () => run_command("g fill {station_hour}"),
+    _ => meanwhile(),
+  )
   if operation == file_operations { expect seen is none }
   (filled, seen)
 }

@@ -30,15 +30,15 @@ table Tune   | title: Str | artists: Str | minutes: Int | categories: Str {
   mist       | "Mist"     | "Gus"        | 61           | ""
 }
 
-table Slot | station: Str | hour: Int {
-  rock_9   | "rock"       | 9
-  pop_9    | "pop"        | 9
-  pop_10   | "pop"        | 10
-  rock_11  | "rock"       | 11
+table StationHour | station: Str | hour: Int {
+  rock_9          | "rock"       | 9
+  pop_9           | "pop"        | 9
+  pop_10          | "pop"        | 10
+  rock_11         | "rock"       | 11
 }
 
-fn Slot.other_hour(self) -> Slot {
-  Slot.all.first_where(other => other.station == @station and other != self)
+fn StationHour.other_hour(self) -> StationHour {
+  StationHour.all.first_where(other => other.station == @station and other != self)
     else panic("each station has two hours")
 }
 
@@ -64,7 +64,7 @@ type Action =
 // A song, and each minute of the day that it's on the air.
 data Airing { tune: Tune, minutes: List<Int> }
 
-data Draft { slot: Slot, tunes: List<Tune> }
+data Draft { target: StationHour, tunes: List<Tune> }
 
 // `live` is in order of age, oldest first.
 data Model {
@@ -74,7 +74,7 @@ data Model {
 }
 
 fn Model.fits(self, draft: Draft, track: Int) -> Bool {
-  format = @formats.get(draft.slot.station) else :no_clock
+  format = @formats.get(draft.target.station) else :no_clock
   slots = format.slots.words().list()
   slots.is_empty() or draft.tunes[track].categories.split(';').has(slots[track % slots.size])
 }
@@ -84,7 +84,7 @@ fn airings(draft: Draft) -> List<Airing> {
   for tune in draft.tunes {
     if minute >= 60 { break }
     on_air = List.filled_by(tune.minutes, i => minute + i).filter(one => one < 60)
-    found.push(Airing { tune, minutes: on_air.map(one => draft.slot.hour * 60 + one) })
+    found.push(Airing { tune, minutes: on_air.map(one => draft.target.hour * 60 + one) })
     minute += tune.minutes
   }
 
@@ -114,11 +114,11 @@ fn Model.may_air(self, draft: Draft, older: Int) -> Bool {
 }
 
 // Returns whether the repeat is committed.
-fn Model.repeat(edit self, from: Slot, to: Slot) -> Bool {
-  original = @committed.first_where(draft => draft.slot == from) else return false
-  if (@committed + @live).any(draft => draft.slot == to) { return false }
+fn Model.repeat(edit self, from: StationHour, to: StationHour) -> Bool {
+  original = @committed.first_where(draft => draft.target == from) else return false
+  if (@committed + @live).any(draft => draft.target == to) { return false }
 
-  again = Draft { slot: to, tunes: original.tunes }
+  again = Draft { target: to, tunes: original.tunes }
   if not @may_air(again, @live.size) { return false }
   @committed.push(again)
   true
@@ -135,7 +135,7 @@ fn Model.is_true_reason(self, block: Block, index: Int) -> Bool {
 
   rival = airing_of(block.rival)
   is_repeat(airing_of(block.wanted), rival)
-    and drafts.any(draft => draft.slot.station == block.station and airings(draft).has(rival))
+    and drafts.any(draft => draft.target.station == block.station and airings(draft).has(rival))
 }
 
 // Returns whether the change is made.
@@ -213,49 +213,52 @@ fn try_fill(edit work: Session, library: Library) -> Bool {
   true
 }
 
-fn try_repeat(folder: Folder, from: Slot, to: Slot) -> Bool {
+fn try_repeat(folder: Folder, from: StationHour, to: StationHour) -> Bool {
   original = folder.find_playlist(from.station, at(from.hour)) else return false
   _ = session.repeat(folder, original.lineup, at(to.hour)) catch Problem(_) { return false }
   true
 }
 
-test "sessions agree with the model" (steps: List<(Slot, Action)>) { compare_with_model(steps) }
+test "sessions agree with the model" (steps: List<(StationHour, Action)>) {
+  compare_with_model(steps)
+}
 
 // Steps that are wholly random seldom leave an hour to repeat, and another to repeat it in.
-test "repeats agree with the model" (from: Slot, meanwhile: [(Slot, Action); 3]) {
-  var steps: List<(Slot, Action)> = [(from, :fill), (from, :commit)]
+test "repeats agree with the model" (from: StationHour, meanwhile: [(StationHour, Action); 3]) {
+  var steps: List<(StationHour, Action)> = [(from, :fill), (from, :commit)]
   steps.extend(meanwhile)
   steps.push((from.other_hour(), :repeat))
   compare_with_model(steps)
 }
 
-fn compare_with_model(steps: [(Slot, Action)]) {
+fn compare_with_model(steps: [(StationHour, Action)]) {
   folder = group_with(Map()).save()
   library = folder.read_library()
   var model = Model {}, sessions = List<Session>()
-  for (slot, action) in steps {
+  for (target, action) in steps {
     if action is :repeat {
-      expect try_repeat(folder, slot.other_hour(), slot) == model.repeat(slot.other_hour(), slot)
+      expect try_repeat(folder, target.other_hour(), target)
+        == model.repeat(target.other_hour(), target)
       expect held_tunes(folder) == model.live.map(draft => draft.tunes)
       continue
     }
 
-    if model.committed.any(draft => draft.slot == slot) {
-      expect Session.open(folder, slot.station, at(slot.hour)) fails :already_committed
+    if model.committed.any(draft => draft.target == target) {
+      expect Session.open(folder, target.station, at(target.hour)) fails :already_committed
       continue
     }
 
-    if not model.live.any(draft => draft.slot == slot) {
-      sessions.push(Session.open(folder, slot.station, at(slot.hour)))
-      model.live.push(Draft { slot, tunes: [] })
+    if not model.live.any(draft => draft.target == target) {
+      sessions.push(Session.open(folder, target.station, at(target.hour)))
+      model.live.push(Draft { target, tunes: [] })
     }
 
-    index = model.live.find_where(draft => draft.slot == slot) else panic("it's open")
+    index = model.live.find_where(draft => draft.target == target) else panic("it's open")
     var has_ended = action is :die
     match action {
       :die => {}
       :set_clock(format) => {
-        model.formats[slot.station] = format
+        model.formats[target.station] = format
         _ = group_with(model.formats).save()
       }
       :fill => if try_fill(edit sessions[index], library) {
@@ -285,7 +288,7 @@ fn compare_with_model(steps: [(Slot, Action)]) {
   }
 
   for draft in model.committed {
-    playlist = folder.take_turn().find_playlist(draft.slot.station, at(draft.slot.hour))
+    playlist = folder.take_turn().find_playlist(draft.target.station, at(draft.target.hour))
     expect playlist is some(saved) and tunes_of(saved.lineup.songs()) == draft.tunes
   }
 

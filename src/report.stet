@@ -17,7 +17,7 @@ import ./songs { Song }
 // line is a table of one cell, so that it shows them just as the lists of songs and tracks do.
 pub fn line(text: Str) -> Text { unicode.format_table([[text]], []) }
 
-pub fn slot(lineup: Lineup) -> Text { "{lineup.station} {lineup.hour}" }
+pub fn station_hour(lineup: Lineup) -> Text { "{lineup.station} {lineup.hour}" }
 
 pub fn library(songs: [Song]) -> Text {
   rows: List<List<Text>> = songs.map(song => {
@@ -90,7 +90,7 @@ pub fn rivals(song: Song, hour: Hour, board: Board) -> Text {
 }
 
 pub fn playlist(committed: Playlist) -> Text {
-  var text = line("{slot(committed.lineup)}, committed")
+  var text = line("{station_hour(committed.lineup)}, committed")
     + tracks(committed.lineup)
     + blocks("Passed over:", committed.blocked, committed.lineup.hour, is_saved: true)
 
@@ -125,7 +125,9 @@ fn timestamp(at: Second) -> Text { "{time.Timestamp.of(Moment.from_seconds(at))}
 pub fn sessions(live: [Holds]) -> Text {
   if live.is_empty() { return line("No session is open.") }
   live
-    .map(holds => line("{slot(holds.lineup)}, session {holds.session}") + tracks(holds.lineup))
+    .map(
+      holds => line("{station_hour(holds.lineup)}, session {holds.session}") + tracks(holds.lineup)
+    )
     .join("")
 }
 

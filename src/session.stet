@@ -52,7 +52,7 @@ pub fn Session.open(folder: Folder, station: Str, hour: Hour) -> Session {
   turn = folder.take_turn()
   if turn.find_playlist(station, hour) is not none { fail Problem.already_committed }
   for holds in turn.read_holds() {
-    if is_same_slot(holds.lineup, lineup) { fail Problem.already_open(holds.session) }
+    if is_same_station_hour(holds.lineup, lineup) { fail Problem.already_open(holds.session) }
   }
 
   Session { folder, seat: turn.take_seat(lineup), lineup }
@@ -109,7 +109,7 @@ fn Session.choose_songs(self, library: Library, board: Board, turn: Turn) -> Fil
   claim if succeeds {
     may_commit(result.lineup, board)
       and result.lineup.has_one_reading()
-      and is_same_slot(result.lineup, @lineup)
+      and is_same_station_hour(result.lineup, @lineup)
   }
 
   claim if succeeds and board.allows_all(@lineup) and board.fits_all(@lineup) {
@@ -308,7 +308,7 @@ pub fn repeat(folder: Folder, original: Lineup, hour: Hour) -> Playlist {
 
 // Every playlist is saved here. The claims at the top of main.stet say what it has passed by then.
 fn Session.check_and_save(self, lineup: Lineup) -> Playlist {
-  proved require is_same_slot(lineup, @lineup)
+  proved require is_same_station_hour(lineup, @lineup)
 
   // The check and the save share one turn, so nothing can come between them.
   claim Folder.take_turn.calls.size <= 1
@@ -381,7 +381,7 @@ fn Session.read_board(self, turn: Turn) -> Board {
       and result.committed.size == saved.size
       and every i, lineup in saved {
         result.committed[i].preserves(lineup)
-          and not is_same_slot(lineup, @lineup)
+          and not is_same_station_hour(lineup, @lineup)
           and if lineup.has_one_reading() { result.committed[i] == lineup }
       }
   }
@@ -402,7 +402,9 @@ fn Session.read_board(self, turn: Turn) -> Board {
   settings = @folder.read_group()
   (gaps, clock) = (settings.gaps(), settings.clock(@lineup.station, @lineup.hour))
   var committed = turn.read_committed(@lineup.hour, gaps)
-  if committed.any(lineup => is_same_slot(lineup, @lineup)) { fail Problem.already_committed }
+  if committed.any(lineup => is_same_station_hour(lineup, @lineup)) {
+    fail Problem.already_committed
+  }
 
   // If someone has emptied sessions/, this session's number may now be another's.
   var others = turn.read_holds()
@@ -419,4 +421,6 @@ fn Session.remember(edit self, blocks: [Block]) {
   for block in blocks { @blocked[block.wanted.song.id] = block }
 }
 
-fn is_same_slot(a: Lineup, b: Lineup) -> Bool { a.station == b.station and a.hour == b.hour }
+fn is_same_station_hour(a: Lineup, b: Lineup) -> Bool {
+  a.station == b.station and a.hour == b.hour
+}
