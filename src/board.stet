@@ -24,10 +24,10 @@ pub data Board {
 
 pub type Standing = committed | older_hold(SessionNumber) | own_hour | younger_hold(SessionNumber)
 
-pub type Rule = song_gap | artist_gap
+pub type GapRule = song_gap | artist_gap
 
 // Why a play was ruled out: `station` had chosen `rival`.
-pub data Block { wanted: Play, rival: Play, station: Text, standing: Standing, rule: Rule }
+pub data Block { wanted: Play, rival: Play, station: Text, standing: Standing, rule: GapRule }
 
 pub spec fn is_clear_of(play: Play, lineup: Lineup, gaps: Gaps) -> Bool {
   every other in lineup.plays { not clash(play, other, gaps) }
@@ -200,6 +200,6 @@ fn Board.block(self, wanted: Play, rival: Play, station: Str, standing: Standing
   Block { wanted, rival, station, standing, rule: @broken_rule(wanted, rival) }
 }
 
-fn Board.broken_rule(self, wanted: Play, rival: Play) -> Rule {
+fn Board.broken_rule(self, wanted: Play, rival: Play) -> GapRule {
   if breaks_song_gap(wanted, rival, @gaps) { :song_gap } else { :artist_gap }
 }

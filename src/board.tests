@@ -4,7 +4,7 @@ fn rain_on(station: Str, hour: Int) -> Lineup {
   Lineup(station, at(hour), [song("rain", "Ada", 4)])
 }
 
-fn objectors(board: Board, lineup: Lineup) -> List<(Text, Standing, Rule)> {
+fn objectors(board: Board, lineup: Lineup) -> List<(Text, Standing, GapRule)> {
   board.objections(lineup).map(block => (block.station, block.standing, block.rule))
 }
 

@@ -7,7 +7,7 @@ import ./plays { Play }
 import ./rivals { Rivals }
 import ./rotation { Order, Rotation, Walk }
 import ./saved_credits { has_one_reading }
-import ./search { Goal, Keeper, Rules, Search }
+import ./search { Goal, Keeper, Givens, Search }
 import ./songs { Song }
 
 // Only this many tracks at the end of the hour may leave the rotation for the sake of its ending.
@@ -52,18 +52,24 @@ pub fn fill(
   }
 
   start = intact_part(draft, clock, board)
-  rules = Rules { clock, songs, rivals: Rivals(board), keepers: find_keepers(draft, clock, board) }
+  givens = Givens {
+    clock,
+    songs,
+    rivals: Rivals(board),
+    keepers: find_keepers(draft, clock, board),
+  }
+
   var search = Search(Rotation(draft.station, draft.hour, clock, songs, history), start)
-  by_rest = find_hour(:by_rest, edit search, start, rules)
+  by_rest = find_hour(:by_rest, edit search, start, givens)
 
   // If few artists are free, it may take the longest song of each to fill the hour. If that fails
   // too, the dead end that's reported is the rotation's.
   furthest = copy search.furthest
   found = by_rest
-    else find_hour(:by_length, edit search, start, rules)
-    else fail dead_end(furthest, edit search.rotation, rules, board)
-  lineup = find_better_ending(found.lineup, edit search, start, rules) else found.lineup
-  Filled { passed_over: explain(lineup, found, edit search.rotation, rules, board), lineup }
+    else find_hour(:by_length, edit search, start, givens)
+    else fail dead_end(furthest, edit search.rotation, givens, board)
+  lineup = find_better_ending(found.lineup, edit search, start, givens) else found.lineup
+  Filled { passed_over: explain(lineup, found, edit search.rotation, givens, board), lineup }
 }
 
 // A full hour, before its ending is mended, and the order that its tracks were chosen in.
@@ -111,20 +117,21 @@ fn find_keepers(draft: Lineup, clock: HourClock, board: Board) -> List<Keeper> {
 }
 
 // Returns an hour that drops as few keepers as it can.
-fn find_hour(order: Order, edit search: Search, start: Lineup, rules: Rules) -> Found? {
+fn find_hour(order: Order, edit search: Search, start: Lineup, givens: Givens) -> Found? {
   claim if result is some(found) {
-    found.lineup.is_full() and rules.lead_to(start, found.lineup)
+    found.lineup.is_full() and givens.lead_to(start, found.lineup)
   }
 
-  if rules.keepers.size > start.plays.size {
-    if find_dropping(0, order, edit search, start, rules) is some(lineup) {
+  if givens.keepers.size > start.plays.size {
+    if find_dropping(0, order, edit search, start, givens) is some(lineup) {
       return Found { lineup, order }
     }
   }
 
-  var best = try find_dropping(rules.keepers.size, order, edit search, start, rules)
-  while rules.count_dropped(best) > 1 {
-    best = find_dropping(rules.count_dropped(best) - 1, order, edit search, start, rules) else break
+  var best = try find_dropping(givens.keepers.size, order, edit search, start, givens)
+  while givens.count_dropped(best) > 1 {
+    best =
+      find_dropping(givens.count_dropped(best) - 1, order, edit search, start, givens) else break
   }
 
   Found { lineup: best, order }
@@ -136,35 +143,40 @@ fn find_dropping(
   order: Order,
   edit search: Search,
   start: Lineup,
-  rules: Rules,
+  givens: Givens,
 ) -> Lineup? {
-  if rules.rivals.has_younger() {
-    if search.find(order, start, rules, Goal { keepers_to_drop, spares_younger: true })
+  if givens.rivals.has_younger() {
+    if search.find(order, start, givens, Goal { keepers_to_drop, spares_younger: true })
         is some(found) {
       return found
     }
   }
 
-  search.find(order, start, rules, Goal { keepers_to_drop, spares_younger: false })
+  search.find(order, start, givens, Goal { keepers_to_drop, spares_younger: false })
 }
 
 // If the last track has a long fade, this chooses as few of the last tracks again as will mend
 // that.
-fn find_better_ending(found: Lineup, edit search: Search, start: Lineup, rules: Rules) -> Lineup? {
-  proved require rules.lead_to(start, found)
-  claim if result is some(better) { better.is_full() and rules.lead_to(start, better) }
+fn find_better_ending(
+  found: Lineup,
+  edit search: Search,
+  start: Lineup,
+  givens: Givens,
+) -> Lineup? {
+  proved require givens.lead_to(start, found)
+  claim if result is some(better) { better.is_full() and givens.lead_to(start, better) }
 
   last = try found.plays.last()
   if last.start + last.song.seconds - last.end <= longest_fade_seconds { return none }
 
-  keepers_to_drop = rules.count_dropped(found)
+  keepers_to_drop = givens.count_dropped(found)
   var opening = copy found
   for _ in 0..closing_tracks {
     if opening.plays.size <= start.plays.size { break }
     opening.truncate(opening.plays.size - 1)
     ends_well_within = opening.plays.size + closing_tracks
     goal = Goal { keepers_to_drop, spares_younger: true, ends_well_within }
-    if search.run(:by_time, opening, rules, goal) is some(better) { return better }
+    if search.run(:by_time, opening, givens, goal) is some(better) { return better }
   }
 
   none
@@ -176,27 +188,27 @@ fn explain(
   lineup: Lineup,
   found: Found,
   edit rotation: Rotation,
-  rules: Rules,
+  givens: Givens,
   board: Board,
 ) -> List<Block> {
   claim every block in result { board.bears_out(block, lineup.station, lineup.plays) }
 
-  kept = rules.keepers
+  kept = givens.keepers
     .filter(keeper => lineup.has_at(keeper.position, keeper.song))
     .map(keeper => lineup.plays[keeper.position])
   var blocks = List<Block>(), displaced = List<Block>(), explained = Set<Size>()
   rotation.start_from(Lineup(lineup.station, lineup.hour))
   for position, chosen in lineup.plays {
     if not kept.has(chosen) {
-      if rules.keeper_at(position) is some(keeper)
+      if givens.keeper_at(position) is some(keeper)
           and find_reason(keeper.song, position, lineup, kept, board) is some(block) {
         displaced.push(block)
       }
 
-      var walk = Walk(rules.clock.slot(position), found.order_of(chosen))
-      while rotation.next(edit walk) is some(index) and rules.songs[index].id != chosen.song.id {
+      var walk = Walk(givens.clock.slot(position), found.order_of(chosen))
+      while rotation.next(edit walk) is some(index) and givens.songs[index].id != chosen.song.id {
         if explained.has(index) { continue }
-        blocks.push(find_reason(rules.songs[index], position, lineup, kept, board) else continue)
+        blocks.push(find_reason(givens.songs[index], position, lineup, kept, board) else continue)
         explained.add(index)
       }
     }
@@ -208,15 +220,15 @@ fn explain(
   blocks + displaced
 }
 
-fn dead_end(furthest: Lineup, edit rotation: Rotation, rules: Rules, board: Board) -> Stuck {
+fn dead_end(furthest: Lineup, edit rotation: Rotation, givens: Givens, board: Board) -> Stuck {
   claim every block in result.examples { board.bears_out(block, furthest.station, furthest.plays) }
 
-  slot = rules.clock.slot(furthest.plays.size)
+  slot = givens.clock.slot(furthest.plays.size)
   rotation.start_from(furthest)
 
   var walk = Walk(slot), examples = List<Block>()
   for _ in 0..examples_when_stuck {
-    play = furthest.next_play(rules.songs[rotation.next(edit walk) else break])
+    play = furthest.next_play(givens.songs[rotation.next(edit walk) else break])
     if board.find_block(play, furthest.station, furthest.plays) is some(block) {
       examples.push(block)
     }

@@ -27,7 +27,7 @@ type Mistake = unknown_command | bad_track_number | unknown_song(Text)
 
 pub type Ending = committed | quit | input_ended
 
-pub fn run(edit work: Session, songs: Library) -> Ending {
+pub fn run(edit work: Session, library: Library) -> Ending {
   io.write_stdout(report.line("{report.station_hour(work.lineup)}, session {work.number()}"))
   hour = work.lineup.hour
   loop {
@@ -37,7 +37,7 @@ pub fn run(edit work: Session, songs: Library) -> Ending {
     if text.is_blank() { continue }
 
     // The session outlasts a command that fails, so that a full disk doesn't cost an hour's work.
-    (reply, ending) = carry_out(parse(text, songs), edit work, songs) catch e {
+    (reply, ending) = carry_out(parse(text, library), edit work, library) catch e {
       reason = match e {
         Mistake(mistake) => describe(mistake)
         Refusal(refusal) => report.refusal(refusal, hour)
@@ -55,11 +55,11 @@ pub fn run(edit work: Session, songs: Library) -> Ending {
 }
 
 // Returns the reply, and how the session ended if it did.
-fn carry_out(request: Request, edit work: Session, songs: Library) -> (Text, Ending?) {
+fn carry_out(request: Request, edit work: Session, library: Library) -> (Text, Ending?) {
   proved require if request is :change(change) { change.has_one_reading() }
 
   board = match request {
-    :fill => work.fill(songs)
+    :fill => work.fill(library)
     :change(change) => work.change(change)
     :show => work.look()
     :why(song) => return (report.rivals(song, work.lineup.hour, work.look()), none)
@@ -71,14 +71,14 @@ fn carry_out(request: Request, edit work: Session, songs: Library) -> (Text, End
   (report.draft(work.lineup, board), none)
 }
 
-fn parse(line: Str, songs: Library) -> Request {
+fn parse(line: Str, library: Library) -> Request {
   match line.words().list() {
     ["fill"] => :fill
-    ["add", id] => :change(:add(find_song(id, songs)))
-    ["swap", track, id] => :change(:swap(parse_position(track), find_song(id, songs)))
+    ["add", id] => :change(:add(find_song(id, library)))
+    ["swap", track, id] => :change(:swap(parse_position(track), find_song(id, library)))
     ["drop", track] => :change(:drop(parse_position(track)))
     ["show"] => :show
-    ["why", id] => :why(find_song(id, songs))
+    ["why", id] => :why(find_song(id, library))
     ["commit"] => :commit
     ["quit"] => :quit
     ["help"] => :help
@@ -94,7 +94,9 @@ fn parse_position(track: Str) -> Size {
   fail Mistake.bad_track_number
 }
 
-fn find_song(id: Str, songs: Library) -> Song { songs.find(id) else fail Mistake.unknown_song(id) }
+fn find_song(id: Str, library: Library) -> Song {
+  library.find(id) else fail Mistake.unknown_song(id)
+}
 
 fn describe(mistake: Mistake) -> Text {
   report.line(match mistake {

@@ -10,7 +10,7 @@ import ./plays { Gaps, Play }
 import ./rivals { Rivals }
 import ./rotation { Rotation }
 import ./samples { at, clock_of, tagged }
-import ./search { Goal, Keeper, Rules, Search }
+import ./search { Goal, Keeper, Givens, Search }
 import ./songs { Song }
 
 data Case { songs: List<Song>, draft: Lineup, board: Board }
@@ -135,8 +135,8 @@ test "the last sweep takes just the model's songs" (seed: u64, has_two_slots: Bo
   }
 
   start = Lineup("rock", at(9))
-  rules = Rules { clock, songs: case.songs, rivals: Rivals(case.board), keepers }
+  givens = Givens { clock, songs: case.songs, rivals: Rivals(case.board), keepers }
   var search = Search(Rotation("rock", at(9), clock, case.songs, []), start)
   goal = Goal { keepers_to_drop: keepers.size, spares_younger: false }
-  expect search.run(:longest, start, rules, goal) == case.longest_hour()
+  expect search.run(:longest, start, givens, goal) == case.longest_hour()
 }

@@ -86,15 +86,15 @@ claim before folder.Turn.take_seat(_, lineup) inside Session.open {
 }
 
 // A session's songs come from a reading of the library that began once it had opened.
-claim before Session.fill(_, songs) inside fill_hour, schedule {
+claim before Session.fill(_, library) inside fill_hour, schedule {
   after Session.open returned _ {
-    any Folder.refresh_library(_, fresh) returned _ { fresh == songs }
+    any Folder.refresh_library(_, fresh) returned _ { fresh == library }
   }
 }
 
-claim before console.run(_, songs) inside schedule {
+claim before console.run(_, library) inside schedule {
   after Session.open returned _ {
-    any Folder.refresh_library(_, fresh) returned _ { fresh == songs }
+    any Folder.refresh_library(_, fresh) returned _ { fresh == library }
   }
 }
 
@@ -143,13 +143,13 @@ data Refused { station: Text, hour: Hour, reason: Text }
 
 // Hours that are already committed are left alone, so a run that was cut short can be repeated.
 fn fill_hours(group: Folder, station: Str, first: Hour, count: HourCount) {
-  var songs = group.read_library(), hour = first
+  var library = group.read_library(), hour = first
   for done in 0..count {
     if done > 0 {
       hour = hour.next() else fail Refused { station, hour, reason: "no hour follows it\n" }
     }
 
-    playlist = fill_hour(group, station, hour, edit songs) catch Problem(problem) {
+    playlist = fill_hour(group, station, hour, edit library) catch Problem(problem) {
       if problem is not :already_committed {
         fail Refused { station, hour, reason: report.problem(problem, hour) }
       }
@@ -162,11 +162,11 @@ fn fill_hours(group: Folder, station: Str, first: Hour, count: HourCount) {
   }
 }
 
-fn fill_hour(group: Folder, station: Str, hour: Hour, edit songs: Library) -> Playlist {
+fn fill_hour(group: Folder, station: Str, hour: Hour, edit library: Library) -> Playlist {
   var work = Session.open(group, station, hour)
-  group.refresh_library(edit songs)
+  group.refresh_library(edit library)
   loop {
-    _ = work.fill(songs) catch Stuck(dead_end) {
+    _ = work.fill(library) catch Stuck(dead_end) {
       fail Refused { station, hour, reason: report.stuck(dead_end, hour) }
     }
 
@@ -179,14 +179,14 @@ fn fill_hour(group: Folder, station: Str, hour: Hour, edit songs: Library) -> Pl
 }
 
 fn schedule(group: Folder, station: Str, hour: Hour) {
-  var songs = group.read_library()
+  var library = group.read_library()
   var work = Session.open(group, station, hour) catch Problem(problem) {
     fail Refused { station, hour, reason: report.problem(problem, hour) }
   }
 
   // The wait for a turn has no limit.
-  group.refresh_library(edit songs)
-  if console.run(edit work, songs) is :input_ended {
+  group.refresh_library(edit library)
+  if console.run(edit work, library) is :input_ended {
     fail Refused { station, hour, reason: "the input ended, and the hour wasn't committed\n" }
   }
 }

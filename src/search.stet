@@ -10,18 +10,18 @@ import ./saved_credits { has_one_reading }
 import ./songs { Length, Song }
 
 // What stays the same throughout a search.
-pub data Rules { clock: HourClock, songs: [Song], rivals: Rivals, keepers: List<Keeper> }
+pub data Givens { clock: HourClock, songs: [Song], rivals: Rivals, keepers: List<Keeper> }
 
 // A track of the draft that could stay, were it not for the tracks before it that have to change.
 pub data Keeper { position: Size, song: Song }
 
-pub spec fn Rules.have_one_reading(self) -> Bool {
+pub spec fn Givens.have_one_reading(self) -> Bool {
   (every song in @songs { has_one_reading(song) })
     and every keeper in @keepers { has_one_reading(keeper.song) }
 }
 
 // Whether `longer` is `start` and then only tracks that fit and are free.
-pub spec fn Rules.lead_to(self, start: Lineup, longer: Lineup) -> Bool {
+pub spec fn Givens.lead_to(self, start: Lineup, longer: Lineup) -> Bool {
   longer.station == start.station
     and longer.hour == start.hour
     and start.plays.is_prefix_of(longer.plays)
@@ -84,21 +84,21 @@ pub fn Search.new(take rotation: Rotation, start: Lineup) -> Search {
 }
 
 // Returns a full hour that begins with `start`.
-pub fn Search.find(edit self, order: Order, start: Lineup, rules: Rules, goal: Goal) -> Lineup? {
-  claim if result is some(found) { found.is_full() and rules.lead_to(start, found) }
+pub fn Search.find(edit self, order: Order, start: Lineup, givens: Givens, goal: Goal) -> Lineup? {
+  claim if result is some(found) { found.is_full() and givens.lead_to(start, found) }
 
   @furthest = start
   for sweep in Sweep.all {
     if sweep.order != order { continue }
-    if @run(sweep, start, rules, goal) is some(found) { return found }
+    if @run(sweep, start, givens, goal) is some(found) { return found }
     if sweep.tries_all and @work_left > 0 { break }
   }
 
   none
 }
 
-pub fn Search.run(edit self, sweep: Sweep, start: Lineup, rules: Rules, goal: Goal) -> Lineup? {
-  claim if result is some(found) { found.is_full() and rules.lead_to(start, found) }
+pub fn Search.run(edit self, sweep: Sweep, start: Lineup, givens: Givens, goal: Goal) -> Lineup? {
+  claim if result is some(found) { found.is_full() and givens.lead_to(start, found) }
 
   @sweep = sweep
 
@@ -108,52 +108,52 @@ pub fn Search.run(edit self, sweep: Sweep, start: Lineup, rules: Rules, goal: Go
   @rotation.start_from(start)
 
   var lineup = copy start
-  if @complete(edit lineup, rules, goal, sweep.departures) { lineup } else { none }
+  if @complete(edit lineup, givens, goal, sweep.departures) { lineup } else { none }
 }
 
 // Fills the rest of the hour, or else leaves it as it was and returns false.
 fn Search.complete(
   edit self,
   edit lineup: Lineup,
-  rules: Rules,
+  givens: Givens,
   goal: Goal,
   departures: Size,
 ) -> Bool {
   claim if result {
-    lineup.is_full() and rules.lead_to(old lineup, lineup)
+    lineup.is_full() and givens.lead_to(old lineup, lineup)
   } else {
     lineup == old lineup
   }
 
-  spare_drops = goal.keepers_to_drop - rules.count_dropped(lineup)
-  @work_left -= rules.keepers.size
+  spare_drops = goal.keepers_to_drop - givens.count_dropped(lineup)
+  @work_left -= givens.keepers.size
   if spare_drops < 0 { return false }
   if lineup.is_full() { return true }
 
   position = lineup.plays.size
-  if rules.keeper_at(position) is some(kept) and rules.may_add(kept.song, lineup) {
+  if givens.keeper_at(position) is some(kept) and givens.may_add(kept.song, lineup) {
     return goal.has_time_for(kept.song.seconds, lineup)
-      and @complete_after(kept.song, edit lineup, rules, goal, departures)
+      and @complete_after(kept.song, edit lineup, givens, goal, departures)
   }
 
-  minds_younger = rules.rivals.has_younger() and (goal.spares_younger or @sweep.defers_younger)
+  minds_younger = givens.rivals.has_younger() and (goal.spares_younger or @sweep.defers_younger)
   var tried = 0
   for overrides in [false, true] {
     if overrides and (goal.spares_younger or not minds_younger) { break }
 
-    var walk = Walk(rules.clock.slot(position), @sweep.order)
+    var walk = Walk(givens.clock.slot(position), @sweep.order)
     while @next_song(edit walk, lineup, goal) is some(index) {
       if tried > 0 and not @may_depart(tried, departures) { return false }
 
-      song = rules.songs[index]
-      @work_left -= work_per_check + position + rules.keepers.size
-      if not rules.may_add(song, lineup) { continue }
-      if minds_younger and rules.rivals.overrides(lineup.next_play(song)) != overrides { continue }
-      if rules.count_doomed(song, lineup) > spare_drops { continue }
+      song = givens.songs[index]
+      @work_left -= work_per_check + position + givens.keepers.size
+      if not givens.may_add(song, lineup) { continue }
+      if minds_younger and givens.rivals.overrides(lineup.next_play(song)) != overrides { continue }
+      if givens.count_doomed(song, lineup) > spare_drops { continue }
       if not @sweep.repeats_times { @ends_tried.add((position, lineup.end() + song.seconds)) }
 
       left = if tried > 0 { departures - 1 } else { departures }
-      if @complete_after(song, edit lineup, rules, goal, left) { return true }
+      if @complete_after(song, edit lineup, givens, goal, left) { return true }
       tried += 1
     }
   }
@@ -166,23 +166,23 @@ fn Search.complete_after(
   edit self,
   song: Song,
   edit lineup: Lineup,
-  rules: Rules,
+  givens: Givens,
   goal: Goal,
   departures: Size,
 ) -> Bool {
   proved require not lineup.is_full()
-    and rules.clock.fits(song, lineup.plays.size)
-    and rules.rivals.allow(lineup.next_play(song), lineup)
-    and if rules.have_one_reading() { has_one_reading(song) }
+    and givens.clock.fits(song, lineup.plays.size)
+    and givens.rivals.allow(lineup.next_play(song), lineup)
+    and if givens.have_one_reading() { has_one_reading(song) }
   claim if result {
-    lineup.is_full() and rules.lead_to(old lineup, lineup)
+    lineup.is_full() and givens.lead_to(old lineup, lineup)
   } else {
     lineup == old lineup
   }
 
   @rotation.add(lineup.next_play(song))
   lineup.push(song)
-  if @complete(edit lineup, rules, goal, departures) { return true }
+  if @complete(edit lineup, givens, goal, departures) { return true }
 
   lineup.truncate(lineup.plays.size - 1)
   @rotation.take_back(song)
@@ -201,17 +201,17 @@ fn Search.may_depart(self, tried: Int, departures: Size) -> Bool {
   departures > 0 and tried < @sweep.songs_per_slot and @work_left > 0
 }
 
-fn Rules.may_add(self, song: Song, lineup: Lineup) -> Bool {
+fn Givens.may_add(self, song: Song, lineup: Lineup) -> Bool {
   @clock.fits(song, lineup.plays.size)
     and @rivals.leave_free(lineup.next_play(song), lineup, spares_younger: false)
 }
 
-pub fn Rules.keeper_at(self, position: Size) -> read Keeper? {
+pub fn Givens.keeper_at(self, position: Size) -> read Keeper? {
   @keepers.first_where(keeper => keeper.position == position)
 }
 
 // Counts the keepers that have been replaced, or pushed past the end of the hour.
-pub fn Rules.count_dropped(self, lineup: Lineup) -> Size {
+pub fn Givens.count_dropped(self, lineup: Lineup) -> Size {
   @keepers.count(keeper => {
     if lineup.plays.get(keeper.position) is some(play) {
       play.song.id != keeper.song.id
@@ -223,7 +223,7 @@ pub fn Rules.count_dropped(self, lineup: Lineup) -> Size {
 
 // Counts the later keepers that couldn't start anywhere after this song. The longest rested songs
 // are often those keepers themselves, and the search would be slow to find that out.
-fn Rules.count_doomed(self, song: Song, lineup: Lineup) -> Size {
+fn Givens.count_doomed(self, song: Song, lineup: Lineup) -> Size {
   time_after = max(lineup.seconds_left() - song.seconds, 0)
   @keepers.count(keeper => {
     keeper.position > lineup.plays.size and @rivals.gaps.between(song, keeper.song) >= time_after

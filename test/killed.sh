@@ -1,5 +1,5 @@
 #!/bin/sh
-# Real processes, real locks and real signals. $PROGRAM is the built program.
+# A real session holds its songs while it's suspended, and blocks nobody once it's killed.
 set -eu
 
 hour=2027-03-01T09
