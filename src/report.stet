@@ -11,7 +11,7 @@ import ./hours { Hour, Second, show_length }
 import ./lineup { Lineup }
 import ./plays { Play }
 import ./session { Problem }
-import ./songs { Song }
+import ./songs { Name, Song }
 
 // Titles and names come from other people's files, and mustn't be able to control the terminal. A
 // line is a table of one cell, so that it shows them just as the lists of songs and tracks do.
@@ -32,7 +32,7 @@ pub fn library(songs: [Song]) -> Text {
   unicode.format_table(rows, [:left, :right])
 }
 
-pub fn tracks(lineup: Lineup, clock: HourClock? = none) -> Text {
+fn tracks(lineup: Lineup, clock: HourClock? = none) -> Text {
   var rows = List<List<Text>>()
   for index, play in lineup.plays {
     start = lineup.hour.show_time(play.start)
@@ -89,10 +89,12 @@ pub fn rivals(song: Song, hour: Hour, board: Board) -> Text {
   text
 }
 
-pub fn playlist(committed: Playlist) -> Text {
+pub fn playlist(take committed: Playlist) -> Text {
+  for edit reason in committed.blocked { narrow_to_same_quotes(edit reason) }
+
   var text = line("{station_hour(committed.lineup)}, committed")
     + tracks(committed.lineup)
-    + blocks("Passed over:", committed.blocked, committed.lineup.hour, is_saved: true)
+    + blocks("Passed over:", committed.blocked, committed.lineup.hour)
 
   // A playlist never changes, so it outlives any hold that it names.
   if committed.blocked.any(block => block.standing is :older_hold(_) | :younger_hold(_)) {
@@ -100,6 +102,16 @@ pub fn playlist(committed: Playlist) -> Text {
   }
 
   text
+}
+
+// A saved reason names the artists that matched at its commit, when a quote or a dash may still
+// have told two names apart. So its rival keeps only those that match in that way too, if any do.
+fn narrow_to_same_quotes(edit reason: Block) {
+  if reason.rival.song.artists.size < 2 { return }
+
+  alike = shared_artists(reason.rival.song, reason.wanted.song)
+    .filter(ours => reason.wanted.song.artists.any(theirs => ours.matches_with_same_quotes(theirs)))
+  if not alike.is_empty() { reason.rival.song.artists = alike }
 }
 
 // For a playout system.
@@ -132,13 +144,13 @@ pub fn sessions(live: [Holds]) -> Text {
 }
 
 // Returns nothing, not even the heading, if there are no blocks.
-pub fn blocks(heading: Str, found: [Block], hour: Hour, is_saved: Bool = false) -> Text {
+fn blocks(heading: Str, found: [Block], hour: Hour) -> Text {
   if found.is_empty() { return "" }
 
   var text = line(heading)
   for block in found {
     start = hour.show_time(block.wanted.start)
-    text += line("  {block.wanted.song} at {start}: {cause(block, hour, is_saved)}")
+    text += line("  {block.wanted.song} at {start}: {cause(block, hour)}")
   }
 
   text
@@ -158,24 +170,21 @@ fn misfits(heading: Str, found: [Misfit], hour: Hour) -> Text {
 }
 
 // Says which station's choice it was, as in "pop plays it at 09:00:00-09:04:00 (committed)".
-pub fn cause(block: Block, hour: Hour, is_saved: Bool = false) -> Text {
+fn cause(block: Block, hour: Hour) -> Text {
   rival = block.rival.song
   choice = match block.rule {
     :song_gap => if rival.id == block.wanted.song.id { "it" } else { "it as {rival.id}" }
-    :artist_gap =>
-      "{shared_artists(rival, block.wanted.song, is_saved)} in {rival.id} \"{rival.title}\""
+    :artist_gap => {
+      names = shared_artists(rival, block.wanted.song).map(name => "{name}").join(" and ")
+      "{names} in {rival.id} \"{rival.title}\""
+    }
   }
 
   "{block.station} plays {choice} at {span(block.rival, hour)} ({standing(block.standing)})"
 }
 
-// A saved reason names the artists that matched at its commit, when a quote or a dash may still
-// have told two names apart. So it only names those that differ in that way if there are no others.
-fn shared_artists(a: Song, b: Song, is_saved: Bool) -> Text {
-  matching = a.artists.filter(ours => b.artists.any(theirs => ours.match_key == theirs.match_key))
-  strict = matching.filter(ours => b.artists.any(theirs => ours.matches_strictly(theirs)))
-  named = if is_saved and not strict.is_empty() { strict } else { matching }
-  named.map(name => "{name}").join(" and ")
+fn shared_artists(a: Song, b: Song) -> List<Name> {
+  a.artists.filter(ours => b.artists.any(theirs => ours.match_key == theirs.match_key))
 }
 
 fn span(play: Play, hour: Hour) -> Text {

@@ -46,8 +46,9 @@ table plain_form(char: Char) -> Char {
 pub fn Name.as_typed(self) -> Str { @typed }
 pub fn Name.is_blank(self) -> Bool { @match_key.is_empty() }
 
-// Whether the names match, and have the same kinds of quotes and dashes too.
-pub fn Name.matches_strictly(self, other: Name) -> Bool {
+// Whether the names match, and have the same kinds of quotes and dashes too. The gaps never go
+// by this. It's only for wording a playlist's reasons as earlier releases did.
+pub fn Name.matches_with_same_quotes(self, other: Name) -> Bool {
   loosen(fold(@typed)) == loosen(fold(other.typed))
 }
 
