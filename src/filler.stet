@@ -97,6 +97,9 @@ data Attempt { lineup: Lineup, skips: List<Skip> = [] }
 
 // Returns the first attempt that fills the hour, or else the one that got furthest.
 fn best_attempt(start: Lineup, edit deck: Deck, rivals: Rivals) -> Attempt {
+  claim result.lineup.station == start.station and result.lineup.hour == start.hour
+  claim start.plays.is_prefix_of(result.lineup.plays)
+
   // An aim can lead every order to the same dead end, so each lower one gets the same orders too.
   // The last two ignore younger sessions, whose holds therefore never cost this one its hour.
   var best = Attempt { lineup: start }

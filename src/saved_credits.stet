@@ -30,6 +30,9 @@ Earlier is Grammar {
 pub fn find_guests(edit saved: Song) {
   claim saved.id == old saved.id and saved.seconds == old saved.seconds
   claim every artist in old saved.artists { saved.artists.has(artist) }
+  claim if not may_hold_credit(old saved) and mend_brackets(old saved.artists).is_empty() {
+    saved == old saved
+  }
 
   // Each command reads every nearby song while the others wait, and few of those have a credit.
   if may_hold_credit(saved) {
