@@ -258,7 +258,8 @@ proof fn apart_without_guests(lineup: Lineup, heard: Lineup, other: Lineup, gaps
 
 // Commits the hour that this session holds.
 pub fn Session.commit(self) -> Playlist {
-  claim Session.check_and_save.calls.size == 1
+  // It takes no turn and makes no check of its own.
+  claim Session.check_and_save.calls.size == 1 and Folder.take_turn.calls.size <= 1
   claim before Session.check_and_save(work, lineup) { identical(work, self) and lineup == @lineup }
   claim if succeeds {
     Session.check_and_save returned result
