@@ -196,6 +196,10 @@ fn explain(
   kept = givens.keepers
     .filter(keeper => lineup.has_at(keeper.position, keeper.song))
     .map(keeper => lineup.plays[keeper.position])
+
+  // So a reason that names a kept track names one of the hour's own.
+  prove every play in kept { lineup.plays.has(play) }
+
   var blocks = List<Block>(), displaced = List<Block>(), explained = Set<Size>()
   rotation.start_from(Lineup(lineup.station, lineup.hour))
   for position, chosen in lineup.plays {
